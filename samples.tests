@@ -1,0 +1,4 @@
+// Short ways for the tests to write records.
+import time { Date }
+
+pub fn date(text: Str) -> Date { Date.parse(text) else panic("{text} isn't a date") }
