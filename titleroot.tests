@@ -1,0 +1,104 @@
+import ./samples { deed, ignore_case, search_in, today }
+
+test "the root is the latest deed that's forty years old" {
+  deeds = [
+    deed("Ann", "Bob", "1950"),
+    deed("Bob", "Cy", "1980"),
+    deed("Cy", "Dee", "1995"),
+    deed("Dee", "Eve", "2015"),
+  ]
+
+  report = search_in(deeds)
+  expect report.root == deeds[1] and report.chain == deeds[1..]
+}
+
+test "a deed that's one day short isn't the root" {
+  first = deed("Ann", "Bob", "1950")
+  expect search_in([first, deed("Bob", "Cy", "1987-01-08")]).root == first
+  forty = deed("Bob", "Cy", "1987-01-07")
+  expect search_in([first, forty]).chain == [forty]
+}
+
+test "there's no root if the chain stops short of forty years" {
+  report = search_in([deed("Ann", "Bob", "1990"), deed("Bob", "Cy", "2010")])
+  expect report.root is none and report.chain.is_empty()
+}
+
+test "names are matched by the caller's normalization, whatever the lookup offers" {
+  older = deed("Ann", "BOB", "1970")
+  owner = deed("Bob", "Cy", "2010")
+  entries = Entries { deeds: [older, deed("Ann", "Rob", "1980")] }
+  expect search(owner, today(), _ => entries, ignore_case).chain == [older, owner]
+  expect search(owner, today(), _ => entries, name => name).root is none
+}
+
+test "a later deed that leads nowhere doesn't hide the root" {
+  deeds = [deed("Stray", "Bob", "2005"), deed("Ann", "Bob", "1970"), deed("Bob", "Cy", "2010")]
+  expect search_in(deeds).chain == deeds[1..]
+}
+
+test "of two branches, the one with the later root wins" {
+  root = deed("Ann", "Bob", "1985")
+  owner = deed("Bob", "Cy", "2010")
+  deeds = [root, deed("Xia", "Yan", "1960"), deed("Yan", "Bob", "2005"), owner]
+  expect search_in(deeds).chain == [root, owner]
+}
+
+test "a chain takes in each sale and sale back" {
+  deeds = [
+    deed("Ann", "Bob", "1970"),
+    deed("Bob", "Trust", "1995"),
+    deed("Trust", "Bob", "2000"),
+    deed("Bob", "Trust", "2005"),
+    deed("Trust", "Bob", "2010"),
+    deed("Bob", "Cy", "2015"),
+  ]
+
+  expect search_in(deeds).chain == deeds
+}
+
+test "a deed that was recorded late still links, up to the search date" {
+  root = deed("Ann", "Bob", "1970")
+  owner = deed("Cy", "Dee", "2010")
+  expect search_in([root, deed("Bob", "Cy", "2027-01-07"), owner]).root == root
+  expect search_in([root, deed("Bob", "Cy", "2027-01-08"), owner]).root is none
+}
+
+test "an owner's deed from after the search date is refused" {
+  expect search_in([deed("Ann", "Bob", "2027-01-08")]) fails :deed_after_search_date
+}
+
+test "one id can stand for several of an index's rows" {
+  root = Deed { ..deed("Ann", "Bob", "1970"), id: "1" }
+  owner = Deed { ..deed("Bob", "Cy", "2010"), id: "1" }
+  expect search_in([root, owner]).chain == [root, owner]
+}
+
+data Offline {}
+
+fn offline_at(name: Str, from: Deed) -> Entries {
+  if from.grantor == name { fail Offline {} }
+  Entries { deeds: [deed("Ann", "Bob", "1990")] }
+}
+
+test "a lookup's failure is the search's, and isn't taken for the end of the chain" {
+  owner = deed("Bob", "Cy", "2010")
+  expect search(owner, today(), from => offline_at("Ann", from), ignore_case) fails Offline {}
+}
+
+fn invent_a_deed(from: Deed) -> Entries { Entries { deeds: [Deed { ..from, id: "{from.id}+" }] } }
+
+test "the search ends even if the lookup never runs out of new deeds" {
+  owner = deed("Ann", "Ann", "2010")
+  expect search(owner, today(), invent_a_deed, ignore_case, max_deeds: 50) fails :too_many_deeds(50)
+  expect "{SearchError.too_many_deeds(50)}"
+    == "the index led to more than 50 deeds, which is max_deeds"
+}
+
+test "a search may reach exactly max_deeds" {
+  root = deed("Ann", "Bob", "1970")
+  owner = deed("Bob", "Cy", "2010")
+  entries = Entries { deeds: [root, root] }
+  expect search(owner, today(), _ => entries, ignore_case, max_deeds: 2).root == root
+  expect search(owner, today(), _ => entries, ignore_case, max_deeds: 1) fails :too_many_deeds(1)
+}
