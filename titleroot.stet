@@ -9,6 +9,8 @@ import ./walk { walk_back }
 
 pub type Deed = records.Deed
 pub type Entries = records.Entries
+pub type Gap = walk.Gap
+pub type Loop = walk.Loop
 pub type SearchError = walk.SearchError
 
 pub data Report {
@@ -16,6 +18,10 @@ pub data Report {
   root: Deed?,
   // From the root to the owner's deed, including both. It's empty if there's no root.
   chain: List<Deed>,
+  // These are in the order that they were met. If there's a root, they didn't keep it from being
+  // found. If there's none, there's at least one gap or loop.
+  gaps: List<Gap>,
+  loops: List<Loop>,
 }
 
 // Searches the title as it stood on `search_date`.
@@ -32,5 +38,5 @@ pub fn search<E>(
 ) -> Report fails E | SearchError uses nothing {
   found = walk_back(owner_deed, search_date, lookup, normalize, max_deeds)
   chain = found.chain_from_root(search_date)
-  Report { root: chain.first(), chain }
+  Report { root: chain.first(), chain, gaps: found.gaps, loops: found.loops() }
 }

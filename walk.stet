@@ -1,4 +1,5 @@
 // Walks back through the index from the owner's deed, and keeps what it meets.
+import graph
 import time { Date }
 import ./period
 import ./records { Deed, Entries }
@@ -18,7 +19,21 @@ SearchError is Shown {
 // step nearer to the owner. Only the owner's deed has none.
 pub data Visit { deed: Deed, next: Int? }
 
-pub data Walk { visits: List<Visit> = [] }
+// A deed that's too recent to be the root, and whose grantor has no deed on record. `unmatched` is
+// whatever the lookup offered instead, oldest first: deeds to another name, or from after the
+// search date.
+pub data Gap { deed: Deed, unmatched: List<Deed> }
+
+// Deeds that each lead back to all the others, oldest first. A grantor's deed to themselves can be
+// a loop alone.
+pub data Loop { deeds: List<Deed> }
+
+pub data Walk {
+  visits: List<Visit> = [],
+  // The positions of each two visits where the first leads back to the second.
+  links: List<(Int, Int)> = [],
+  gaps: List<Gap> = [],
+}
 
 // Visits every deed that an unbroken chain leads back to, without going behind one that's forty
 // years old. It goes depth first, so that a chain takes in a sale and a sale back, where the
@@ -32,16 +47,21 @@ pub fn walk_back<E>(
 ) -> Walk fails E | SearchError {
   if owner_deed.recorded > search_date { fail SearchError.deed_after_search_date }
 
-  var walk = Walk {}, visited = Set<Deed>()
+  var walk = Walk {}, positions = Map<Deed, Int>()
   var pending: List<Visit> = [Visit { deed: owner_deed, next: none }]
   while pending.pop() is some(visit) {
-    if visited.has(visit.deed) { continue }
-    position = walk.visits.size
+    position = positions.get_or_insert(visit.deed, walk.visits.size)
+    if visit.next is some(next) { walk.links.push((next, position)) }
+    if position < walk.visits.size { continue }
     if position >= max_deeds { fail SearchError.too_many_deeds(max_deeds) }
-    visited.add(visit.deed)
 
     if not period.is_forty_years_old(visit.deed.recorded, search_date) {
-      sources = sources_of(visit.deed, lookup(visit.deed).deeds, search_date, normalize)
+      entries = lookup(visit.deed)
+      sources = sources_of(visit.deed, entries.deeds, search_date, normalize)
+      if sources.is_empty() {
+        walk.gaps.push(Gap { deed: visit.deed, unmatched: oldest_first(entries.deeds) })
+      }
+
       for source in take sources { pending.push(Visit { deed: source, next: position }) }
     }
 
@@ -86,4 +106,23 @@ fn Walk.root_position(self, search_date: Date) -> Int? {
   }
 
   root
+}
+
+// Loops that share a deed are reported as one, since a few deeds can form a vast number of cycles.
+pub fn Walk.loops(self) -> List<Loop> {
+  leads_to = graph.Graph.from_edges(@visits.size, @links) else panic("links are between visits")
+  var groups = Map<Int, List<Deed>>()
+  for position, group in leads_to.cycles() {
+    if group is some(number) {
+      groups.get_or_insert(number, []).push(@visits[position].deed)
+    }
+  }
+
+  groups.map((_, deeds) => Loop { deeds: oldest_first(deeds) })
+}
+
+fn oldest_first(deeds: [Deed]) -> List<Deed> {
+  var sorted = deeds.sorted_by(deed => deed.order())
+  sorted.dedup()
+  sorted
 }

@@ -1,0 +1,68 @@
+import ./samples { deed, ignore_case, search_in, today }
+import ./titleroot { search }
+
+test "a clean chain has no gaps or loops, whatever lies behind its root" {
+  deeds = [deed("Bob", "Ann", "1940"), deed("Ann", "Bob", "1970"), deed("Bob", "Cy", "2010")]
+  report = search_in(deeds)
+  expect report.gaps.is_empty() and report.loops.is_empty()
+}
+
+test "a gap names the deed where the trail stopped" {
+  last = deed("Bob", "Cy", "1990")
+  report = search_in([deed("Xia", "Ann", "1970"), last, deed("Cy", "Dee", "2010")])
+  expect report.root is none and report.gaps == [Gap { deed: last, unmatched: [] }]
+}
+
+test "a gap lists what the lookup offered instead" {
+  owner = deed("Bob", "Cy", "2010")
+  misspelled = deed("Ann", "Bobb", "1970")
+  mistyped = deed("Ann", "Bob", "2070")
+  entries = Entries { deeds: [mistyped, misspelled, mistyped] }
+  report = search(owner, today(), _ => entries, ignore_case)
+  expect report.gaps == [Gap { deed: owner, unmatched: [misspelled, mistyped] }]
+}
+
+test "a gap on another branch is reported beside the root" {
+  stray = deed("Stray", "Bob", "1990")
+  deeds = [stray, deed("Ann", "Dee", "1970"), deed("Dee", "Bob", "2000"), deed("Bob", "Cy", "2010")]
+  report = search_in(deeds)
+  expect report.chain == deeds[1..] and report.gaps.map(gap => gap.deed) == [stray]
+}
+
+test "a cycle with no way out is a loop, and leaves no root" {
+  cycle = [deed("Ann", "Bob", "1990"), deed("Bob", "Cy", "1995"), deed("Cy", "Ann", "2000")]
+  report = search_in([cycle[2], cycle[0], cycle[1], deed("Ann", "Dee", "2010")])
+  expect report.root is none and report.gaps.is_empty()
+  expect report.loops == [Loop { deeds: cycle }]
+}
+
+test "a deed that leads back to itself is a loop" {
+  own = deed("Ann", "ANN", "2010")
+  expect search_in([own]).loops == [Loop { deeds: [own] }]
+}
+
+test "separate loops are reported separately, and don't hide the root" {
+  deeds = [
+    deed("Ann", "Bob", "1970"),
+    deed("Bob", "Trust", "1995"),
+    deed("Trust", "Bob", "2000"),
+    deed("Bob", "Cy", "2005"),
+    deed("Cy", "Cy", "2010"),
+  ]
+
+  report = search_in(deeds)
+  expect report.chain == deeds
+  expect report.loops == [Loop { deeds: [deeds[4]] }, Loop { deeds: [deeds[1], deeds[2]] }]
+}
+
+test "two branches that meet again aren't a loop" {
+  report = search_in([
+    deed("Ann", "Bob", "1970"),
+    deed("Bob", "Cy", "1990"),
+    deed("Cy", "Dee", "2000"),
+    deed("Cy", "Dee", "2001"),
+    deed("Dee", "Eve", "2010"),
+  ])
+
+  expect report.chain.size == 4 and report.loops.is_empty()
+}
