@@ -4,11 +4,14 @@
 pub module
 
 import time { Date }
+import ./interests
 import ./records
 import ./walk { walk_back }
 
 pub type Deed = records.Deed
+pub type Notice = records.Notice
 pub type Entries = records.Entries
+pub type Preserved = interests.Preserved
 pub type Gap = walk.Gap
 pub type Loop = walk.Loop
 pub type SearchError = walk.SearchError
@@ -18,6 +21,8 @@ pub data Report {
   root: Deed?,
   // From the root to the owner's deed, including both. It's empty if there's no root.
   chain: List<Deed>,
+  // Each interest that has a notice from the last forty years, whether or not there's a root.
+  preserved: List<Preserved>,
   // These are in the order that they were met. If there's a root, they didn't keep it from being
   // found. If there's none, there's at least one gap or loop.
   gaps: List<Gap>,
@@ -26,7 +31,7 @@ pub data Report {
 
 // Searches the title as it stood on `search_date`.
 //
-// `lookup` is called at most once for each deed that's reached, and if it fails, so does the
+// `lookup` is called once for each deed that's reached, and if it fails, so does the
 // search. Two names match if `normalize` returns the same text for both. `max_deeds` ends the
 // search if the lookup never runs out of new deeds.
 pub fn search<E>(
@@ -38,5 +43,11 @@ pub fn search<E>(
 ) -> Report fails E | SearchError uses nothing {
   found = walk_back(owner_deed, search_date, lookup, normalize, max_deeds)
   chain = found.chain_from_root(search_date)
-  Report { root: chain.first(), chain, gaps: found.gaps, loops: found.loops() }
+  Report {
+    root: chain.first(),
+    chain,
+    preserved: interests.preserved(found.notices.keys(), search_date),
+    gaps: found.gaps,
+    loops: found.loops(),
+  }
 }

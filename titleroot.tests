@@ -27,7 +27,7 @@ test "there's no root if the chain stops short of forty years" {
 test "names are matched by the caller's normalization, whatever the lookup offers" {
   older = deed("Ann", "BOB", "1970")
   owner = deed("Bob", "Cy", "2010")
-  entries = Entries { deeds: [older, deed("Ann", "Rob", "1980")] }
+  entries = Entries { deeds: [older, deed("Ann", "Rob", "1980")], notices: [] }
   expect search(owner, today(), _ => entries, ignore_case).chain == [older, owner]
   expect search(owner, today(), _ => entries, name => name).root is none
 }
@@ -78,7 +78,7 @@ data Offline {}
 
 fn offline_at(name: Str, from: Deed) -> Entries {
   if from.grantor == name { fail Offline {} }
-  Entries { deeds: [deed("Ann", "Bob", "1990")] }
+  Entries { deeds: [deed("Ann", "Bob", "1990")], notices: [] }
 }
 
 test "a lookup's failure is the search's, and isn't taken for the end of the chain" {
@@ -86,7 +86,9 @@ test "a lookup's failure is the search's, and isn't taken for the end of the cha
   expect search(owner, today(), from => offline_at("Ann", from), ignore_case) fails Offline {}
 }
 
-fn invent_a_deed(from: Deed) -> Entries { Entries { deeds: [Deed { ..from, id: "{from.id}+" }] } }
+fn invent_a_deed(from: Deed) -> Entries {
+  Entries { deeds: [Deed { ..from, id: "{from.id}+" }], notices: [] }
+}
 
 test "the search ends even if the lookup never runs out of new deeds" {
   owner = deed("Ann", "Ann", "2010")
@@ -98,7 +100,7 @@ test "the search ends even if the lookup never runs out of new deeds" {
 test "a search may reach exactly max_deeds" {
   root = deed("Ann", "Bob", "1970")
   owner = deed("Bob", "Cy", "2010")
-  entries = Entries { deeds: [root, root] }
+  entries = Entries { deeds: [root, root], notices: [] }
   expect search(owner, today(), _ => entries, ignore_case, max_deeds: 2).root == root
   expect search(owner, today(), _ => entries, ignore_case, max_deeds: 1) fails :too_many_deeds(1)
 }

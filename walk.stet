@@ -2,7 +2,7 @@
 import graph
 import time { Date }
 import ./period
-import ./records { Deed, Entries }
+import ./records { Deed, Entries, Notice }
 
 pub type SearchError = deed_after_search_date | too_many_deeds(Int)
 
@@ -33,6 +33,7 @@ pub data Walk {
   // The positions of each two visits where the first leads back to the second.
   links: List<(Int, Int)> = [],
   gaps: List<Gap> = [],
+  notices: Set<Notice> = Set(),
 }
 
 // Visits every deed that an unbroken chain leads back to, without going behind one that's forty
@@ -55,8 +56,10 @@ pub fn walk_back<E>(
     if position < walk.visits.size { continue }
     if position >= max_deeds { fail SearchError.too_many_deeds(max_deeds) }
 
+    // Even a root is looked up, since it may be the only deed that brings the notices.
+    entries = lookup(visit.deed)
+    walk.notices.extend(entries.notices)
     if not period.is_forty_years_old(visit.deed.recorded, search_date) {
-      entries = lookup(visit.deed)
       sources = sources_of(visit.deed, entries.deeds, search_date, normalize)
       if sources.is_empty() {
         walk.gaps.push(Gap { deed: visit.deed, unmatched: oldest_first(entries.deeds) })

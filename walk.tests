@@ -17,7 +17,7 @@ test "a gap lists what the lookup offered instead" {
   owner = deed("Bob", "Cy", "2010")
   misspelled = deed("Ann", "Bobb", "1970")
   mistyped = deed("Ann", "Bob", "2070")
-  entries = Entries { deeds: [mistyped, misspelled, mistyped] }
+  entries = Entries { deeds: [mistyped, misspelled, mistyped], notices: [] }
   report = search(owner, today(), _ => entries, ignore_case)
   expect report.gaps == [Gap { deed: owner, unmatched: [misspelled, mistyped] }]
 }
