@@ -1,0 +1,172 @@
+// Compares the search with a slow reading of the spec, on small and tangled indexes.
+import time { Date }
+import ./samples { date, ignore_case, search_in, today }
+import ./titleroot { Deed, Entries, Notice, Report, search }
+
+// With so few names and days, deeds often link, tie and loop.
+table Name  | spelling: Str {
+  ann       | "Ann"
+  ann_upper | "ANN"
+  bob       | "Bob"
+  cy        | "Cy"
+  dee       | "Dee"
+}
+
+table Day     | written: Str {
+  long_ago    | "1950-03-04"
+  over_forty  | "1987-01-06"
+  forty       | "1987-01-07"
+  under_forty | "1987-01-08"
+  nineties    | "1995-05-05"
+  lately      | "2015-09-09"
+  search_day  | "2027-01-07"
+  tomorrow    | "2027-01-08"
+}
+
+data Row { grantor: Name, grantee: Name, day: Day }
+
+// The model takes time in the fourth power of an index's size.
+type Rows = List<Row> where it.size <= 16
+
+fn as_deed(row: Row) -> Deed {
+  Deed {
+    id: "",
+    grantor: row.grantor.spelling,
+    grantee: row.grantee.spelling,
+    recorded: date(row.day.written),
+  }
+}
+
+fn as_notice(row: Row) -> Notice {
+  Notice { id: row.grantor.name, interest: row.grantee.spelling, recorded: date(row.day.written) }
+}
+
+fn is_old(deed: Deed) -> Bool { deed.recorded <= Date { year: 1987, month: 1, day: 7 } }
+
+fn leads_back(from: Deed, to: Deed) -> Bool {
+  not is_old(from) and to.recorded <= today() and to.grantee.equals_no_case_ascii(from.grantor)
+}
+
+// The deeds that are one or more steps back from this one.
+fn behind(start: Deed, index: [Deed]) -> Set<Deed> {
+  var found = Set.of(index.filter(to => leads_back(start, to)))
+  loop {
+    more = index.filter(to => not found.has(to) and found.any(from => leads_back(from, to)))
+    if more.is_empty() { return found }
+    found.extend(more)
+  }
+}
+
+fn expect_the_model(owner: Deed, index: [Deed], report: Report) {
+  reached = behind(owner, index).union(Set.of([owner])).keys()
+
+  expect report.root?.recorded == reached.filter(is_old).map(deed => deed.recorded).max()
+  expect report.chain.first() == report.root
+  if report.root is not none { expect report.chain.last() == owner }
+  for i in 1..report.chain.size {
+    expect index.has(report.chain[i - 1]) and leads_back(report.chain[i], report.chain[i - 1])
+  }
+
+  dead_ends = reached.filter(deed => not is_old(deed) and behind(deed, index).is_empty())
+  expect report.gaps.size == dead_ends.size
+  expect Set.of(report.gaps.map(gap => gap.deed)) == Set.of(dead_ends)
+
+  on_cycles = reached.filter(deed => behind(deed, index).has(deed))
+  expect report.loops.sum(each => each.deeds.size) == on_cycles.size
+  for deed in on_cycles {
+    together = behind(deed, index).filter(other => behind(other, index).has(deed))
+    expect report.loops.any(each => Set.of(each.deeds) == together)
+  }
+
+  expect report.root is not none or report.gaps.size + report.loops.size > 0
+}
+
+test "a search agrees with the model" (rows: Rows, grantor: Name, grantee: Name) {
+  owner = as_deed(Row { grantor, grantee, day: :lately })
+  index = rows.map(as_deed) + [owner]
+  expect_the_model(owner, index, search_in(index))
+
+  // A careless lookup, which offers the whole index for every deed.
+  everything = Entries { deeds: index, notices: [] }
+  expect_the_model(owner, index, search(owner, today(), _ => everything, ignore_case))
+}
+
+test "a search agrees with the model on every index of three deeds in a small world" {
+  names: List<Name> = [:ann, :bob, :cy]
+  days: List<Day> = [:long_ago, :forty, :under_forty]
+  var deeds = List<Deed>()
+  for grantor in names {
+    for grantee in names {
+      for day in days { deeds.push(as_deed(Row { grantor, grantee, day })) }
+    }
+  }
+
+  for i, first in deeds {
+    for second in deeds[i..] {
+      for owner in deeds {
+        expect_the_model(owner, [first, second, owner], search_in([first, second, owner]))
+      }
+    }
+  }
+}
+
+test "the order of the lookup's answer doesn't matter" (rows: List<Row>, grantor: Name) {
+  owner = as_deed(Row { grantor, grantee: :dee, day: :lately })
+  index = rows.map(as_deed)
+  notices = rows.map(as_notice)
+  expect search_in(index + [owner], notices)
+    == search_in(index.reversed() + [owner], notices.reversed())
+}
+
+test "the preserved interests are those with a timely notice" (rows: List<Row>) {
+  owner = as_deed(Row { grantor: :ann, grantee: :bob, day: :lately })
+  preserved = search_in([owner], rows.map(as_notice)).preserved
+  for name in Name.all {
+    timely = rows.filter(
+      row => row.grantee == name and row.day is not (:long_ago | :over_forty | :tomorrow)
+    )
+    listed = preserved.filter(each => each.interest == name.spelling)
+    expect listed.size == min(timely.size, 1)
+    expect Set.of(listed.flat_map(each => each.notices)) == Set.of(timely.map(as_notice))
+  }
+}
+
+test "a parcel's true history comes back whole, however often an owner returns" (
+  buyers: List<Name>,
+) {
+  var history = List<Deed>(), seller: Name = :ann, recorded = today()
+  for buyer in buyers + [:dee] {
+    history.push(as_deed(Row { grantor: seller, grantee: buyer, day: :lately }))
+    seller = buyer
+  }
+
+  // The sales are six years apart and end today, so the eighth from last is the root.
+  for i in reverse 0..history.size {
+    history[i].recorded = recorded
+    recorded = Date { ..recorded, year: max(recorded.year - 6, 0) }
+  }
+
+  expect search_in(history).chain == if history.size >= 8 { history.last_items(8) } else { [] }
+}
+
+port Index {
+  look_up(from: Deed) readonly -> Entries
+}
+
+type WholeIndex { deeds: List<Deed> }
+
+WholeIndex is Index {
+  fn look_up(self, _from: Deed) -> Entries { Entries { deeds: @deeds, notices: [] } }
+}
+
+test "each deed that's reached is looked up once, and no other is" (rows: Rows) {
+  owner = as_deed(Row { grantor: :ann, grantee: :bob, day: :lately })
+  index = rows.map(as_deed)
+  with Index = WholeIndex { deeds: index } {
+    _ = search(owner, today(), from => Index.look_up(from), ignore_case)
+  }
+
+  reached = behind(owner, index).union(Set.of([owner]))
+  expect Index.look_up.calls.size == reached.size
+  expect Set.of(Index.look_up.calls.map(call => call.args.from)) == reached
+}
