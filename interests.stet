@@ -8,6 +8,21 @@ pub data Preserved { interest: Text, notices: List<Notice> }
 
 // The interests are in the order of their first timely notices.
 pub fn preserved(notices: [Notice], search_date: Date) -> List<Preserved> {
+  // Nobody who gave notice in time loses their interest.
+  claim every notice in notices {
+    if period.is_within_forty_years(notice.recorded, search_date) {
+      any each in result { each.interest == notice.interest }
+    }
+  }
+
+  // No title is clouded by a claim that has lapsed, or that nobody made.
+  claim every each in result {
+    any notice in notices {
+      notice.interest == each.interest
+        and period.is_within_forty_years(notice.recorded, search_date)
+    }
+  }
+
   notices
     .filter(notice => period.is_within_forty_years(notice.recorded, search_date))
     .sorted_by(notice => (notice.recorded, notice.id[..], notice.interest[..]))

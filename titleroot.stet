@@ -3,8 +3,11 @@
 
 pub module
 
+must only panic explicitly
+
 import time { Date }
 import ./interests
+import ./period
 import ./records
 import ./walk { walk_back }
 
@@ -41,6 +44,20 @@ pub fn search<E>(
   normalize: pure fn(Str) -> Text,
   max_deeds: Size = 100_000,
 ) -> Report fails E | SearchError uses nothing {
+  claim terminates
+  claim if succeeds { result.root == result.chain.first() }
+  claim if succeeds and result.root is some(root) {
+    period.is_forty_years_old(root.recorded, search_date) and result.chain.last() == owner_deed
+  }
+
+  // The chain is unbroken, and nothing in it after the root is old enough to be one.
+  claim if succeeds {
+    every i in 1..result.chain.size {
+      normalize(result.chain[i - 1].grantee) == normalize(result.chain[i].grantor)
+        and not period.is_forty_years_old(result.chain[i].recorded, search_date)
+    }
+  }
+
   found = walk_back(owner_deed, search_date, lookup, normalize, max_deeds)
   chain = found.chain_from_root(search_date)
   Report {

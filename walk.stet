@@ -46,11 +46,31 @@ pub fn walk_back<E>(
   normalize: pure fn(Str) -> Text,
   max_deeds: Size,
 ) -> Walk fails E | SearchError {
+  claim terminates
+  claim if succeeds { points_backward(result.visits) }
+  claim if succeeds {
+    every visit in result.visits {
+      is_linked(visit, result.visits, owner_deed, search_date, normalize)
+    }
+  }
+
   if owner_deed.recorded > search_date { fail SearchError.deed_after_search_date }
 
   var walk = Walk {}, positions = Map<Deed, Int>()
   var pending: List<Visit> = [Visit { deed: owner_deed, next: none }]
   while pending.pop() is some(visit) {
+    decreases (max_deeds - walk.visits.size, pending.size)
+    invariant walk.visits.size <= max_deeds
+    invariant every _, each in positions { each < walk.visits.size }
+    invariant points_backward(walk.visits)
+    invariant every each in walk.visits {
+      is_linked(each, walk.visits, owner_deed, search_date, normalize)
+    }
+
+    invariant every each in pending {
+      is_linked(each, walk.visits, owner_deed, search_date, normalize)
+    }
+
     position = positions.get_or_insert(visit.deed, walk.visits.size)
     if visit.next is some(next) { walk.links.push((next, position)) }
     if position < walk.visits.size { continue }
@@ -65,7 +85,7 @@ pub fn walk_back<E>(
         walk.gaps.push(Gap { deed: visit.deed, unmatched: oldest_first(entries.deeds) })
       }
 
-      for source in take sources { pending.push(Visit { deed: source, next: position }) }
+      pending.append(sources.map(source => Visit { deed: source, next: position }))
     }
 
     walk.visits.push(visit)
@@ -82,6 +102,8 @@ fn sources_of(
   search_date: Date,
   normalize: pure fn(Str) -> Text,
 ) -> List<Deed> {
+  claim every source in result { normalize(source.grantee) == normalize(deed.grantor) }
+
   grantor = normalize(deed.grantor)
   offered
     .filter(source => source.recorded <= search_date and normalize(source.grantee) == grantor)
@@ -91,16 +113,54 @@ fn sources_of(
 // Returns the chain from the latest deed that's forty years old to the owner's deed. It's empty if
 // the walk reached no such deed.
 pub fn Walk.chain_from_root(self, search_date: Date) -> List<Deed> {
-  var chain = List<Deed>(), next = @root_position(search_date)
-  while next is some(position) {
-    chain.push(@visits[position].deed)
-    next = @visits[position].next
+  proved require points_backward(@visits)
+
+  // No deed that could be the root is passed over for an earlier one, or for none.
+  claim every visit in @visits {
+    if period.is_forty_years_old(visit.deed.recorded, search_date) {
+      result.first() is some(root) and visit.deed.recorded <= root.recorded
+    }
   }
 
-  chain
+  root = @root_position(search_date) else return []
+  @path_to_owner(root).map(position => @visits[position].deed)
+}
+
+// Returns the positions of the visits from this one to the owner's.
+fn Walk.path_to_owner(self, start: Int) -> List<Int> {
+  proved require 0 <= start < @visits.size
+  proved require points_backward(@visits)
+  claim terminates
+  claim result.size > 0 and result[0] == start
+  claim every position in result { 0 <= position < @visits.size }
+  claim every i in 1..result.size { @visits[result[i - 1]].next == result[i] }
+  claim @visits[result[result.size - 1]].next is none
+
+  var path: List<Int> = [start], position = start
+  while @visits[position].next is some(next) {
+    decreases position
+    invariant path.size > 0 and path[0] == start and path[path.size - 1] == position
+    invariant every each in path { 0 <= each < @visits.size }
+    invariant every i in 1..path.size { @visits[path[i - 1]].next == path[i] }
+
+    path.push(next)
+    position = next
+  }
+
+  path
 }
 
 fn Walk.root_position(self, search_date: Date) -> Int? {
+  claim if result is some(root) {
+    0 <= root < @visits.size and period.is_forty_years_old(@visits[root].deed.recorded, search_date)
+  }
+
+  claim every visit in @visits {
+    if period.is_forty_years_old(visit.deed.recorded, search_date) {
+      result is some(root) and visit.deed.recorded <= @visits[root].deed.recorded
+    }
+  }
+
   var root: Int? = none
   for position, visit in @visits {
     if not period.is_forty_years_old(visit.deed.recorded, search_date) { continue }
@@ -128,4 +188,26 @@ fn oldest_first(deeds: [Deed]) -> List<Deed> {
   var sorted = deeds.sorted_by(deed => deed.order())
   sorted.dedup()
   sorted
+}
+
+// Each visit came from an earlier one, so following `next` can't go round in circles.
+pub spec fn points_backward(visits: [Visit]) -> Bool {
+  every i, visit in visits {
+    if visit.next is some(next) { 0 <= next < i }
+  }
+}
+
+// Whether a visit is the owner's deed, or conveys to the grantor of the visit that it came from,
+// which is too recent to be a root.
+pub spec fn is_linked(
+  visit: Visit,
+  visits: [Visit],
+  owner_deed: Deed,
+  search_date: Date,
+  normalize: pure fn(Str) -> Text,
+) -> Bool {
+  next = visit.next else return visit.deed == owner_deed
+  0 <= next < visits.size
+    and normalize(visit.deed.grantee) == normalize(visits[next].deed.grantor)
+    and not period.is_forty_years_old(visits[next].deed.recorded, search_date)
 }

@@ -1,0 +1,25 @@
+// A function that takes closures is only proved for the ones that it's given. So this gives the
+// search a lookup that may answer anything or fail, and a normalization from any table of names.
+import time { Date }
+import ./titleroot { Deed, Entries, Report }
+
+pub data Unavailable {}
+
+pub port AnyIndex {
+  look_up(from: Deed) readonly -> Entries fails Unavailable
+}
+
+pub fn search_any_index(
+  owner_deed: Deed,
+  search_date: Date,
+  names: Map<Text, Text>,
+  max_deeds: Size,
+) -> Report {
+  titleroot.search(
+    owner_deed,
+    search_date,
+    from => AnyIndex.look_up(from),
+    name => names.get(name) else name,
+    max_deeds,
+  )
+}
