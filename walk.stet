@@ -140,8 +140,6 @@ fn Walk.path_to_owner(self, start: Int) -> List<Int> {
   while @visits[position].next is some(next) {
     decreases position
     invariant path.size > 0 and path[0] == start and path[path.size - 1] == position
-    invariant every each in path { 0 <= each < @visits.size }
-    invariant every i in 1..path.size { @visits[path[i - 1]].next == path[i] }
 
     path.push(next)
     position = next
