@@ -56,4 +56,4 @@ These hold for a lookup that may answer anything or fail, and for a normalizatio
 - The search ends, as long as each lookup does.
 
 ## What's only tested
-The deeds that the walk reaches, its gaps and loops, and the preserved interests are compared with a plain model, on generated indexes. Tests also cover when the search fails, and that each deed is looked up once. test/largest.stet runs chains, loops and gaps of 100,000 deeds, in about a second all told. That loops are worked out only from deeds that were reached is checked at run time.
+The deeds that the walk reaches, its gaps and loops, and the preserved interests are compared with a plain model, on generated indexes. Tests also cover when the search fails, and that each deed is looked up once. test/largest.stet runs chains, loops and gaps of 100,000 deeds, in about a second all told. One internal rule, that each link joins two deeds that the walk reached, is checked at run time.
