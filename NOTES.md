@@ -21,5 +21,6 @@
 - Nothing that was recorded after the search date counts. If the owner's deed was, the search fails.
 - Two deeds, or two notices, are the same only if all their fields are equal, since an index may list one instrument once for each party.
 - Interests are compared exactly as they're spelled. The normalization is only for names.
-- Where there's a choice of chain, each step back takes the latest deed that wasn't recorded after the one it leads to, and only then tries those that were. Ties go by id. Of two possible roots from one day, the first that's met wins. The order of the lookup's answer never matters.
+- Where there's a choice of chain, each step back takes the latest deed that wasn't recorded after the one it leads to, and only then tries those that were. Of deeds from one day, the one whose id sorts last as text goes first, and then the names decide. Of two possible roots from one day, the first that's met wins. The order of the lookup's answer never matters.
+- Gaps and loops are listed in the order that they were met. Interests are in the order of their first timely notices, by date and then by id.
 - A deed that the lookup offers but that doesn't link is only reported if no other one does, as part of that gap.

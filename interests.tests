@@ -23,6 +23,19 @@ test "an interest is listed once, with each of its timely notices" {
   expect report.preserved == [Preserved { interest: "minerals", notices: [renewed, again] }]
 }
 
+test "interests are in the order of their first timely notices, and ties go by id" {
+  lapsed = notice("cart path", "1960")
+  first = notice("well", "1990")
+  second = Notice { ..notice("minerals", "1999"), id: "1" }
+  third = Notice { ..notice("cart path", "1999"), id: "2" }
+  fourth = Notice { ..notice("minerals", "1999"), id: "3" }
+  expect search_in(two_deeds(), [fourth, third, lapsed, second, first]).preserved == [
+    Preserved { interest: "well", notices: [first] },
+    Preserved { interest: "minerals", notices: [second, fourth] },
+    Preserved { interest: "cart path", notices: [third] },
+  ]
+}
+
 test "a notice doesn't move the root" {
   expect search_in(two_deeds(), [notice("minerals", "1999")]).chain == two_deeds()
 }

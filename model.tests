@@ -23,14 +23,16 @@ table Day     | written: Str {
   tomorrow    | "2027-01-08"
 }
 
-data Row { grantor: Name, grantee: Name, day: Day }
+type Id = first | second | third
+
+data Row { grantor: Name, grantee: Name, day: Day, id: Id = :first }
 
 // The model takes time in the fourth power of an index's size.
 type Rows = List<Row> where it.size <= 16
 
 fn as_deed(row: Row) -> Deed {
   Deed {
-    id: "",
+    id: row.id.name,
     grantor: row.grantor.spelling,
     grantee: row.grantee.spelling,
     recorded: date(row.day.written),
@@ -57,7 +59,55 @@ fn behind(start: Deed, index: [Deed]) -> Set<Deed> {
   }
 }
 
+// By date, then by id, and then by the names, with no repeats.
+fn in_order(deeds: [Deed]) -> List<Deed> {
+  var sorted = Set.of(deeds).keys()
+  sorted.sort_by(deed => deed.grantee[..])
+  sorted.sort_by(deed => deed.grantor[..])
+  sorted.sort_by(deed => deed.id[..])
+  sorted.sort_by(deed => deed.recorded)
+  sorted
+}
+
+// Adds each longer chain that starts with a deed that hasn't been met, by the choices in NOTES.md.
+fn extend_back(chain: [Deed], index: [Deed], edit met: List<List<Deed>>) {
+  sources = in_order(index.filter(to => leads_back(chain[0], to))).reversed()
+  on_time = sources.filter(source => source.recorded <= chain[0].recorded)
+  for source in on_time + sources.filter(source => not on_time.has(source)) {
+    if met.any(other => other[0] == source) { continue }
+    var longer: List<Deed> = [source]
+    longer.extend(chain)
+    met.push(longer)
+    extend_back(longer, index, edit met)
+  }
+}
+
+// The chain to the owner from each deed that's reached, in the order that they're met.
+fn chains_to(owner: Deed, index: [Deed]) -> List<List<Deed>> {
+  var met: List<List<Deed>> = [[owner]]
+  extend_back([owner], index, edit met)
+  met
+}
+
+// Checks what the spec leaves open: which root and chain win, and the order of the gaps and loops.
+fn expect_the_choices(owner: Deed, index: [Deed], report: Report) {
+  chains = chains_to(owner, index)
+  latest = chains.map(chain => chain[0]).filter(is_old).map(deed => deed.recorded).max()
+  expect report.chain == (chains.first_where(chain => chain[0].recorded == latest) else [])
+
+  var gaps = List<Deed>(), loops = List<List<Deed>>()
+  for deed in chains.map(chain => chain[0]) {
+    if not is_old(deed) and behind(deed, index).is_empty() { gaps.push(deed) }
+    together = behind(deed, index).filter(other => behind(other, index).has(deed))
+    if not together.is_empty() { loops.push_unique(in_order(together.keys())) }
+  }
+
+  expect report.gaps.map(gap => gap.deed) == gaps
+  expect report.loops.map(each => each.deeds) == loops
+}
+
 fn expect_the_model(owner: Deed, index: [Deed], report: Report) {
+  expect_the_choices(owner, index, report)
   reached = behind(owner, index).union(Set.of([owner])).keys()
 
   expect report.root?.recorded == reached.filter(is_old).map(deed => deed.recorded).max()
@@ -88,7 +138,9 @@ test "a search agrees with the model" (rows: Rows, grantor: Name, grantee: Name)
 
   // A careless lookup, which offers the whole index for every deed.
   everything = Entries { deeds: index, notices: [] }
-  expect_the_model(owner, index, search(owner, today(), _ => everything, ignore_case))
+  report = search(owner, today(), _ => everything, ignore_case)
+  expect_the_model(owner, index, report)
+  expect report.gaps.all(gap => gap.unmatched == in_order(index))
 }
 
 test "a search agrees with the model on every index of three deeds in a small world" {

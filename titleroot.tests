@@ -44,6 +44,39 @@ test "of two branches, the one with the later root wins" {
   expect search_in(deeds).chain == [root, owner]
 }
 
+test "of two roots from one day, the first that's met wins" {
+  root = deed("Ann", "Yan", "1980")
+  between = deed("Yan", "Bob", "2005")
+  owner = deed("Bob", "Cy", "2010")
+  expect search_in([deed("Xia", "Bob", "1980"), root, between, owner]).chain
+    == [root, between, owner]
+}
+
+test "a source from its deed's own day wasn't recorded late" {
+  root = deed("Ann", "Bob", "1970")
+  same_day = deed("Bob", "Cy", "2010")
+  owner = deed("Cy", "Dee", "2010")
+  expect search_in([root, deed("Bob", "Cy", "2000"), same_day, owner]).chain
+    == [root, same_day, owner]
+}
+
+test "a source that was recorded late is tried last, and the latest of those first" {
+  root = deed("Ann", "Bob", "1970")
+  on_time = deed("Bob", "Cy", "2000")
+  late = deed("Bob", "Cy", "2011")
+  later = deed("Bob", "Cy", "2012")
+  owner = deed("Cy", "Dee", "2010")
+  expect search_in([root, late, on_time, later, owner]).chain == [root, on_time, owner]
+  expect search_in([root, late, later, owner]).chain == [root, later, owner]
+}
+
+test "of two sources from one day, the higher id wins, whatever their names are" {
+  (winner, loser) = each(("Ann", "Zoe"), ("Zoe", "Ann"))
+  higher = Deed { ..deed(winner, "Bob", "1970"), id: "2" }
+  lower = Deed { ..deed(loser, "Bob", "1970"), id: "1" }
+  expect search_in([higher, lower, deed("Bob", "Cy", "2010")]).root == higher
+}
+
 test "a chain takes in each sale and sale back" {
   deeds = [
     deed("Ann", "Bob", "1970"),

@@ -29,6 +29,14 @@ test "a gap on another branch is reported beside the root" {
   expect report.chain == deeds[1..] and report.gaps.map(gap => gap.deed) == [stray]
 }
 
+test "gaps are in the order that they were met" {
+  earlier = deed("Ann", "Bob", "1990")
+  later = deed("Xia", "Bob", "2000")
+  late = deed("Yan", "Bob", "2020")
+  report = search_in([earlier, later, late, deed("Bob", "Cy", "2010")])
+  expect report.gaps.map(gap => gap.deed) == [later, earlier, late]
+}
+
 test "a cycle with no way out is a loop, and leaves no root" {
   cycle = [deed("Ann", "Bob", "1990"), deed("Bob", "Cy", "1995"), deed("Cy", "Ann", "2000")]
   report = search_in([cycle[2], cycle[0], cycle[1], deed("Ann", "Dee", "2010")])
