@@ -5,7 +5,8 @@
 - **Must a preserved interest be older than the root?** The spec says "older interests", but also "exactly when" a notice was recorded in time. Here every timely notice counts, however old its interest is, and even if no root is found.
 - **Are the first and last days within the forty years?** Here both are, since dropping a live claim is the worse mistake. So on its fortieth anniversary a deed can be the root, and a notice still preserves.
 - **What if several deeds convey to one grantor?** Here all are followed, and the root is the latest that any of them leads to. Shares aren't tracked, so an owner who bought two halves gets one root, and the other half's may be older.
-- **Does a deed that was recorded after the next one still link to it?** Here it does, since the spec links deeds by names alone. So a sale and a sale back is a loop, though it doesn't hide the root. The walk never looks behind a deed that's forty years old, even for one that was recorded later.
+- **Does a deed that was recorded after the next one still link to it?** Here it does, since the spec links deeds by names alone. So a sale and a sale back is a loop, though it doesn't hide the root.
+- **Should the walk look behind a deed that's forty years old?** Here it does, back to where the records end, since the spec's root is the latest such deed and a later one may lie behind. With Ann to Bob recorded in 1985 and Bob to Cy in 1980, the root is the 1985 deed. The price is that the lookup is asked about the older deeds too, that they count toward `max_deeds`, and that their loops are reported.
 - **How can the walk always end, if a lookup can invent deeds forever?** Only by a limit, which the spec doesn't give. Here the search fails after `max_deeds` different deeds. That's 100,000 unless the caller sets it.
 
 ## Rules that must always hold
@@ -21,6 +22,6 @@
 - Nothing that was recorded after the search date counts. If the owner's deed was, the search fails.
 - Two deeds, or two notices, are the same only if all their fields are equal, since an index may list one instrument once for each party.
 - Interests are compared exactly as they're spelled. The normalization is only for names.
-- Where there's a choice of chain, each step back takes the latest deed that wasn't recorded after the one it leads to, and only then tries those that were. Of deeds from one day, the one whose id sorts last as text goes first, and then the names decide. Of two possible roots from one day, the first that's met wins. The order of the lookup's answer never matters.
+- Where there's a choice of chain, each step back takes the latest deed that wasn't recorded after the one it leads to, and only then tries those that were. Of deeds from one day, the one whose id sorts last as text goes first, and then the names decide. What lies behind a deed that's forty years old is left until last. Of two possible roots from one day, the first that's met wins. The order of the lookup's answer never matters.
 - Gaps and loops are listed in the order that they were met. Interests are in the order of their first timely notices, by date and then by id.
 - A deed that the lookup offers but that doesn't link is only reported if no other one does, as part of that gap.

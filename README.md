@@ -1,5 +1,5 @@
 # titleroot
-A Stet package that finds a parcel's root of title under a forty-year marketable title statute. Give it the owner's deed, the search date and a lookup into the county's index. It walks back to the latest deed that's at least forty years old, and tells you what it met on the way.
+A Stet package that finds a parcel's root of title under a forty-year marketable title statute. Give it the owner's deed, the search date and a lookup into the county's index. It walks back through the index, finds the latest deed that's at least forty years old, and tells you what it met on the way.
 
 Add it to your project with `stet add PATH_TO_THIS_FOLDER county/titleroot`.
 
@@ -32,7 +32,7 @@ fn main() {
 demo/main.stet has a parcel with a gap and a loop. Run it with `stet run demo/main.stet`.
 
 ## The lookup
-It's given a deed, and returns the deeds that convey to that deed's grantor, and the claim notices against the parcel. It may offer too many deeds, since the search checks each name itself. It's never asked about deeds behind a root, so it has to return notices for the whole parcel, and not just those that cite the deed.
+It's given a deed, and returns the deeds that convey to that deed's grantor, and the claim notices against the parcel. It may offer too many deeds, since the search checks each name itself. It's asked about the deeds behind the root too, since one of those may have been recorded later. Where the county's records end, it should return no deeds. It has to return notices for the whole parcel, and not just those that cite the deed.
 
 It may read files or call a `readonly` port, but the compiler refuses one that writes. If it fails, the search fails in the same way. The search also fails with a `SearchError` if the owner's deed is from after the search date, or if it meets more than `max_deeds` different deeds (100,000 unless you pass another number).
 
@@ -50,7 +50,7 @@ There can be gaps and loops beside a root. NOTES.md says how the edge cases were
 ## What's proved
 These hold for a lookup that may answer anything or fail, and for a normalization by any table of names.
 - A root that's returned was recorded at least forty years before the search date.
-- Its chain runs from the root to the owner's deed, each grantee matches the next grantor, and no other deed in it is forty years old.
+- Its chain runs from the root to the owner's deed, each grantee matches the next grantor, and any other deed in it that's forty years old is older than the root.
 - If the walk reached any deed that's forty years old, the root that's picked is the latest of them. That it reaches all that it should is only tested.
 - Of the notices that were collected, an interest is listed exactly when one for it is from the forty years. Collecting them from the lookups, and which ones are shown with each interest, are only tested.
 - The search ends, as long as each lookup does.

@@ -46,7 +46,7 @@ fn as_notice(row: Row) -> Notice {
 fn is_old(deed: Deed) -> Bool { deed.recorded <= Date { year: 1987, month: 1, day: 7 } }
 
 fn leads_back(from: Deed, to: Deed) -> Bool {
-  not is_old(from) and to.recorded <= today() and to.grantee.equals_no_case_ascii(from.grantor)
+  to.recorded <= today() and to.grantee.equals_no_case_ascii(from.grantor)
 }
 
 // The deeds that are one or more steps back from this one.
@@ -78,14 +78,22 @@ fn extend_back(chain: [Deed], index: [Deed], edit met: List<List<Deed>>) {
     var longer: List<Deed> = [source]
     longer.extend(chain)
     met.push(longer)
-    extend_back(longer, index, edit met)
+    if not is_old(source) { extend_back(longer, index, edit met) }
   }
 }
 
 // The chain to the owner from each deed that's reached, in the order that they're met.
 fn chains_to(owner: Deed, index: [Deed]) -> List<List<Deed>> {
   var met: List<List<Deed>> = [[owner]]
-  extend_back([owner], index, edit met)
+  if not is_old(owner) { extend_back([owner], index, edit met) }
+
+  // Then it's the turn of each old deed, including those that are met on the way.
+  var at = 0
+  while at < met.size {
+    if is_old(met[at][0]) { extend_back(met[at], index, edit met) }
+    at += 1
+  }
+
   met
 }
 

@@ -50,11 +50,12 @@ pub fn search<E>(
     period.is_forty_years_old(root.recorded, search_date) and result.chain.last() == owner_deed
   }
 
-  // The chain is unbroken, and nothing in it after the root is old enough to be one.
+  // The chain is unbroken, and any other deed in it that's forty years old is older than the root.
   claim if succeeds {
     every i in 1..result.chain.size {
       normalize(result.chain[i - 1].grantee) == normalize(result.chain[i].grantor)
-        and not period.is_forty_years_old(result.chain[i].recorded, search_date)
+        and (not period.is_forty_years_old(result.chain[i].recorded, search_date)
+          or result.chain[i].recorded < result.chain[0].recorded)
     }
   }
 

@@ -44,6 +44,36 @@ test "of two branches, the one with the later root wins" {
   expect search_in(deeds).chain == [root, owner]
 }
 
+test "a deed that was recorded after the next one is the root, if it's the latest" {
+  deeds = [deed("Ann", "Bob", "1985"), deed("Bob", "Cy", "1980"), deed("Cy", "Dee", "2010")]
+  report = search_in(deeds)
+  expect report.root == deeds[0] and report.chain == deeds
+}
+
+test "the latest root is found however far behind an older one it lies" {
+  deeds = [
+    deed("Ann", "Bob", "1987-01-07"),
+    deed("Bob", "Cy", each("1950", "1995")),
+    deed("Cy", "Dee", "1980"),
+    deed("Dee", "Eve", each("1981", "2010")),
+  ]
+
+  expect search_in(deeds).chain == deeds
+}
+
+test "a deed behind the root doesn't replace it unless it's later, and forty years old" {
+  behind = deed("Ann", "Bob", each("1979", "1980", "1987-01-08"))
+  deeds = [behind, deed("Bob", "Cy", "1980"), deed("Cy", "Dee", "2010")]
+  expect search_in(deeds).chain == deeds[1..]
+}
+
+test "a chain doesn't pass through an old deed if there's another way" {
+  root = deed("Ann", "Bob", "1985")
+  owner = deed("Bob", "Cy", "2010")
+  deeds = [root, deed("Bob", "Yan", "1960"), deed("Yan", "Bob", "2005"), owner]
+  expect search_in(deeds).chain == [root, owner]
+}
+
 test "of two roots from one day, the first that's met wins" {
   root = deed("Ann", "Yan", "1980")
   between = deed("Yan", "Bob", "2005")
@@ -128,6 +158,12 @@ test "the search ends even if the lookup never runs out of new deeds" {
   expect search(owner, today(), invent_a_deed, ignore_case, max_deeds: 50) fails :too_many_deeds(50)
   expect "{SearchError.too_many_deeds(50)}"
     == "the index led to more than 50 deeds, which is max_deeds"
+}
+
+test "no root is given if the deeds behind it can't all be seen" {
+  owner = deed("Bob", "Bob", "1970")
+  expect search(owner, today(), invent_a_deed, ignore_case, max_deeds: 50) fails :too_many_deeds(50)
+  expect search(owner, today(), from => offline_at("Ann", from), ignore_case) fails Offline {}
 }
 
 test "a search may reach exactly max_deeds" {

@@ -36,9 +36,12 @@ pub data Walk {
   notices: Set<Notice> = Set(),
 }
 
-// Visits every deed that an unbroken chain leads back to, without going behind one that's forty
-// years old. It goes depth first, so that a chain takes in a sale and a sale back, where the
-// shortest one would skip them.
+// Visits every deed that an unbroken chain leads back to. It goes depth first, so that a chain
+// takes in a sale and a sale back, where the shortest one would skip them.
+//
+// It goes behind a deed that's forty years old too, since one that was recorded later may lie
+// there. But it leaves that until last, so that a chain doesn't pass through an old deed
+// needlessly.
 pub fn walk_back<E>(
   owner_deed: Deed,
   search_date: Date,
@@ -49,43 +52,38 @@ pub fn walk_back<E>(
   claim terminates
   claim if succeeds { points_backward(result.visits) }
   claim if succeeds {
-    every visit in result.visits {
-      is_linked(visit, result.visits, owner_deed, search_date, normalize)
-    }
+    every visit in result.visits { is_linked(visit, result.visits, owner_deed, normalize) }
   }
 
   if owner_deed.recorded > search_date { fail SearchError.deed_after_search_date }
 
   var walk = Walk {}, positions = Map<Deed, Int>()
-  var pending: List<Visit> = [Visit { deed: owner_deed, next: none }]
-  while pending.pop() is some(visit) {
+  var pending = Deque.of([Visit { deed: owner_deed, next: none }])
+  while pending.pop_back() is some(visit) {
     decreases (max_deeds - walk.visits.size, pending.size)
     invariant walk.visits.size <= max_deeds
     invariant every _, each in positions { each < walk.visits.size }
     invariant points_backward(walk.visits)
-    invariant every each in walk.visits {
-      is_linked(each, walk.visits, owner_deed, search_date, normalize)
-    }
+    invariant every each in walk.visits { is_linked(each, walk.visits, owner_deed, normalize) }
 
-    invariant every each in pending {
-      is_linked(each, walk.visits, owner_deed, search_date, normalize)
-    }
+    invariant every each in pending { is_linked(each, walk.visits, owner_deed, normalize) }
 
     position = positions.get_or_insert(visit.deed, walk.visits.size)
     if visit.next is some(next) { walk.links.push((next, position)) }
     if position < walk.visits.size { continue }
     if position >= max_deeds { fail SearchError.too_many_deeds(max_deeds) }
 
-    // Even a root is looked up, since it may be the only deed that brings the notices.
     entries = lookup(visit.deed)
     walk.notices.extend(entries.notices)
-    if not period.is_forty_years_old(visit.deed.recorded, search_date) {
-      sources = sources_of(visit.deed, entries.deeds, search_date, normalize)
+    sources = sources_of(visit.deed, entries.deeds, search_date, normalize)
+    if period.is_forty_years_old(visit.deed.recorded, search_date) {
+      for source in reverse sources { pending.push_front(Visit { deed: source, next: position }) }
+    } else {
       if sources.is_empty() {
         walk.gaps.push(Gap { deed: visit.deed, unmatched: oldest_first(entries.deeds) })
       }
 
-      pending.append(sources.map(source => Visit { deed: source, next: position }))
+      for source in sources { pending.push_back(Visit { deed: source, next: position }) }
     }
 
     walk.visits.push(visit)
@@ -195,17 +193,13 @@ pub spec fn points_backward(visits: [Visit]) -> Bool {
   }
 }
 
-// Whether a visit is the owner's deed, or conveys to the grantor of the visit that it came from,
-// which is too recent to be a root.
+// Whether a visit is the owner's deed, or conveys to the grantor of the visit that it came from.
 pub spec fn is_linked(
   visit: Visit,
   visits: [Visit],
   owner_deed: Deed,
-  search_date: Date,
   normalize: pure fn(Str) -> Text,
 ) -> Bool {
   next = visit.next else return visit.deed == owner_deed
-  0 <= next < visits.size
-    and normalize(visit.deed.grantee) == normalize(visits[next].deed.grantor)
-    and not period.is_forty_years_old(visits[next].deed.recorded, search_date)
+  0 <= next < visits.size and normalize(visit.deed.grantee) == normalize(visits[next].deed.grantor)
 }

@@ -1,10 +1,17 @@
 import ./samples { deed, ignore_case, search_in, today }
 import ./titleroot { search }
 
-test "a clean chain has no gaps or loops, whatever lies behind its root" {
-  deeds = [deed("Bob", "Ann", "1940"), deed("Ann", "Bob", "1970"), deed("Bob", "Cy", "2010")]
+test "a clean chain has no gaps or loops, though the records end behind its root" {
+  deeds = [deed("Xia", "Ann", "1940"), deed("Ann", "Bob", "1970"), deed("Bob", "Cy", "2010")]
   report = search_in(deeds)
   expect report.gaps.is_empty() and report.loops.is_empty()
+}
+
+test "a loop behind the root is reported too" {
+  deeds = [deed("Bob", "Ann", "1940"), deed("Ann", "Bob", "1970"), deed("Bob", "Cy", "2010")]
+  report = search_in(deeds)
+  expect report.chain == deeds[1..] and report.gaps.is_empty()
+  expect report.loops == [Loop { deeds: deeds[..2] }]
 }
 
 test "a gap names the deed where the trail stopped" {

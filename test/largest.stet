@@ -30,7 +30,11 @@ fn check(holds: Bool, what: Str) {
 }
 
 fn main() {
-  long = search(n => [deed(n, n + 1, if n == limit - 1 { long_ago } else { lately })])
+  long = search(n => {
+    if n == limit { return [] }
+    [deed(n, n + 1, if n == limit - 1 { long_ago } else { lately })]
+  })
+
   check(long.chain.size == limit and long.preserved.size == limit, "one long chain")
 
   ring = search(n => [deed(n, (n + 1) % limit)])
