@@ -15,9 +15,15 @@ SearchError is Shown {
   }
 }
 
-// A deed that the walk reached. `next` is the position of the visit that it came from, which is one
-// step nearer to the owner. Only the owner's deed has none.
-pub data Visit { deed: Deed, next: Int? }
+// A deed to visit. `next` is the position of the visit that led to it, which is one step nearer to
+// the owner. Only the owner's deed has none.
+data Step { deed: Deed, next: Int? }
+
+// A step that was taken. `list` is the position of the deed's sources in `Walk.source_lists`.
+pub data Visit { deed: Deed, next: Int?, list: Int }
+
+// A range of one visit's sources that the walk has yet to try, from the last to the first.
+data Untried { position: Int, start: Int, end: Int }
 
 // A deed that's too recent to be the root, and whose grantor has no deed on record. `unmatched` is
 // whatever the lookup offered instead, oldest first: deeds to another name, or from after the
@@ -30,8 +36,12 @@ pub data Loop { deeds: List<Deed> }
 
 pub data Walk {
   visits: List<Visit> = [],
-  // The positions of each two visits where the first leads back to the second.
-  links: List<(Int, Int)> = [],
+  // Each deed that's been found, with the position of its visit once it has one. A deed's number is
+  // its place in this map.
+  deeds: Map<Deed, Int?> = Map(),
+  // Lists of deeds' numbers. All the deeds from one grantor have the same sources, so each list is
+  // kept once. A list for each deed would take memory in the square of their number.
+  source_lists: Map<List<Int>, ()> = Map(),
   gaps: List<Gap> = [],
   notices: Set<Notice> = Set(),
 }
@@ -57,43 +67,41 @@ pub fn walk_back<E>(
 
   if owner_deed.recorded > search_date { fail SearchError.deed_after_search_date }
 
-  var walk = Walk {}, positions = Map<Deed, Int>()
-  var pending = Deque.of([Visit { deed: owner_deed, next: none }])
-  while pending.pop_back() is some(visit) {
-    decreases (max_deeds - walk.visits.size, pending.size)
-    invariant walk.visits.size <= max_deeds
-    invariant every _, each in positions { each < walk.visits.size }
-    invariant points_backward(walk.visits)
-    invariant every each in walk.visits { is_linked(each, walk.visits, owner_deed, normalize) }
+  var walk = Walk {}, pending = Deque<Untried>()
+  var upcoming: Step? = Step { deed: owner_deed, next: none }
+  while upcoming is some(step) {
+    decreases max_deeds - walk.visits.size
 
-    invariant every each in pending { is_linked(each, walk.visits, owner_deed, normalize) }
-
-    position = positions.get_or_insert(visit.deed, walk.visits.size)
-    if visit.next is some(next) { walk.links.push((next, position)) }
-    if position < walk.visits.size { continue }
-    if position >= max_deeds { fail SearchError.too_many_deeds(max_deeds) }
-
-    entries = lookup(visit.deed)
-    walk.notices.extend(entries.notices)
-    sources = sources_of(visit.deed, entries.deeds, search_date, normalize)
-    if period.is_forty_years_old(visit.deed.recorded, search_date) {
-      for source in reverse sources { pending.push_front(Visit { deed: source, next: position }) }
-    } else {
-      if sources.is_empty() {
-        walk.gaps.push(Gap { deed: visit.deed, unmatched: oldest_first(entries.deeds) })
-      }
-
-      for source in sources { pending.push_back(Visit { deed: source, next: position }) }
-    }
-
-    walk.visits.push(visit)
+    if walk.visits.size >= max_deeds { fail SearchError.too_many_deeds(max_deeds) }
+    walk.add(step, lookup(step.deed), search_date, normalize)
+    walk.put_off_sources(walk.visits.size - 1, search_date, edit pending)
+    upcoming = walk.next_step(edit pending)
   }
 
   walk
 }
 
-// Returns the offered deeds that can come just before this one in a chain. The likeliest is last,
-// and that's the latest one that was already on record.
+// Visits a deed, given what the lookup said of it.
+fn Walk.add(
+  edit self,
+  step: Step,
+  entries: Entries,
+  search_date: Date,
+  normalize: pure fn(Str) -> Text,
+) {
+  sources = sources_of(step.deed, entries.deeds, search_date, normalize)
+  if sources.is_empty() and not period.is_forty_years_old(step.deed.recorded, search_date) {
+    @gaps.push(Gap { deed: step.deed, unmatched: oldest_first(entries.deeds) })
+  }
+
+  @notices.extend(entries.notices)
+  @deeds[step.deed] = @visits.size
+  numbers = sources.map(source => @deeds.position_or_insert(source, none))
+  list = @source_lists.position_or_insert(numbers, ())
+  @visits.push(Visit { deed: step.deed, next: step.next, list })
+}
+
+// Returns the offered deeds that can come just before this one in a chain, oldest first.
 fn sources_of(
   deed: Deed,
   offered: [Deed],
@@ -103,9 +111,44 @@ fn sources_of(
   claim every source in result { normalize(source.grantee) == normalize(deed.grantor) }
 
   grantor = normalize(deed.grantor)
-  offered
-    .filter(source => source.recorded <= search_date and normalize(source.grantee) == grantor)
-    .sorted_by(source => (source.recorded <= deed.recorded, source.order()))
+  oldest_first(
+    offered.filter(
+      source => source.recorded <= search_date and normalize(source.grantee) == grantor
+    )
+  )
+}
+
+fn Walk.sources(self, position: Int) -> [Int] { @source_lists.key_at(@visits[position].list) }
+
+// Adds a visit's sources to `pending`, which is tried from the back. The likeliest source is the
+// latest one that was already on record.
+fn Walk.put_off_sources(self, position: Int, search_date: Date, edit pending: Deque<Untried>) {
+  recorded = @visits[position].deed.recorded
+  sources = @sources(position)
+  on_time_count = sources.partition_point(source => @deeds.key_at(source).recorded <= recorded)
+  on_time = Untried { position, start: 0, end: on_time_count }
+  late = Untried { position, start: on_time_count, end: sources.size }
+  if period.is_forty_years_old(recorded, search_date) {
+    pending.push_front(on_time)
+    pending.push_front(late)
+  } else {
+    pending.push_back(late)
+    pending.push_back(on_time)
+  }
+}
+
+// Takes sources from the back of `pending`, until it finds one that hasn't been visited.
+fn Walk.next_step(self, edit pending: Deque<Untried>) -> Step? {
+  while pending.pop_back() is some(untried) {
+    for at in reverse untried.start..untried.end {
+      source = @sources(untried.position)[at]
+      if @deeds.value_at(source) is not none { continue }
+      pending.push_back(Untried { ..untried, end: at })
+      return Step { deed: @deeds.key_at(source), next: untried.position }
+    }
+  }
+
+  none
 }
 
 // Returns the chain from the latest deed that's forty years old to the owner's deed. It's empty if
@@ -169,15 +212,31 @@ fn Walk.root_position(self, search_date: Date) -> Int? {
 
 // Loops that share a deed are reported as one, since a few deeds can form a vast number of cycles.
 pub fn Walk.loops(self) -> List<Loop> {
-  leads_to = graph.Graph.from_edges(@visits.size, @links) else panic("links are between visits")
+  leads_to = graph.Graph.from_edges(@visits.size + @source_lists.size, @links())
+    else panic("links are between visits and lists")
+
+  cycles = leads_to.cycles()
   var groups = Map<Int, List<Deed>>()
-  for position, group in leads_to.cycles() {
-    if group is some(number) {
-      groups.get_or_insert(number, []).push(@visits[position].deed)
-    }
+  for position, visit in @visits {
+    if cycles[position] is some(number) { groups.get_or_insert(number, []).push(visit.deed) }
   }
 
   groups.map((_, deeds) => Loop { deeds: oldest_first(deeds) })
+}
+
+// The edges of a graph whose nodes are the visits, and then the lists of sources. A visit leads to
+// its list, and a list to its deeds' visits, so a list's edges are there once however it's shared.
+fn Walk.links(self) -> List<(Int, Int)> {
+  var links = List<(Int, Int)>()
+  for position, visit in @visits { links.push((position, @visits.size + visit.list)) }
+  for list in 0..@source_lists.size {
+    for source in @source_lists.key_at(list) {
+      position = @deeds.value_at(source) else panic("every source is visited")
+      links.push((@visits.size + list, position))
+    }
+  }
+
+  links
 }
 
 fn oldest_first(deeds: [Deed]) -> List<Deed> {

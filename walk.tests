@@ -70,6 +70,12 @@ test "separate loops are reported separately, and don't hide the root" {
   expect report.loops == [Loop { deeds: [deeds[4]] }, Loop { deeds: [deeds[1], deeds[2]] }]
 }
 
+test "a dense loop's links are kept once, and not once for each deed" {
+  deeds = List.filled_by(50, i => deed("Ann", "Ann", "{1970 + i}"))
+  walk = walk_back(deeds[49], today(), _ => Entries { deeds, notices: [] }, ignore_case, 50)
+  expect walk.source_lists.size == 1 and walk.links().size == 100
+}
+
 test "two branches that meet again aren't a loop" {
   report = search_in([
     deed("Ann", "Bob", "1970"),

@@ -1,8 +1,10 @@
-// Searches indexes as large as the default limit allows, in the shapes that would cost the most.
+// Searches sparse indexes as large as the default limit allows, and dense ones of 3,000 deeds. A
+// dense one's lookups return the square of its size in all, so at the limit it would take an hour.
 import time { Date }
 import titleroot { Deed, Entries, Notice, Report }
 
 const limit = 100_000
+const dense_size = 3000
 const today = Date { year: 2027, month: 1, day: 7 }
 const lately = Date { year: 2010, month: 1, day: 1 }
 const long_ago = Date { year: 1970, month: 1, day: 1 }
@@ -43,9 +45,20 @@ fn main() {
   wide = search(n => if n == 1 { List.filled_by(limit - 1, i => deed(1, i + 2)) } else { [] })
   check(wide.gaps.size == limit - 1, "many gaps")
 
-  // Each of these deeds leads back to all 1,000 of them.
-  knot = search(_ => List.filled_by(1000, i => Deed { ..deed(1, 1), id: "{i}" }))
-  check(knot.loops.map(each => each.deeds.size) == [1000], "one dense loop")
+  // Each of these deeds leads back to all of them.
+  dense = List.filled_by(dense_size, i => Deed { ..deed(1, 1), id: "{i}" })
+  knot = search(_ => dense)
+  check(knot.loops.map(each => each.deeds.size) == [dense_size], "one dense loop")
+
+  // Each deed is offered only the ones before it, so no two can share a list of sources.
+  ladder = titleroot.search(
+    dense[dense_size - 1],
+    today,
+    from => Entries { deeds: dense[..from.id.to_int() else panic("ids are numbers")], notices: [] },
+    name => name,
+  )
+
+  check(ladder.loops.is_empty() and ladder.gaps.size == 1, "a different answer for each deed")
 
   _ = search(n => [deed(n, n + 1)]) catch e {
     check(e == :too_many_deeds(limit), "an endless index")
