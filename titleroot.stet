@@ -7,6 +7,7 @@ must only panic explicitly
 
 import time { Date }
 import ./interests
+import ./lookups { ask, can_precede, is_in_index, is_unbroken, was_asked_about, was_offered }
 import ./period
 import ./records
 import ./walk { walk_back }
@@ -50,12 +51,43 @@ pub fn search<E>(
     period.is_forty_years_old(root.recorded, search_date) and result.chain.last() == owner_deed
   }
 
-  // The chain is unbroken, and any other deed in it that's forty years old is older than the root.
+  // Each deed in the chain came from the lookup, was on record, and conveys to the next grantor.
   claim if succeeds {
     every i in 1..result.chain.size {
-      normalize(result.chain[i - 1].grantee) == normalize(result.chain[i].grantor)
-        and (not period.is_forty_years_old(result.chain[i].recorded, search_date)
-          or result.chain[i].recorded < result.chain[0].recorded)
+      was_offered(result.chain[i - 1], result.chain[i])
+        and can_precede(result.chain[i - 1], result.chain[i], search_date, normalize)
+    }
+  }
+
+  // Any other deed in the chain that's forty years old is older than the root.
+  claim if succeeds {
+    every i in 1..result.chain.size {
+      if period.is_forty_years_old(result.chain[i].recorded, search_date) {
+        result.chain[i].recorded < result.chain[0].recorded
+      }
+    }
+  }
+
+  // The walk reaches the owner's deed, and each deed that can come just before one that it reaches.
+  claim if succeeds { was_asked_about(owner_deed) }
+  claim if succeeds {
+    every ask(deed, _) returned entries {
+      every source in entries.deeds {
+        if can_precede(source, deed, search_date, normalize) { was_asked_about(source) }
+      }
+    }
+  }
+
+  // If any unbroken chain leads back to a deed that's forty years old, there's a root, and it's no
+  // earlier than that deed.
+  claim if succeeds {
+    every other: List<Deed> {
+      if other.last() == owner_deed
+          and is_in_index(other)
+          and is_unbroken(other, search_date, normalize)
+          and period.is_forty_years_old(other[0].recorded, search_date) {
+        result.root is some(root) and other[0].recorded <= root.recorded
+      }
     }
   }
 

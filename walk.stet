@@ -1,8 +1,16 @@
 // Walks back through the index from the owner's deed, and keeps what it meets.
+
+part proofs/walk
+
 import graph
 import time { Date }
+import ./lookups { ask, can_precede, is_in_index, is_unbroken }
 import ./period
 import ./records { Deed, Entries, Notice }
+import ./visits {
+  Visit, are_sources, are_the_lookups, chain_is_visited, follows_sources, has_its_sources,
+  has_visit, is_complete, is_tree,
+}
 
 pub type SearchError = deed_after_search_date | too_many_deeds(Int)
 
@@ -15,12 +23,8 @@ SearchError is Shown {
   }
 }
 
-// A deed to visit. `next` is the position of the visit that led to it, which is one step nearer to
-// the owner. Only the owner's deed has none.
-data Step { deed: Deed, next: Int? }
-
-// A step that was taken. `list` is the position of the deed's sources in `Walk.source_lists`.
-pub data Visit { deed: Deed, next: Int?, list: Int }
+// The number of a deed to visit, and the position of the visit that leads to it.
+data Step { number: Size, next: Int? }
 
 // A range of one visit's sources that the walk has yet to try, from the last to the first.
 data Untried { position: Int, start: Int, end: Int }
@@ -34,17 +38,20 @@ pub data Gap { deed: Deed, unmatched: List<Deed> }
 // a loop alone.
 pub data Loop { deeds: List<Deed> }
 
-pub data Walk {
-  visits: List<Visit> = [],
+pub type Walk {
+  pub readonly visits: List<Visit> = [],
   // Each deed that's been found, with the position of its visit once it has one. A deed's number is
   // its place in this map.
-  deeds: Map<Deed, Int?> = Map(),
+  deeds: Map<Deed, Int?>,
   // Lists of deeds' numbers. All the deeds from one grantor have the same sources, so each list is
   // kept once. A list for each deed would take memory in the square of their number.
   source_lists: Map<List<Int>, ()> = Map(),
-  gaps: List<Gap> = [],
-  notices: Set<Notice> = Set(),
+  pub readonly gaps: List<Gap> = [],
+  pub readonly notices: Set<Notice> = Set(),
 }
+  claim is_tree(@visits)
+  claim numbers_agree(@visits, @deeds)
+  claim lists_agree(@visits, @deeds, @source_lists)
 
 // Visits every deed that an unbroken chain leads back to. It goes depth first, so that a chain
 // takes in a sale and a sale back, where the shortest one would skip them.
@@ -60,45 +67,140 @@ pub fn walk_back<E>(
   max_deeds: Size,
 ) -> Walk fails E | SearchError {
   claim terminates
-  claim if succeeds { points_backward(result.visits) }
   claim if succeeds {
-    every visit in result.visits { is_linked(visit, result.visits, owner_deed, normalize) }
+    result.visits.size > 0 and result.visits[0].deed == owner_deed
+  }
+
+  claim if succeeds { is_complete(result.visits) }
+  claim if succeeds { are_the_lookups(result.visits) }
+  claim if succeeds {
+    every visit in result.visits { has_its_sources(visit, search_date, normalize) }
+  }
+
+  // Each deed that can come just before one that was asked about has a visit.
+  claim if succeeds {
+    every ask(deed, _) returned entries {
+      every source in entries.deeds {
+        if can_precede(source, deed, search_date, normalize) { has_visit(result.visits, source) }
+      }
+    }
+  }
+
+  // So has the first deed of every unbroken chain.
+  claim if succeeds {
+    every chain: List<Deed> {
+      if chain.last() == owner_deed
+          and is_in_index(chain)
+          and is_unbroken(chain, search_date, normalize) {
+        has_visit(result.visits, chain[0])
+      }
+    }
   }
 
   if owner_deed.recorded > search_date { fail SearchError.deed_after_search_date }
 
-  var walk = Walk {}, pending = Deque<Untried>()
-  var upcoming: Step? = Step { deed: owner_deed, next: none }
+  var deeds = Map<Deed, Int?>()
+  deeds[owner_deed] = none
+  var walk = Walk { deeds }, pending = Deque<Untried>()
+  var upcoming: Step? = Step { number: 0, next: none }
   while upcoming is some(step) {
     decreases max_deeds - walk.visits.size
+    invariant walk.is_on_course(pending.items(), upcoming)
+    invariant walk.deeds.size > 0 and walk.deeds.key_at(0) == owner_deed
+    invariant if walk.visits.size == 0 {
+      upcoming == Step { number: 0, next: none }
+    } else {
+      walk.visits[0].deed == owner_deed
+    }
+
+    invariant are_the_lookups(walk.visits)
+    invariant every visit in walk.visits { has_its_sources(visit, search_date, normalize) }
 
     if walk.visits.size >= max_deeds { fail SearchError.too_many_deeds(max_deeds) }
-    walk.add(step, lookup(step.deed), search_date, normalize)
-    walk.put_off_sources(walk.visits.size - 1, search_date, edit pending)
-    upcoming = walk.next_step(edit pending)
+    deed = walk.deed_at(step)
+    entries = ask(deed, lookup)
+    sources = sources_of(deed, entries.deeds, search_date, normalize)
+    upcoming = walk.advance(step, entries, sources, search_date, edit pending)
+  }
+
+  prove every chain: List<Deed> {
+    if chain.last() == owner_deed
+        and is_in_index(chain)
+        and is_unbroken(chain, search_date, normalize) {
+      has_visit(walk.visits, chain[0])
+    }
+  } by {
+    prove follows_sources(walk.visits, chain)
+    chain_is_visited(walk.visits, chain, 0)
   }
 
   walk
 }
 
-// Visits a deed, given what the lookup said of it.
-fn Walk.add(
+fn Walk.deed_at(self, step: Step) -> read Deed {
+  proved require step.number < @deeds.size
+
+  @deeds.key_at(step.number)
+}
+
+// Takes one step, and returns the one to take after it.
+fn Walk.advance(
   edit self,
   step: Step,
   entries: Entries,
+  sources: [Deed],
   search_date: Date,
-  normalize: pure fn(Str) -> Text,
-) {
-  sources = sources_of(step.deed, entries.deeds, search_date, normalize)
-  if sources.is_empty() and not period.is_forty_years_old(step.deed.recorded, search_date) {
-    @gaps.push(Gap { deed: step.deed, unmatched: oldest_first(entries.deeds) })
+  edit pending: Deque<Untried>,
+) -> Step? {
+  proved require @is_on_course(pending.items(), step)
+  claim terminates
+  claim @is_on_course(pending.items(), result)
+  claim @has_added(old self, step, entries, sources)
+
+  @add(step, entries, sources, search_date)
+  @put_off_sources(@visits.size - 1, search_date, edit pending)
+  @next_step(edit pending)
+}
+
+// Visits a deed, given what the lookup said of it.
+fn Walk.add(edit self, step: Step, entries: Entries, sources: [Deed], search_date: Date) {
+  proved require @can_take(step)
+  claim terminates
+  claim @has_added(old self, step, entries, sources)
+
+  deed = copy @deed_at(step)
+  if sources.is_empty() and not period.is_forty_years_old(deed.recorded, search_date) {
+    @gaps.push(Gap { deed, unmatched: oldest_first(entries.deeds) })
   }
 
   @notices.extend(entries.notices)
-  @deeds[step.deed] = @visits.size
-  numbers = sources.map(source => @deeds.position_or_insert(source, none))
-  list = @source_lists.position_or_insert(numbers, ())
-  @visits.push(Visit { deed: step.deed, next: step.next, list })
+  list = @source_lists.position_or_insert(number_all(sources, edit @deeds), ())
+  @deeds.value_at(step.number) = @visits.size
+  @visits.push(Visit {
+    deed,
+    number: step.number,
+    next: step.next,
+    list,
+    entries: proof_only(entries),
+    sources: proof_only(sources),
+  })
+}
+
+// Returns the sources' numbers, giving one to each that's new.
+fn number_all(sources: [Deed], edit deeds: Map<Deed, Int?>) -> List<Int> {
+  claim terminates
+  claim are_numbers_of(result, sources, deeds)
+  claim only_adds_deeds(old deeds, deeds)
+
+  var numbers = List<Int>()
+  for at, source in sources {
+    invariant are_numbers_of(numbers, sources[..at], deeds)
+    invariant only_adds_deeds(old deeds, deeds)
+
+    numbers.push(deeds.position_or_insert(source, none))
+  }
+
+  numbers
 }
 
 // Returns the offered deeds that can come just before this one in a chain, oldest first.
@@ -108,7 +210,7 @@ fn sources_of(
   search_date: Date,
   normalize: pure fn(Str) -> Text,
 ) -> List<Deed> {
-  claim every source in result { normalize(source.grantee) == normalize(deed.grantor) }
+  claim are_sources(result, deed, offered, search_date, normalize)
 
   grantor = normalize(deed.grantor)
   oldest_first(
@@ -118,13 +220,16 @@ fn sources_of(
   )
 }
 
-fn Walk.sources(self, position: Int) -> [Int] { @source_lists.key_at(@visits[position].list) }
-
 // Adds a visit's sources to `pending`, which is tried from the back. The likeliest source is the
 // latest one that was already on record.
 fn Walk.put_off_sources(self, position: Int, search_date: Date, edit pending: Deque<Untried>) {
+  proved require 0 <= position < @visits.size and are_in_range(pending.items(), @visits)
+  claim are_in_range(pending.items(), @visits)
+  claim every untried in old pending.items() { pending.items().has(untried) }
+  claim every at in 0..@visits[position].sources.size { is_pending(pending.items(), position, at) }
+
   recorded = @visits[position].deed.recorded
-  sources = @sources(position)
+  sources = @source_lists.key_at(@visits[position].list)
   on_time_count = sources.partition_point(source => @deeds.key_at(source).recorded <= recorded)
   on_time = Untried { position, start: 0, end: on_time_count }
   late = Untried { position, start: on_time_count, end: sources.size }
@@ -137,14 +242,27 @@ fn Walk.put_off_sources(self, position: Int, search_date: Date, edit pending: De
   }
 }
 
-// Takes sources from the back of `pending`, until it finds one that hasn't been visited.
+// Drops sources from the back of `pending`, until it comes to one that hasn't been visited.
 fn Walk.next_step(self, edit pending: Deque<Untried>) -> Step? {
+  proved require are_in_range(pending.items(), @visits)
+  proved require forgets_nothing(@visits, pending.items())
+  claim terminates
+  claim @is_on_course(pending.items(), result)
+
   while pending.pop_back() is some(untried) {
+    decreases pending.size
+    invariant are_in_range(pending.items(), @visits)
+    invariant forgets_nothing(@visits, pending.items())
+
+    sources = @source_lists.key_at(@visits[untried.position].list)
     for at in reverse untried.start..untried.end {
-      source = @sources(untried.position)[at]
-      if @deeds.value_at(source) is not none { continue }
-      pending.push_back(Untried { ..untried, end: at })
-      return Step { deed: @deeds.key_at(source), next: untried.position }
+      invariant every done in at..untried.end {
+        has_visit(@visits, @visits[untried.position].sources[done])
+      }
+
+      if @deeds.value_at(sources[at]) is not none { continue }
+      pending.push_back(Untried { ..untried, end: at + 1 })
+      return Step { number: sources[at], next: untried.position }
     }
   }
 
@@ -154,12 +272,24 @@ fn Walk.next_step(self, edit pending: Deque<Untried>) -> Step? {
 // Returns the chain from the latest deed that's forty years old to the owner's deed. It's empty if
 // the walk reached no such deed.
 pub fn Walk.chain_from_root(self, search_date: Date) -> List<Deed> {
-  proved require points_backward(@visits)
-
   // No deed that could be the root is passed over for an earlier one, or for none.
   claim every visit in @visits {
     if period.is_forty_years_old(visit.deed.recorded, search_date) {
       result.first() is some(root) and visit.deed.recorded <= root.recorded
+    }
+  }
+
+  claim if result.first() is some(root) {
+    period.is_forty_years_old(root.recorded, search_date) and result.last() == @visits[0].deed
+  }
+
+  claim every i in 1..result.size {
+    any visit in @visits { visit.deed == result[i] and visit.sources.has(result[i - 1]) }
+  }
+
+  claim every i in 1..result.size {
+    if period.is_forty_years_old(result[i].recorded, search_date) {
+      result[i].recorded < result[0].recorded
     }
   }
 
@@ -170,10 +300,10 @@ pub fn Walk.chain_from_root(self, search_date: Date) -> List<Deed> {
 // Returns the positions of the visits from this one to the owner's.
 fn Walk.path_to_owner(self, start: Int) -> List<Int> {
   proved require 0 <= start < @visits.size
-  proved require points_backward(@visits)
   claim terminates
   claim result.size > 0 and result[0] == start
   claim every position in result { 0 <= position < @visits.size }
+  claim every i in 1..result.size { result[i] < start }
   claim every i in 1..result.size { @visits[result[i - 1]].next == result[i] }
   claim @visits[result[result.size - 1]].next is none
 
@@ -200,6 +330,15 @@ fn Walk.root_position(self, search_date: Date) -> Int? {
     }
   }
 
+  // Of two from one day, the first that was met wins.
+  claim if result is some(root) {
+    every visit in @visits[..root] {
+      if period.is_forty_years_old(visit.deed.recorded, search_date) {
+        visit.deed.recorded < @visits[root].deed.recorded
+      }
+    }
+  }
+
   var root: Int? = none
   for position, visit in @visits {
     if not period.is_forty_years_old(visit.deed.recorded, search_date) { continue }
@@ -212,53 +351,35 @@ fn Walk.root_position(self, search_date: Date) -> Int? {
 
 // Loops that share a deed are reported as one, since a few deeds can form a vast number of cycles.
 pub fn Walk.loops(self) -> List<Loop> {
-  leads_to = graph.Graph.from_edges(@visits.size + @source_lists.size, @links())
-    else panic("links are between visits and lists")
+  leads_to = graph.Graph.from_edges(@deeds.size + @source_lists.size, @links())
+    else panic("links are between deeds and lists")
 
   cycles = leads_to.cycles()
   var groups = Map<Int, List<Deed>>()
-  for position, visit in @visits {
-    if cycles[position] is some(number) { groups.get_or_insert(number, []).push(visit.deed) }
+  for visit in @visits {
+    if cycles[visit.number] is some(number) { groups.get_or_insert(number, []).push(visit.deed) }
   }
 
   groups.map((_, deeds) => Loop { deeds: oldest_first(deeds) })
 }
 
-// The edges of a graph whose nodes are the visits, and then the lists of sources. A visit leads to
-// its list, and a list to its deeds' visits, so a list's edges are there once however it's shared.
+// The edges of a graph whose nodes are the deeds, and then the lists of sources. A deed leads to
+// its list, and a list to its deeds, so a list's edges are there once however it's shared.
 fn Walk.links(self) -> List<(Int, Int)> {
   var links = List<(Int, Int)>()
-  for position, visit in @visits { links.push((position, @visits.size + visit.list)) }
+  for visit in @visits { links.push((visit.number, @deeds.size + visit.list)) }
   for list in 0..@source_lists.size {
-    for source in @source_lists.key_at(list) {
-      position = @deeds.value_at(source) else panic("every source is visited")
-      links.push((@visits.size + list, position))
-    }
+    for source in @source_lists.key_at(list) { links.push((@deeds.size + list, source)) }
   }
 
   links
 }
 
 fn oldest_first(deeds: [Deed]) -> List<Deed> {
+  claim every deed in deeds { result.has(deed) }
+  claim every deed in result { deeds.has(deed) }
+
   var sorted = deeds.sorted_by(deed => deed.order())
   sorted.dedup()
   sorted
-}
-
-// Each visit came from an earlier one, so following `next` can't go round in circles.
-pub spec fn points_backward(visits: [Visit]) -> Bool {
-  every i, visit in visits {
-    if visit.next is some(next) { 0 <= next < i }
-  }
-}
-
-// Whether a visit is the owner's deed, or conveys to the grantor of the visit that it came from.
-pub spec fn is_linked(
-  visit: Visit,
-  visits: [Visit],
-  owner_deed: Deed,
-  normalize: pure fn(Str) -> Text,
-) -> Bool {
-  next = visit.next else return visit.deed == owner_deed
-  0 <= next < visits.size and normalize(visit.deed.grantee) == normalize(visits[next].deed.grantor)
 }

@@ -1,0 +1,41 @@
+// Asks the caller's index, and has the words that claims use for what it answered.
+import time { Date }
+import ./records { Deed, Entries }
+
+// A claim can't name the calls of a parameter, so every lookup has to go through here.
+pub fn ask<E>(deed: Deed, lookup: readonly fn(Deed) -> Entries fails E) -> Entries fails E {
+  lookup(deed)
+}
+
+pub spec fn was_asked_about(deed: Deed) -> Bool {
+  any ask(asked, _) returned _ { asked == deed }
+}
+
+// Whether the lookup's answer about `deed` had `source` in it.
+pub spec fn was_offered(source: Deed, deed: Deed) -> Bool {
+  any ask(asked, _) returned entries { asked == deed and entries.deeds.has(source) }
+}
+
+// Whether `source` can come just before `deed` in a chain.
+pub spec fn can_precede(
+  source: Deed,
+  deed: Deed,
+  search_date: Date,
+  normalize: pure fn(Str) -> Text,
+) -> Bool {
+  source.recorded <= search_date and normalize(source.grantee) == normalize(deed.grantor)
+}
+
+pub spec fn is_unbroken(chain: [Deed], search_date: Date, normalize: pure fn(Str) -> Text) -> Bool {
+  every i in 1..chain.size { can_precede(chain[i - 1], chain[i], search_date, normalize) }
+}
+
+// Whether the index has this chain, as far as the lookups show. A link only has to be in an answer
+// if the search asked for it, so the search can't rule a chain out by not asking.
+pub spec fn is_in_index(chain: [Deed]) -> Bool {
+  every ask(deed, _) returned entries {
+    every i in 1..chain.size {
+      if deed == chain[i] { entries.deeds.has(chain[i - 1]) }
+    }
+  }
+}

@@ -1,0 +1,87 @@
+// What stays true of the walk's numbers, lists and pending sources as it goes.
+
+part of walk
+
+// Visits and deeds point to each other.
+spec fn numbers_agree(visits: [Visit], deeds: Map<Deed, Int?>) -> Bool {
+  (every position, visit in visits {
+    visit.number < deeds.size
+      and deeds.entry_list()[visit.number].key == visit.deed
+      and deeds.value_at(visit.number) == position
+  })
+    and every number in 0..deeds.size {
+      if deeds.value_at(number) is some(position) {
+        0 <= position < visits.size and visits[position].number == number
+      }
+    }
+}
+
+// Each visit's list has the numbers of its sources.
+spec fn lists_agree(visits: [Visit], deeds: Map<Deed, Int?>, lists: Map<List<Int>, ()>) -> Bool {
+  every visit in visits {
+    visit.list < lists.size
+      and are_numbers_of(lists.entry_list()[visit.list].key, visit.sources, deeds)
+  }
+}
+
+spec fn are_numbers_of(numbers: [Int], sources: [Deed], deeds: Map<Deed, Int?>) -> Bool {
+  numbers.size == sources.size and every at, number in numbers {
+    0 <= number < deeds.size and deeds.entry_list()[number].key == sources[at]
+  }
+}
+
+spec fn only_adds_deeds(was: Map<Deed, Int?>, now: Map<Deed, Int?>) -> Bool {
+  was.size <= now.size and every number in 0..now.size {
+    if number < was.size {
+      now.entry_list()[number].key == was.entry_list()[number].key
+        and now.value_at(number) == was.value_at(number)
+    } else {
+      now.value_at(number) is none
+    }
+  }
+}
+
+// Whether a step is to a deed that has no visit yet, from one that it's a source of.
+spec fn Walk.can_take(self, step: Step) -> Bool {
+  if step.number >= @deeds.size or @deeds.value_at(step.number) is not none { return false }
+  next = step.next else return @visits.size == 0
+  0 <= next < @visits.size and @visits[next].sources.has(@deeds.entry_list()[step.number].key)
+}
+
+// Whether this is the walk `was` with one more visit.
+spec fn Walk.has_added(self, was: Walk, step: Step, entries: Entries, sources: [Deed]) -> Bool {
+  step.number < was.deeds.size <= @deeds.size
+    and @deeds.entry_list()[0].key == was.deeds.entry_list()[0].key
+    and @visits.size == was.visits.size + 1
+    and (every i, visit in was.visits { identical(@visits[i], visit) })
+    and @visits[was.visits.size].deed == was.deeds.entry_list()[step.number].key
+    and @visits[was.visits.size].entries == entries
+    and @visits[was.visits.size].sources == sources
+}
+
+spec fn are_in_range(pending: [Untried], visits: [Visit]) -> Bool {
+  every untried in pending {
+    0 <= untried.position < visits.size
+      and 0 <= untried.start <= untried.end <= visits[untried.position].sources.size
+  }
+}
+
+spec fn is_pending(pending: [Untried], position: Int, at: Int) -> Bool {
+  any untried in pending {
+    untried.position == position and untried.start <= at < untried.end
+  }
+}
+
+// No source is forgotten: each has been visited, or is still pending.
+spec fn forgets_nothing(visits: [Visit], pending: [Untried]) -> Bool {
+  every position, visit in visits {
+    every at, source in visit.sources {
+      has_visit(visits, source) or is_pending(pending, position, at)
+    }
+  }
+}
+
+spec fn Walk.is_on_course(self, pending: [Untried], upcoming: Step?) -> Bool {
+  step = upcoming else return is_complete(@visits)
+  @can_take(step) and are_in_range(pending, @visits) and forgets_nothing(@visits, pending)
+}

@@ -1,0 +1,93 @@
+// The walk's record of each deed that it reached, and what the proofs know of those records.
+import time { Date }
+import ./lookups { ask, can_precede }
+import ./records { Deed, Entries }
+
+pub data Visit {
+  deed: Deed,
+  // The deed's place in `Walk.deeds`.
+  number: Size,
+  // The position of the visit that led to it, which is one step nearer to the owner. Only the
+  // owner's deed has none.
+  next: Int?,
+  // The place of its sources in `Walk.source_lists`.
+  list: Size,
+  // What the lookup said of the deed, and the deeds in that answer that can come just before it.
+  entries: ProofOnly<Entries>,
+  sources: ProofOnly<List<Deed>>,
+}
+
+// Each visit but the first is to a source of an earlier one, so `next` can't go round in circles.
+pub spec fn is_tree(visits: [Visit]) -> Bool {
+  every i, visit in visits {
+    if visit.next is some(next) {
+      0 <= next < i and visits[next].sources.has(visit.deed)
+    } else {
+      i == 0
+    }
+  }
+}
+
+pub spec fn has_visit(visits: [Visit], deed: Deed) -> Bool {
+  any visit in visits { visit.deed == deed }
+}
+
+// Every source of every visit was visited too.
+pub spec fn is_complete(visits: [Visit]) -> Bool {
+  every visit in visits {
+    every source in visit.sources { has_visit(visits, source) }
+  }
+}
+
+// Whether each deed in a chain is a source of any visit to the next.
+pub spec fn follows_sources(visits: [Visit], chain: [Deed]) -> Bool {
+  every i in 1..chain.size {
+    every visit in visits {
+      if visit.deed == chain[i] { visit.sources.has(chain[i - 1]) }
+    }
+  }
+}
+
+// A complete walk that has the last deed of a chain has all the others.
+pub proof fn chain_is_visited(visits: [Visit], chain: [Deed], at: Int) {
+  require is_complete(visits), follows_sources(visits, chain)
+  require 0 <= at < chain.size, has_visit(visits, chain[chain.size - 1])
+  decreases chain.size - at
+  claim has_visit(visits, chain[at])
+
+  if at + 1 < chain.size { chain_is_visited(visits, chain, at + 1) }
+}
+
+// There's a visit for each lookup so far, with its answer, and for nothing else.
+pub spec fn are_the_lookups(visits: [Visit]) -> Bool {
+  (every visit in visits {
+    any ask(deed, _) returned entries { visit.deed == deed and visit.entries == entries }
+  })
+    and every ask(deed, _) returned entries {
+      any visit in visits { visit.deed == deed and visit.entries == entries }
+    }
+}
+
+// A visit's sources are just the deeds in its answer that can come before it.
+pub spec fn has_its_sources(
+  visit: Visit,
+  search_date: Date,
+  normalize: pure fn(Str) -> Text,
+) -> Bool {
+  are_sources(visit.sources, visit.deed, visit.entries.deeds, search_date, normalize)
+}
+
+pub spec fn are_sources(
+  sources: [Deed],
+  deed: Deed,
+  offered: [Deed],
+  search_date: Date,
+  normalize: pure fn(Str) -> Text,
+) -> Bool {
+  (every source in sources {
+    offered.has(source) and can_precede(source, deed, search_date, normalize)
+  })
+    and every source in offered {
+      if can_precede(source, deed, search_date, normalize) { sources.has(source) }
+    }
+}
