@@ -11,21 +11,44 @@ pub fn preserved(notices: [Notice], search_date: Date) -> List<Preserved> {
   // Nobody who gave notice in time loses their interest.
   claim every notice in notices {
     if period.is_within_forty_years(notice.recorded, search_date) {
-      any each in result { each.interest == notice.interest }
+      any each in result {
+        each.interest == notice.interest and each.notices.has(notice)
+      }
     }
   }
 
   // No title is clouded by a claim that has lapsed, or that nobody made.
   claim every each in result {
-    any notice in notices {
-      notice.interest == each.interest
+    each.notices.size > 0 and every notice in each.notices {
+      notices.has(notice)
+        and notice.interest == each.interest
         and period.is_within_forty_years(notice.recorded, search_date)
     }
   }
 
-  notices
-    .filter(notice => period.is_within_forty_years(notice.recorded, search_date))
-    .sorted_by(notice => (notice.recorded, notice.id[..], notice.interest[..]))
-    .group_by(notice => notice.interest)
-    .map((interest, timely) => Preserved { interest, notices: timely })
+  by_interest(
+    notices
+      .filter(notice => period.is_within_forty_years(notice.recorded, search_date))
+      .sorted_by(notice => (notice.recorded, notice.id[..], notice.interest[..]))
+  )
+}
+
+fn by_interest(notices: [Notice]) -> List<Preserved> {
+  claim every notice in notices {
+    any each in result {
+      each.interest == notice.interest and each.notices.has(notice)
+    }
+  }
+
+  claim every each in result {
+    each.notices.size > 0
+      and every notice in each.notices { notices.has(notice) and notice.interest == each.interest }
+  }
+
+  groups = notices.group_by(notice => notice.interest)
+  prove every notice in notices {
+    groups.get(notice.interest) is some(group) and group.has(notice)
+  }
+
+  groups.map((interest, timely) => Preserved { interest, notices: timely })
 }

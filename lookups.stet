@@ -1,6 +1,6 @@
 // Asks the caller's index, and has the words that claims use for what it answered.
 import time { Date }
-import ./records { Deed, Entries }
+import ./records { Deed, Entries, Notice }
 
 // A claim can't name the calls of a parameter, so every lookup has to go through here.
 pub fn ask<E>(deed: Deed, lookup: readonly fn(Deed) -> Entries fails E) -> Entries fails E {
@@ -14,6 +14,10 @@ pub spec fn was_asked_about(deed: Deed) -> Bool {
 // Whether the lookup's answer about `deed` had `source` in it.
 pub spec fn was_offered(source: Deed, deed: Deed) -> Bool {
   any ask(asked, _) returned entries { asked == deed and entries.deeds.has(source) }
+}
+
+pub spec fn was_filed(notice: Notice) -> Bool {
+  any ask(_, _) returned entries { entries.notices.has(notice) }
 }
 
 // Whether `source` can come just before `deed` in a chain.

@@ -7,7 +7,9 @@ must only panic explicitly
 
 import time { Date }
 import ./interests
-import ./lookups { ask, can_precede, is_in_index, is_unbroken, was_asked_about, was_offered }
+import ./lookups {
+  ask, can_precede, is_in_index, is_unbroken, was_asked_about, was_filed, was_offered,
+}
 import ./period
 import ./records
 import ./walk { walk_back }
@@ -87,6 +89,30 @@ pub fn search<E>(
           and is_unbroken(other, search_date, normalize)
           and period.is_forty_years_old(other[0].recorded, search_date) {
         result.root is some(root) and other[0].recorded <= root.recorded
+      }
+    }
+  }
+
+  // Each timely notice that any lookup returned is listed, under its interest.
+  claim if succeeds {
+    every ask(_, _) returned entries {
+      every notice in entries.notices {
+        if period.is_within_forty_years(notice.recorded, search_date) {
+          any each in result.preserved {
+            each.interest == notice.interest and each.notices.has(notice)
+          }
+        }
+      }
+    }
+  }
+
+  // No interest is listed without a notice, and each of its notices is real, timely and its own.
+  claim if succeeds {
+    every each in result.preserved {
+      each.notices.size > 0 and every notice in each.notices {
+        was_filed(notice)
+          and notice.interest == each.interest
+          and period.is_within_forty_years(notice.recorded, search_date)
       }
     }
   }

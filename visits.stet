@@ -1,7 +1,7 @@
 // The walk's record of each deed that it reached, and what the proofs know of those records.
 import time { Date }
 import ./lookups { ask, can_precede }
-import ./records { Deed, Entries }
+import ./records { Deed, Entries, Notice }
 
 pub data Visit {
   deed: Deed,
@@ -89,5 +89,15 @@ pub spec fn are_sources(
   })
     and every source in offered {
       if can_precede(source, deed, search_date, normalize) { sources.has(source) }
+    }
+}
+
+// These are the notices in all the visits' answers, and no others.
+pub spec fn are_the_notices(notices: Set<Notice>, visits: [Visit]) -> Bool {
+  (every visit in visits {
+    every notice in visit.entries.notices { notices.has(notice) }
+  })
+    and every notice in notices {
+      any visit in visits { visit.entries.notices.has(notice) }
     }
 }

@@ -4,12 +4,12 @@ part proofs/walk
 
 import graph
 import time { Date }
-import ./lookups { ask, can_precede, is_in_index, is_unbroken }
+import ./lookups { ask, can_precede, is_in_index, is_unbroken, was_filed }
 import ./period
 import ./records { Deed, Entries, Notice }
 import ./visits {
-  Visit, are_sources, are_the_lookups, chain_is_visited, follows_sources, has_its_sources,
-  has_visit, is_complete, is_tree,
+  Visit, are_sources, are_the_lookups, are_the_notices, chain_is_visited, follows_sources,
+  has_its_sources, has_visit, is_complete, is_tree,
 }
 
 pub type SearchError = deed_after_search_date | too_many_deeds(Int)
@@ -50,6 +50,7 @@ pub type Walk {
   pub readonly notices: Set<Notice> = Set(),
 }
   claim is_tree(@visits)
+  claim are_the_notices(@notices, @visits)
   claim numbers_agree(@visits, @deeds)
   claim lists_agree(@visits, @deeds, @source_lists)
 
@@ -75,6 +76,17 @@ pub fn walk_back<E>(
   claim if succeeds { are_the_lookups(result.visits) }
   claim if succeeds {
     every visit in result.visits { has_its_sources(visit, search_date, normalize) }
+  }
+
+  // It has each notice that a lookup returned, and no other.
+  claim if succeeds {
+    every ask(_, _) returned entries {
+      every notice in entries.notices { result.notices.keys().has(notice) }
+    }
+  }
+
+  claim if succeeds {
+    every notice in result.notices.keys() { was_filed(notice) }
   }
 
   // Each deed that can come just before one that was asked about has a visit.
