@@ -26,11 +26,15 @@ pub fn preserved(notices: [Notice], search_date: Date) -> List<Preserved> {
     }
   }
 
-  by_interest(
-    notices
-      .filter(notice => period.is_within_forty_years(notice.recorded, search_date))
-      .sorted_by(notice => (notice.recorded, notice.id[..], notice.interest[..]))
-  )
+  timely = notices
+    .filter(notice => period.is_within_forty_years(notice.recorded, search_date))
+    .sorted_by(notice => (notice.recorded, notice.id[..], notice.interest[..]))
+
+  prove every notice in notices {
+    if period.is_within_forty_years(notice.recorded, search_date) { timely.has(notice) }
+  }
+
+  by_interest(timely)
 }
 
 fn by_interest(notices: [Notice]) -> List<Preserved> {

@@ -1,5 +1,6 @@
 // Asks the caller's index, and has the words that claims use for what it answered.
 import time { Date }
+import ./period
 import ./records { Deed, Entries, Notice }
 
 // A claim can't name the calls of a parameter, so every lookup has to go through here.
@@ -42,4 +43,15 @@ pub spec fn is_in_index(chain: [Deed]) -> Bool {
       if deed == chain[i] { entries.deeds.has(chain[i - 1]) }
     }
   }
+}
+
+// Whether a deed is too recent to be the root, and nothing that was offered can come before it.
+pub spec fn is_dead_end(
+  deed: Deed,
+  offered: [Deed],
+  search_date: Date,
+  normalize: pure fn(Str) -> Text,
+) -> Bool {
+  not period.is_forty_years_old(deed.recorded, search_date)
+    and every source in offered { not can_precede(source, deed, search_date, normalize) }
 }

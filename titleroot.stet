@@ -8,11 +8,12 @@ must only panic explicitly
 import time { Date }
 import ./interests
 import ./lookups {
-  ask, can_precede, is_in_index, is_unbroken, was_asked_about, was_filed, was_offered,
+  ask, can_precede, is_dead_end, is_in_index, is_unbroken, was_asked_about, was_filed, was_offered,
 }
 import ./period
 import ./records
-import ./walk { walk_back }
+import ./visits { chain_is_visited, follows_sources, has_no_way_back, has_visit }
+import ./walk { Walk, walk_back }
 
 pub type Deed = records.Deed
 pub type Notice = records.Notice
@@ -117,13 +118,81 @@ pub fn search<E>(
     }
   }
 
+  // Each dead end that the walk reached is reported as a gap, and nothing else is.
+  claim if succeeds {
+    every ask(deed, _) returned entries {
+      if is_dead_end(deed, entries.deeds, search_date, normalize) {
+        any gap in result.gaps { gap.deed == deed }
+      }
+    }
+  }
+
+  claim if succeeds {
+    every gap in result.gaps {
+      any ask(deed, _) returned entries {
+        deed == gap.deed and is_dead_end(deed, entries.deeds, search_date, normalize)
+      }
+    }
+  }
+
   found = walk_back(owner_deed, search_date, lookup, normalize, max_deeds)
-  chain = found.chain_from_root(search_date)
+
+  // The walk has the first deed of every unbroken chain, by induction from the owner's.
+  prove every other: List<Deed> {
+    if other.last() == owner_deed
+        and is_in_index(other)
+        and is_unbroken(other, search_date, normalize) {
+      has_visit(found.visits, other[0])
+    }
+  } by {
+    prove follows_sources(found.visits, other)
+    chain_is_visited(found.visits, other, 0)
+  }
+
+  // The other claims need what the visits show to be put in terms of the lookups.
+  prove every ask(deed, _) returned entries {
+    every source in entries.deeds {
+      if can_precede(source, deed, search_date, normalize) { has_visit(found.visits, source) }
+    }
+  }
+
+  prove every ask(deed, _) returned entries {
+    if is_dead_end(deed, entries.deeds, search_date, normalize) {
+      any visit in found.visits { visit.deed == deed and has_no_way_back(visit, search_date) }
+    }
+  }
+
+  chain = found.chain_from_root()
   Report {
     root: chain.first(),
     chain,
-    preserved: interests.preserved(found.notices.keys(), search_date),
+    preserved: preserved_in(found),
     gaps: found.gaps,
     loops: found.loops(),
   }
+}
+
+fn preserved_in(found: Walk) -> List<Preserved> {
+  claim every visit in found.visits {
+    every notice in visit.entries.notices {
+      if period.is_within_forty_years(notice.recorded, found.search_date) {
+        any each in result {
+          each.interest == notice.interest and each.notices.has(notice)
+        }
+      }
+    }
+  }
+
+  claim every each in result {
+    each.notices.size > 0 and every notice in each.notices {
+      (any visit in found.visits { visit.entries.notices.has(notice) })
+        and notice.interest == each.interest
+        and period.is_within_forty_years(notice.recorded, found.search_date)
+    }
+  }
+
+  notices = found.notices.keys()
+  prove every notice in found.notices { notices.has(notice) }
+  prove every notice in notices { found.notices.has(notice) }
+  interests.preserved(notices, found.search_date)
 }

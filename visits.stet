@@ -1,6 +1,7 @@
 // The walk's record of each deed that it reached, and what the proofs know of those records.
 import time { Date }
 import ./lookups { ask, can_precede }
+import ./period
 import ./records { Deed, Entries, Notice }
 
 pub data Visit {
@@ -19,6 +20,7 @@ pub data Visit {
 
 // Each visit but the first is to a source of an earlier one, so `next` can't go round in circles.
 pub spec fn is_tree(visits: [Visit]) -> Bool {
+  opaque
   every i, visit in visits {
     if visit.next is some(next) {
       0 <= next < i and visits[next].sources.has(visit.deed)
@@ -39,32 +41,17 @@ pub spec fn is_complete(visits: [Visit]) -> Bool {
   }
 }
 
-// Whether each deed in a chain is a source of any visit to the next.
-pub spec fn follows_sources(visits: [Visit], chain: [Deed]) -> Bool {
-  every i in 1..chain.size {
-    every visit in visits {
-      if visit.deed == chain[i] { visit.sources.has(chain[i - 1]) }
-    }
-  }
-}
-
-// A complete walk that has the last deed of a chain has all the others.
-pub proof fn chain_is_visited(visits: [Visit], chain: [Deed], at: Int) {
-  require is_complete(visits), follows_sources(visits, chain)
-  require 0 <= at < chain.size, has_visit(visits, chain[chain.size - 1])
-  decreases chain.size - at
-  claim has_visit(visits, chain[at])
-
-  if at + 1 < chain.size { chain_is_visited(visits, chain, at + 1) }
-}
-
 // There's a visit for each lookup so far, with its answer, and for nothing else.
 pub spec fn are_the_lookups(visits: [Visit]) -> Bool {
   (every visit in visits {
-    any ask(deed, _) returned entries { visit.deed == deed and visit.entries == entries }
+    any ask(deed, _) returned entries {
+      identical(visit.deed, deed) and identical(visit.entries, entries)
+    }
   })
     and every ask(deed, _) returned entries {
-      any visit in visits { visit.deed == deed and visit.entries == entries }
+      any visit in visits {
+        identical(visit.deed, deed) and identical(visit.entries, entries)
+      }
     }
 }
 
@@ -94,10 +81,34 @@ pub spec fn are_sources(
 
 // These are the notices in all the visits' answers, and no others.
 pub spec fn are_the_notices(notices: Set<Notice>, visits: [Visit]) -> Bool {
+  opaque
   (every visit in visits {
     every notice in visit.entries.notices { notices.has(notice) }
   })
     and every notice in notices {
       any visit in visits { visit.entries.notices.has(notice) }
     }
+}
+
+pub spec fn has_no_way_back(visit: Visit, search_date: Date) -> Bool {
+  visit.sources.size == 0 and not period.is_forty_years_old(visit.deed.recorded, search_date)
+}
+
+// Whether each deed in a chain is a source of any visit to the next.
+pub spec fn follows_sources(visits: [Visit], chain: [Deed]) -> Bool {
+  every visit in visits {
+    every i in 1..chain.size {
+      if visit.deed == chain[i] { visit.sources.has(chain[i - 1]) }
+    }
+  }
+}
+
+// A complete walk that has the last deed of a chain has all the others.
+pub proof fn chain_is_visited(visits: [Visit], chain: [Deed], at: Int) {
+  require is_complete(visits), follows_sources(visits, chain)
+  require 0 <= at < chain.size, has_visit(visits, chain[chain.size - 1])
+  decreases chain.size - at
+  claim has_visit(visits, chain[at])
+
+  if at + 1 < chain.size { chain_is_visited(visits, chain, at + 1) }
 }

@@ -4,12 +4,12 @@ part proofs/walk
 
 import graph
 import time { Date }
-import ./lookups { ask, can_precede, is_in_index, is_unbroken, was_filed }
+import ./lookups { ask }
 import ./period
 import ./records { Deed, Entries, Notice }
 import ./visits {
-  Visit, are_sources, are_the_lookups, are_the_notices, chain_is_visited, follows_sources,
-  has_its_sources, has_visit, is_complete, is_tree,
+  Visit, are_sources, are_the_lookups, are_the_notices, has_its_sources, has_no_way_back, has_visit,
+  is_complete, is_tree,
 }
 
 pub type SearchError = deed_after_search_date | too_many_deeds(Int)
@@ -39,6 +39,7 @@ pub data Gap { deed: Deed, unmatched: List<Deed> }
 pub data Loop { deeds: List<Deed> }
 
 pub type Walk {
+  pub readonly search_date: Date,
   pub readonly visits: List<Visit> = [],
   // Each deed that's been found, with the position of its visit once it has one. A deed's number is
   // its place in this map.
@@ -50,6 +51,7 @@ pub type Walk {
   pub readonly notices: Set<Notice> = Set(),
 }
   claim is_tree(@visits)
+  claim are_the_gaps(@gaps, @visits, @search_date)
   claim are_the_notices(@notices, @visits)
   claim numbers_agree(@visits, @deeds)
   claim lists_agree(@visits, @deeds, @source_lists)
@@ -72,48 +74,18 @@ pub fn walk_back<E>(
     result.visits.size > 0 and result.visits[0].deed == owner_deed
   }
 
+  claim if succeeds { result.search_date == search_date }
   claim if succeeds { is_complete(result.visits) }
   claim if succeeds { are_the_lookups(result.visits) }
   claim if succeeds {
     every visit in result.visits { has_its_sources(visit, search_date, normalize) }
   }
 
-  // It has each notice that a lookup returned, and no other.
-  claim if succeeds {
-    every ask(_, _) returned entries {
-      every notice in entries.notices { result.notices.keys().has(notice) }
-    }
-  }
-
-  claim if succeeds {
-    every notice in result.notices.keys() { was_filed(notice) }
-  }
-
-  // Each deed that can come just before one that was asked about has a visit.
-  claim if succeeds {
-    every ask(deed, _) returned entries {
-      every source in entries.deeds {
-        if can_precede(source, deed, search_date, normalize) { has_visit(result.visits, source) }
-      }
-    }
-  }
-
-  // So has the first deed of every unbroken chain.
-  claim if succeeds {
-    every chain: List<Deed> {
-      if chain.last() == owner_deed
-          and is_in_index(chain)
-          and is_unbroken(chain, search_date, normalize) {
-        has_visit(result.visits, chain[0])
-      }
-    }
-  }
-
   if owner_deed.recorded > search_date { fail SearchError.deed_after_search_date }
 
   var deeds = Map<Deed, Int?>()
   deeds[owner_deed] = none
-  var walk = Walk { deeds }, pending = Deque<Untried>()
+  var walk = Walk { search_date, deeds }, pending = Deque<Untried>()
   var upcoming: Step? = Step { number: 0, next: none }
   while upcoming is some(step) {
     decreases max_deeds - walk.visits.size
@@ -125,6 +97,7 @@ pub fn walk_back<E>(
       walk.visits[0].deed == owner_deed
     }
 
+    invariant walk.search_date == search_date
     invariant are_the_lookups(walk.visits)
     invariant every visit in walk.visits { has_its_sources(visit, search_date, normalize) }
 
@@ -132,18 +105,7 @@ pub fn walk_back<E>(
     deed = walk.deed_at(step)
     entries = ask(deed, lookup)
     sources = sources_of(deed, entries.deeds, search_date, normalize)
-    upcoming = walk.advance(step, entries, sources, search_date, edit pending)
-  }
-
-  prove every chain: List<Deed> {
-    if chain.last() == owner_deed
-        and is_in_index(chain)
-        and is_unbroken(chain, search_date, normalize) {
-      has_visit(walk.visits, chain[0])
-    }
-  } by {
-    prove follows_sources(walk.visits, chain)
-    chain_is_visited(walk.visits, chain, 0)
+    upcoming = walk.advance(step, entries, sources, edit pending)
   }
 
   walk
@@ -161,7 +123,6 @@ fn Walk.advance(
   step: Step,
   entries: Entries,
   sources: [Deed],
-  search_date: Date,
   edit pending: Deque<Untried>,
 ) -> Step? {
   proved require @is_on_course(pending.items(), step)
@@ -169,19 +130,19 @@ fn Walk.advance(
   claim @is_on_course(pending.items(), result)
   claim @has_added(old self, step, entries, sources)
 
-  @add(step, entries, sources, search_date)
-  @put_off_sources(@visits.size - 1, search_date, edit pending)
+  @add(step, entries, sources)
+  @put_off_sources(@visits.size - 1, edit pending)
   @next_step(edit pending)
 }
 
 // Visits a deed, given what the lookup said of it.
-fn Walk.add(edit self, step: Step, entries: Entries, sources: [Deed], search_date: Date) {
+fn Walk.add(edit self, step: Step, entries: Entries, sources: [Deed]) {
   proved require @can_take(step)
   claim terminates
   claim @has_added(old self, step, entries, sources)
 
   deed = copy @deed_at(step)
-  if sources.is_empty() and not period.is_forty_years_old(deed.recorded, search_date) {
+  if sources.is_empty() and not period.is_forty_years_old(deed.recorded, @search_date) {
     @gaps.push(Gap { deed, unmatched: oldest_first(entries.deeds) })
   }
 
@@ -234,7 +195,7 @@ fn sources_of(
 
 // Adds a visit's sources to `pending`, which is tried from the back. The likeliest source is the
 // latest one that was already on record.
-fn Walk.put_off_sources(self, position: Int, search_date: Date, edit pending: Deque<Untried>) {
+fn Walk.put_off_sources(self, position: Int, edit pending: Deque<Untried>) {
   proved require 0 <= position < @visits.size and are_in_range(pending.items(), @visits)
   claim are_in_range(pending.items(), @visits)
   claim every untried in old pending.items() { pending.items().has(untried) }
@@ -245,7 +206,7 @@ fn Walk.put_off_sources(self, position: Int, search_date: Date, edit pending: De
   on_time_count = sources.partition_point(source => @deeds.key_at(source).recorded <= recorded)
   on_time = Untried { position, start: 0, end: on_time_count }
   late = Untried { position, start: on_time_count, end: sources.size }
-  if period.is_forty_years_old(recorded, search_date) {
+  if period.is_forty_years_old(recorded, @search_date) {
     pending.push_front(on_time)
     pending.push_front(late)
   } else {
@@ -283,16 +244,16 @@ fn Walk.next_step(self, edit pending: Deque<Untried>) -> Step? {
 
 // Returns the chain from the latest deed that's forty years old to the owner's deed. It's empty if
 // the walk reached no such deed.
-pub fn Walk.chain_from_root(self, search_date: Date) -> List<Deed> {
+pub fn Walk.chain_from_root(self) -> List<Deed> {
   // No deed that could be the root is passed over for an earlier one, or for none.
   claim every visit in @visits {
-    if period.is_forty_years_old(visit.deed.recorded, search_date) {
+    if period.is_forty_years_old(visit.deed.recorded, @search_date) {
       result.first() is some(root) and visit.deed.recorded <= root.recorded
     }
   }
 
   claim if result.first() is some(root) {
-    period.is_forty_years_old(root.recorded, search_date) and result.last() == @visits[0].deed
+    period.is_forty_years_old(root.recorded, @search_date) and result.last() == @visits[0].deed
   }
 
   claim every i in 1..result.size {
@@ -300,12 +261,12 @@ pub fn Walk.chain_from_root(self, search_date: Date) -> List<Deed> {
   }
 
   claim every i in 1..result.size {
-    if period.is_forty_years_old(result[i].recorded, search_date) {
+    if period.is_forty_years_old(result[i].recorded, @search_date) {
       result[i].recorded < result[0].recorded
     }
   }
 
-  root = @root_position(search_date) else return []
+  root = @root_position() else return []
   @path_to_owner(root).map(position => @visits[position].deed)
 }
 
@@ -331,13 +292,14 @@ fn Walk.path_to_owner(self, start: Int) -> List<Int> {
   path
 }
 
-fn Walk.root_position(self, search_date: Date) -> Int? {
+fn Walk.root_position(self) -> Int? {
   claim if result is some(root) {
-    0 <= root < @visits.size and period.is_forty_years_old(@visits[root].deed.recorded, search_date)
+    0 <= root < @visits.size
+      and period.is_forty_years_old(@visits[root].deed.recorded, @search_date)
   }
 
   claim every visit in @visits {
-    if period.is_forty_years_old(visit.deed.recorded, search_date) {
+    if period.is_forty_years_old(visit.deed.recorded, @search_date) {
       result is some(root) and visit.deed.recorded <= @visits[root].deed.recorded
     }
   }
@@ -345,7 +307,7 @@ fn Walk.root_position(self, search_date: Date) -> Int? {
   // Of two from one day, the first that was met wins.
   claim if result is some(root) {
     every visit in @visits[..root] {
-      if period.is_forty_years_old(visit.deed.recorded, search_date) {
+      if period.is_forty_years_old(visit.deed.recorded, @search_date) {
         visit.deed.recorded < @visits[root].deed.recorded
       }
     }
@@ -353,7 +315,7 @@ fn Walk.root_position(self, search_date: Date) -> Int? {
 
   var root: Int? = none
   for position, visit in @visits {
-    if not period.is_forty_years_old(visit.deed.recorded, search_date) { continue }
+    if not period.is_forty_years_old(visit.deed.recorded, @search_date) { continue }
     if root is some(best) and visit.deed.recorded <= @visits[best].deed.recorded { continue }
     root = position
   }

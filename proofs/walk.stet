@@ -4,6 +4,7 @@ part of walk
 
 // Visits and deeds point to each other.
 spec fn numbers_agree(visits: [Visit], deeds: Map<Deed, Int?>) -> Bool {
+  opaque
   (every position, visit in visits {
     visit.number < deeds.size
       and deeds.entry_list()[visit.number].key == visit.deed
@@ -18,6 +19,7 @@ spec fn numbers_agree(visits: [Visit], deeds: Map<Deed, Int?>) -> Bool {
 
 // Each visit's list has the numbers of its sources.
 spec fn lists_agree(visits: [Visit], deeds: Map<Deed, Int?>, lists: Map<List<Int>, ()>) -> Bool {
+  opaque
   every visit in visits {
     visit.list < lists.size
       and are_numbers_of(lists.entry_list()[visit.list].key, visit.sources, deeds)
@@ -50,12 +52,13 @@ spec fn Walk.can_take(self, step: Step) -> Bool {
 
 // Whether this is the walk `was` with one more visit.
 spec fn Walk.has_added(self, was: Walk, step: Step, entries: Entries, sources: [Deed]) -> Bool {
-  step.number < was.deeds.size <= @deeds.size
+  @search_date == was.search_date
+    and step.number < was.deeds.size <= @deeds.size
     and @deeds.entry_list()[0].key == was.deeds.entry_list()[0].key
     and @visits.size == was.visits.size + 1
     and (every i, visit in was.visits { identical(@visits[i], visit) })
     and @visits[was.visits.size].deed == was.deeds.entry_list()[step.number].key
-    and @visits[was.visits.size].entries == entries
+    and identical(@visits[was.visits.size].entries, entries)
     and @visits[was.visits.size].sources == sources
 }
 
@@ -74,6 +77,7 @@ spec fn is_pending(pending: [Untried], position: Int, at: Int) -> Bool {
 
 // No source is forgotten: each has been visited, or is still pending.
 spec fn forgets_nothing(visits: [Visit], pending: [Untried]) -> Bool {
+  opaque
   every position, visit in visits {
     every at, source in visit.sources {
       has_visit(visits, source) or is_pending(pending, position, at)
@@ -84,4 +88,18 @@ spec fn forgets_nothing(visits: [Visit], pending: [Untried]) -> Bool {
 spec fn Walk.is_on_course(self, pending: [Untried], upcoming: Step?) -> Bool {
   step = upcoming else return is_complete(@visits)
   @can_take(step) and are_in_range(pending, @visits) and forgets_nothing(@visits, pending)
+}
+
+// There's a gap for each recent visit that has no sources, and for nothing else.
+spec fn are_the_gaps(gaps: [Gap], visits: [Visit], search_date: Date) -> Bool {
+  (every visit in visits {
+    if has_no_way_back(visit, search_date) {
+      any gap in gaps { gap.deed == visit.deed }
+    }
+  })
+    and every gap in gaps {
+      any visit in visits {
+        visit.deed == gap.deed and has_no_way_back(visit, search_date)
+      }
+    }
 }
