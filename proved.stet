@@ -1,6 +1,7 @@
 // A function that takes closures is only proved for the ones that it's given. So this gives the
 // search a lookup that may answer anything or fail, and a normalization from any table of names.
 import time { Date }
+import ./lookups { ask }
 import ./titleroot { Deed, Entries, Report }
 
 pub data Unavailable {}
@@ -22,4 +23,17 @@ pub fn search_any_index(
     name => names.get(name) else name,
     max_deeds,
   )
+}
+
+// The search's claims are about the calls of `ask`. This shows that it passes on just what the
+// lookup says.
+pub fn ask_any_index(deed: Deed) -> Entries {
+  claim AnyIndex.look_up.calls.size == 1
+  claim if succeeds {
+    any AnyIndex.look_up(asked) returned entries { asked == deed and entries == result }
+  }
+
+  claim if fails { AnyIndex.look_up failed _ }
+
+  ask(deed, from => AnyIndex.look_up(from))
 }

@@ -49,6 +49,22 @@ pub fn search<E>(
   max_deeds: Size = 100_000,
 ) -> Report fails E | SearchError uses nothing {
   claim terminates
+
+  // It fails if the owner's deed is too late or a lookup fails, and otherwise only at its limit.
+  claim if succeeds { owner_deed.recorded <= search_date and ask never failed }
+  claim if fails {
+    owner_deed.recorded > search_date or ask failed _ or ask.calls.size == max_deeds
+  }
+
+  // It asks about no deed twice, and only about those that a chain leads back to.
+  claim before ask(deed, _) { not was_asked_about(deed) }
+  claim before ask(deed, _) {
+    deed == owner_deed or any ask(next, _) returned entries {
+      entries.deeds.has(deed) and can_precede(deed, next, search_date, normalize)
+    }
+  }
+
+  // The root is forty years old, and the chain runs from it to the owner's deed.
   claim if succeeds { result.root == result.chain.first() }
   claim if succeeds and result.root is some(root) {
     period.is_forty_years_old(root.recorded, search_date) and result.chain.last() == owner_deed

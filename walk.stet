@@ -70,6 +70,11 @@ pub fn walk_back<E>(
   max_deeds: Size,
 ) -> Walk fails E | SearchError {
   claim terminates
+  claim if succeeds { owner_deed.recorded <= search_date and ask never failed }
+  claim if fails {
+    owner_deed.recorded > search_date or ask failed _ or ask.calls.size == max_deeds
+  }
+
   claim if succeeds {
     result.visits.size > 0 and result.visits[0].deed == owner_deed
   }
@@ -98,6 +103,9 @@ pub fn walk_back<E>(
     }
 
     invariant walk.search_date == search_date
+    invariant ask never failed
+      and ask.calls.size == walk.visits.size
+      and walk.visits.size <= max_deeds
     invariant are_the_lookups(walk.visits)
     invariant every visit in walk.visits { has_its_sources(visit, search_date, normalize) }
 
