@@ -12,7 +12,7 @@ import ./lookups {
 }
 import ./period
 import ./records
-import ./visits { chain_is_visited, follows_sources, has_no_way_back, has_visit }
+import ./visits { chain_is_visited, follows_sources, has_no_way_back, has_visit, is_cycle }
 import ./walk { Walk, walk_back }
 
 pub type Deed = records.Deed
@@ -151,6 +151,24 @@ pub fn search<E>(
     }
   }
 
+  // Each cycle that the walk reached is reported, with all its deeds in one loop.
+  claim if succeeds {
+    every cycle: List<Deed> {
+      if cycle.size > 1
+          and cycle.last() == cycle[0]
+          and was_asked_about(cycle[0])
+          and is_in_index(cycle)
+          and is_unbroken(cycle, search_date, normalize) {
+        any each in result.loops {
+          every deed in cycle { each.deeds.has(deed) }
+        }
+      }
+    }
+  }
+
+  // An examiner is never left with no root and no reason.
+  claim if succeeds and result.root is none { result.gaps.size > 0 or result.loops.size > 0 }
+
   found = walk_back(owner_deed, search_date, lookup, normalize, max_deeds)
 
   // The walk has the first deed of every unbroken chain, by induction from the owner's.
@@ -175,6 +193,16 @@ pub fn search<E>(
   prove every ask(deed, _) returned entries {
     if is_dead_end(deed, entries.deeds, search_date, normalize) {
       any visit in found.visits { visit.deed == deed and has_no_way_back(visit, search_date) }
+    }
+  }
+
+  prove every cycle: List<Deed> {
+    if cycle.size > 1
+        and cycle.last() == cycle[0]
+        and was_asked_about(cycle[0])
+        and is_in_index(cycle)
+        and is_unbroken(cycle, search_date, normalize) {
+      is_cycle(found.visits, cycle)
     }
   }
 

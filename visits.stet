@@ -112,3 +112,11 @@ pub proof fn chain_is_visited(visits: [Visit], chain: [Deed], at: Int) {
 
   if at + 1 < chain.size { chain_is_visited(visits, chain, at + 1) }
 }
+
+// Whether these deeds lead from one that was visited back to itself, which is at both ends.
+pub spec fn is_cycle(visits: [Visit], deeds: [Deed]) -> Bool {
+  deeds.size > 1
+    and deeds[0] == deeds[deeds.size - 1]
+    and has_visit(visits, deeds[0])
+    and follows_sources(visits, deeds)
+}

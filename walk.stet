@@ -1,15 +1,15 @@
 // Walks back through the index from the owner's deed, and keeps what it meets.
 
-part proofs/walk
+part loops, proofs/loops, proofs/walk
 
-import graph
 import time { Date }
+import ./components { number_components }
 import ./lookups { ask }
 import ./period
 import ./records { Deed, Entries, Notice }
 import ./visits {
-  Visit, are_sources, are_the_lookups, are_the_notices, has_its_sources, has_no_way_back, has_visit,
-  is_complete, is_tree,
+  Visit, are_sources, are_the_lookups, are_the_notices, chain_is_visited, follows_sources, is_cycle,
+  has_its_sources, has_no_way_back, has_visit, is_complete, is_tree,
 }
 
 pub type SearchError = deed_after_search_date | too_many_deeds(Int)
@@ -33,10 +33,6 @@ data Untried { position: Int, start: Int, end: Int }
 // whatever the lookup offered instead, oldest first: deeds to another name, or from after the
 // search date.
 pub data Gap { deed: Deed, unmatched: List<Deed> }
-
-// Deeds that each lead back to all the others, oldest first. A grantor's deed to themselves can be
-// a loop alone.
-pub data Loop { deeds: List<Deed> }
 
 pub type Walk {
   pub readonly search_date: Date,
@@ -329,32 +325,6 @@ fn Walk.root_position(self) -> Int? {
   }
 
   root
-}
-
-// Loops that share a deed are reported as one, since a few deeds can form a vast number of cycles.
-pub fn Walk.loops(self) -> List<Loop> {
-  leads_to = graph.Graph.from_edges(@deeds.size + @source_lists.size, @links())
-    else panic("links are between deeds and lists")
-
-  cycles = leads_to.cycles()
-  var groups = Map<Int, List<Deed>>()
-  for visit in @visits {
-    if cycles[visit.number] is some(number) { groups.get_or_insert(number, []).push(visit.deed) }
-  }
-
-  groups.map((_, deeds) => Loop { deeds: oldest_first(deeds) })
-}
-
-// The edges of a graph whose nodes are the deeds, and then the lists of sources. A deed leads to
-// its list, and a list to its deeds, so a list's edges are there once however it's shared.
-fn Walk.links(self) -> List<(Int, Int)> {
-  var links = List<(Int, Int)>()
-  for visit in @visits { links.push((visit.number, @deeds.size + visit.list)) }
-  for list in 0..@source_lists.size {
-    for source in @source_lists.key_at(list) { links.push((@deeds.size + list, source)) }
-  }
-
-  links
 }
 
 fn oldest_first(deeds: [Deed]) -> List<Deed> {
