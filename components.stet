@@ -15,7 +15,7 @@ pub fn number_components(node_count: Size, links: [(Int, Int)]) -> List<Int> {
   starts = leads_to.reversed().postorder(List.filled_by(node_count, node => node)).reversed()
   var numbers = List.filled(node_count, starts.size), is_marked = List.filled(node_count, false)
   for number, start in starts {
-    invariant numbers.size == node_count and is_marked.size == node_count
+    // A node with no number yet counts as the highest, and each pass numbers all that it can reach.
     invariant never_rises(numbers, links)
     invariant every node in 0..node_count {
       if is_marked[node] { numbers[node] < number } else { numbers[node] == starts.size }

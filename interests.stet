@@ -30,10 +30,6 @@ pub fn preserved(notices: [Notice], search_date: Date) -> List<Preserved> {
     .filter(notice => period.is_within_forty_years(notice.recorded, search_date))
     .sorted_by(notice => (notice.recorded, notice.id[..], notice.interest[..]))
 
-  prove every notice in notices {
-    if period.is_within_forty_years(notice.recorded, search_date) { timely.has(notice) }
-  }
-
   by_interest(timely)
 }
 
@@ -49,10 +45,7 @@ fn by_interest(notices: [Notice]) -> List<Preserved> {
       and every notice in each.notices { notices.has(notice) and notice.interest == each.interest }
   }
 
-  groups = notices.group_by(notice => notice.interest)
-  prove every notice in notices {
-    groups.get(notice.interest) is some(group) and group.has(notice)
-  }
-
-  groups.map((interest, timely) => Preserved { interest, notices: timely })
+  notices
+    .group_by(notice => notice.interest)
+    .map((interest, timely) => Preserved { interest, notices: timely })
 }

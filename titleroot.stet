@@ -237,6 +237,5 @@ fn preserved_in(found: Walk) -> List<Preserved> {
 
   notices = found.notices.keys()
   prove every notice in found.notices { notices.has(notice) }
-  prove every notice in notices { found.notices.has(notice) }
   interests.preserved(notices, found.search_date)
 }

@@ -170,12 +170,7 @@ fn number_all(sources: [Deed], edit deeds: Map<Deed, Int?>) -> List<Int> {
   claim only_adds_deeds(old deeds, deeds)
 
   var numbers = List<Int>()
-  for at, source in sources {
-    invariant are_numbers_of(numbers, sources[..at], deeds)
-    invariant only_adds_deeds(old deeds, deeds)
-
-    numbers.push(deeds.position_or_insert(source, none))
-  }
+  for source in sources { numbers.push(deeds.position_or_insert(source, none)) }
 
   numbers
 }

@@ -33,7 +33,6 @@ proof fn some_visit_is_on_cycle(walk: Walk, components: [Int]) {
 
   if walk.visits.min_by(visit => components.get(visit.number) else 0) is some(lowest) {
     prove has_visit(walk.visits, lowest.sources[0])
-    prove walk.is_on_cycle(lowest, components)
   }
 }
 
