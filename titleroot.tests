@@ -100,6 +100,14 @@ test "a source that was recorded late is tried last, and the latest of those fir
   expect search_in([root, late, later, owner]).chain == [root, later, owner]
 }
 
+test "behind an old deed too, a source that was recorded late is tried last" {
+  root = deed("Ann", "Bob", "1985")
+  on_time = deed("Bob", "Cy", "1970")
+  owner = deed("Cy", "Dee", "1980")
+  expect search_in([root, on_time, deed("Bob", "Cy", "1982"), owner]).chain
+    == [root, on_time, owner]
+}
+
 test "of two sources from one day, the higher id wins, whatever their names are" {
   (winner, loser) = each(("Ann", "Zoe"), ("Zoe", "Ann"))
   higher = Deed { ..deed(winner, "Bob", "1970"), id: "2" }

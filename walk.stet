@@ -8,8 +8,8 @@ import ./lookups { ask }
 import ./period
 import ./records { Deed, Entries, Notice }
 import ./visits {
-  Visit, are_sources, are_the_lookups, are_the_notices, chain_is_visited, follows_sources, is_cycle,
-  has_its_sources, has_no_way_back, has_visit, is_complete, is_tree,
+  Visit, are_sources, are_the_lookups, are_the_notices, chain_is_visited, follows_sources,
+  has_its_sources, has_no_way_back, has_visit, is_complete, is_cycle, is_tree,
 }
 
 pub type SearchError = deed_after_search_date | too_many_deeds(Int)
@@ -171,7 +171,6 @@ fn number_all(sources: [Deed], edit deeds: Map<Deed, Int?>) -> List<Int> {
 
   var numbers = List<Int>()
   for source in sources { numbers.push(deeds.position_or_insert(source, none)) }
-
   numbers
 }
 

@@ -70,6 +70,12 @@ test "separate loops are reported separately, and don't hide the root" {
   expect report.loops == [Loop { deeds: [deeds[4]] }, Loop { deeds: [deeds[1], deeds[2]] }]
 }
 
+test "a root that's only reached by going round a loop comes with that loop" {
+  cycle = [deed("Ann", "Bob", "1970"), deed("Bob", "Cy", "1980"), deed("Cy", "Ann", "1985")]
+  report = search_in([cycle[0], cycle[1], cycle[2], deed("Cy", "Dee", "2010")])
+  expect report.root == cycle[2] and report.loops == [Loop { deeds: cycle }]
+}
+
 test "a dense loop's links are kept once, and not once for each deed" {
   deeds = List.filled_by(50, i => deed("Ann", "Ann", "{1970 + i}"))
   walk = walk_back(deeds[49], today(), _ => Entries { deeds, notices: [] }, ignore_case, 50)
