@@ -47,13 +47,41 @@ It may read files or call a `readonly` port, but the compiler refuses one that w
 
 There can be gaps and loops beside a root. NOTES.md says how the edge cases were decided.
 
+## Time and memory
+`max_deeds` limits the number of lookups, and not the size of their answers. A search takes time for each deed in each answer. If the deeds from one grantor all get the same answer, its memory only grows with the number of deeds and notices, and with what the gaps list as offered instead.
+
+| Index | Time | Memory |
+|-|-|-|
+| A chain, a loop or a fan of gaps, of 100,000 deeds | under 1 s | up to 150 MB |
+| 3,000 deeds that each lead back to all of them | 2 s | 13 MB |
+| 10,000 like that | 30 s | 13 MB |
+| 3,000 deeds from one grantor, each offered all those before it | 1 s | 200 MB |
+
+The time of the last three, and the memory of the last, grow with the square of the number of deeds. So pass a smaller `max_deeds` if you don't trust the index. The figures were measured by hand.
+
 ## What's proved
-These hold for a lookup that may answer anything or fail, and for a normalization by any table of names.
-- A root that's returned was recorded at least forty years before the search date.
-- Its chain runs from the root to the owner's deed, each grantee matches the next grantor, and any other deed in it that's forty years old is older than the root.
-- If the walk reached any deed that's forty years old, the root that's picked is the latest of them. That it reaches all that it should is only tested.
-- Of the notices that were collected, an interest is listed exactly when one for it is from the forty years. Collecting them from the lookups, and which ones are shown with each interest, are only tested.
-- The search ends, as long as each lookup does.
+These are the claims on `search`, in titleroot.stet. They're proved for a lookup that may answer anything or fail, and for a normalization by any table of names. An unbroken chain is one where each deed is in the lookup's answer for the next, conveys to that one's grantor, and was on record by the search date.
+- A root was recorded at least forty years before the search date, and its chain is an unbroken one from it to the owner's deed.
+- If any unbroken chain leads back to a deed that's forty years old, there's a root, and no such deed is later. Any other old deed in the root's own chain is older than it.
+- The lookup is asked about each deed that an unbroken chain leads back to, once, and about no other.
+- An interest is listed exactly when some lookup returned a notice for it from the forty years, and it's listed with just those notices.
+- The gaps are just the deeds that were reached, are under forty years old, and have nothing that can come before them.
+- Each cycle that's reached is reported, with all its deeds in one loop. That a loop holds nothing else is only tested.
+- If there's no root, there's a gap or a loop.
+- The search fails if the owner's deed is from after the search date, or if a lookup fails. Otherwise it only fails once it has made `max_deeds` lookups.
+- The search ends, as long as each lookup and each normalization does.
+
+The proofs stop at what the lookup says, so they can't know of a deed or a notice that it leaves out. They rely on the claims of Stet's std and graph packages, and say nothing about running out of memory.
 
 ## What's only tested
-The deeds that the walk reaches, its gaps and loops, and the preserved interests are compared with a plain model, on generated indexes. Tests also cover when the search fails, and that each deed is looked up once. test/largest.stet runs chains, loops and gaps of 100,000 deeds, in about a second all told. One internal rule, that each link joins two deeds that the walk reached, is checked at run time.
+These are compared with a plain model on generated indexes, or tried on examples:
+- Which of several chains is returned, and which of two roots from one day.
+- That each loop is a real one, and that separate loops are kept apart.
+- The order of the gaps, loops, interests and notices, and that none is listed twice.
+- What a gap lists as offered instead.
+- Which error a failed search gives, and that it may reach exactly `max_deeds` deeds, but no more.
+- That every lookup goes through the one function whose calls the claims are about.
+
+The compiler refuses a lookup that could change the records, and test/readonly.sh checks that it still does. test/largest.stet runs the indexes in the table, apart from the one of 10,000.
+
+One thing is checked at run time, by a panic: that the links between the deeds fit in a graph, which holds 2^30 of them.
