@@ -181,3 +181,12 @@ test "a search may reach exactly max_deeds" {
   expect search(owner, today(), _ => entries, ignore_case, max_deeds: 2).root == root
   expect search(owner, today(), _ => entries, ignore_case, max_deeds: 1) fails :too_many_deeds(1)
 }
+
+test "a search stops asking as soon as it has met more than max_deeds" {
+  owner = deed("Bob", "Cy", "2010")
+  sources = [deed("Ann", "Bob", "1990"), deed("Ann", "Bob", "1991"), deed("Ann", "Bob", "1992")]
+  expect search(owner, today(), from => {
+    if from != owner { fail Offline {} }
+    Entries { deeds: sources, notices: [] }
+  }, ignore_case, max_deeds: 3) fails :too_many_deeds(3)
+}

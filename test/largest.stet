@@ -31,6 +31,20 @@ fn check(holds: Bool, what: Str) {
   if not holds { panic("wrong answer for {what}") }
 }
 
+// Searches an index that has `count` new deeds in every answer, and mustn't be asked past the
+// limit.
+fn check_endless(count: Int) {
+  _ = search(n => {
+    check(1 + (n - 1) * count <= limit, "an endless index, which was asked past the limit")
+    List.filled_by(count, i => Deed { ..deed(n, n + 1), id: "{i}" })
+  }) catch e {
+    check(e == :too_many_deeds(limit), "an endless index")
+    return
+  }
+
+  panic("an endless index gave a report")
+}
+
 fn main() {
   long = search(n => {
     if n == limit { return [] }
@@ -60,10 +74,6 @@ fn main() {
 
   check(ladder.loops.is_empty() and ladder.gaps.size == 1, "a different answer for each deed")
 
-  _ = search(n => [deed(n, n + 1)]) catch e {
-    check(e == :too_many_deeds(limit), "an endless index")
-    return
-  }
-
-  panic("an endless index gave a report")
+  check_endless(1)
+  check_endless(1000)
 }
