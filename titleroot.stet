@@ -50,10 +50,29 @@ pub fn search<E>(
 ) -> Report fails E | SearchError uses nothing {
   claim terminates
 
-  // It fails if the owner's deed is too late or a lookup fails, and otherwise only at its limit.
+  // It fails if the owner's deed is too late or a lookup fails, and otherwise only if it has met
+  // more than `max_deeds` different deeds.
   claim if succeeds { owner_deed.recorded <= search_date and ask never failed }
   claim if fails {
-    owner_deed.recorded > search_date or ask failed _ or ask.calls.size == max_deeds
+    owner_deed.recorded > search_date or ask failed _ or any met: List<Deed> {
+      met.size > max_deeds and met.all_distinct(deed => deed) and every deed in met {
+        deed == owner_deed or any ask(next, _) returned entries {
+          entries.deeds.has(deed) and can_precede(deed, next, search_date, normalize)
+        }
+      }
+    }
+  }
+
+  // It makes at most `max_deeds` lookups, and none once it has met more deeds than that.
+  claim ask.calls.size <= max_deeds
+  claim before ask(_, _) {
+    any met: List<Deed> {
+      met.size <= max_deeds and met.has(owner_deed) and every ask(deed, _) returned entries {
+        every source in entries.deeds {
+          if can_precede(source, deed, search_date, normalize) { met.has(source) }
+        }
+      }
+    }
   }
 
   // It asks about no deed twice, and only about those that a chain leads back to.

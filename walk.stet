@@ -4,7 +4,7 @@ part loops, proofs/loops, proofs/walk
 
 import time { Date }
 import ./components { number_components }
-import ./lookups { ask }
+import ./lookups { ask, can_precede }
 import ./period
 import ./records { Deed, Entries, Notice }
 import ./visits {
@@ -68,7 +68,24 @@ pub fn walk_back<E>(
   claim terminates
   claim if succeeds { owner_deed.recorded <= search_date and ask never failed }
   claim if fails {
-    owner_deed.recorded > search_date or ask failed _ or ask.calls.size == max_deeds
+    owner_deed.recorded > search_date or ask failed _ or any met: List<Deed> {
+      met.size > max_deeds and met.all_distinct(deed => deed) and every deed in met {
+        deed == owner_deed or any ask(next, _) returned entries {
+          entries.deeds.has(deed) and can_precede(deed, next, search_date, normalize)
+        }
+      }
+    }
+  }
+
+  claim ask.calls.size <= max_deeds
+  claim before ask(_, _) {
+    any met: List<Deed> {
+      met.size <= max_deeds and met.has(owner_deed) and every ask(deed, _) returned entries {
+        every source in entries.deeds {
+          if can_precede(source, deed, search_date, normalize) { met.has(source) }
+        }
+      }
+    }
   }
 
   claim if succeeds {
