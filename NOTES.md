@@ -7,7 +7,7 @@
 - **What if several deeds convey to one grantor?** Here all are followed, and the root is the latest that any of them leads to. Shares aren't tracked, so an owner who bought two halves gets one root, and the other half's may be older.
 - **Does a deed that was recorded after the next one still link to it?** Here it does, since the spec links deeds by names alone. So a sale and a sale back is a loop, though it doesn't hide the root.
 - **Should the walk look behind a deed that's forty years old?** Here it does, back to where the records end, since the spec's root is the latest such deed and a later one may lie behind. With Ann to Bob recorded in 1985 and Bob to Cy in 1980, the root is the 1985 deed. The price is that the lookup is asked about the older deeds too, that they count toward `max_deeds`, and that their loops are reported. A deed that's only reached by going round such a loop can be the root.
-- **How can the walk always end, if a lookup can invent deeds forever?** Only by a limit, which the spec doesn't give. Here the search fails after `max_deeds` different deeds. That's 100,000 unless the caller sets it. Nothing limits the size of the lookup's answers, so an index that large in which every deed leads to every other would take about an hour.
+- **How can the walk always end, if a lookup can invent deeds forever?** Only by a limit, which the spec doesn't give. Here the search fails as soon as it has met more than `max_deeds` different deeds. That's 100,000 unless the caller sets it. Nothing limits the size of the lookup's answers, so an index that large in which every deed leads to every other would take about an hour.
 
 ## Rules that must always hold
 1. My root was recorded at least forty years before the search date.

@@ -34,7 +34,7 @@ demo/main.stet has a parcel with a gap and a loop. Run it with `stet run demo/ma
 ## The lookup
 It's given a deed, and returns the deeds that convey to that deed's grantor, and the claim notices against the parcel. It may offer too many deeds, since the search checks each name itself. It's asked about the deeds behind the root too, since one of those may have been recorded later. Where the county's records end, it should return no deeds. It has to return notices for the whole parcel, and not just those that cite the deed.
 
-It may read files or call a `readonly` port, but the compiler refuses one that writes. If it fails, the search fails in the same way. The search also fails with a `SearchError` if the owner's deed is from after the search date, or if it meets more than `max_deeds` different deeds (100,000 unless you pass another number).
+It may read files or call a `readonly` port, but the compiler refuses one that writes. If it fails, the search fails in the same way. The search also fails with a `SearchError` if the owner's deed is from after the search date, or as soon as it has met more than `max_deeds` different deeds (100,000 unless you pass another number). Those are the owner's deed and each one that links, whether or not it's been asked about yet.
 
 ## The report
 | Field | What it holds |
@@ -48,7 +48,7 @@ It may read files or call a `readonly` port, but the compiler refuses one that w
 There can be gaps and loops beside a root. NOTES.md says how the edge cases were decided.
 
 ## Time and memory
-`max_deeds` limits the number of lookups, and not the size of their answers. A search takes time for each deed in each answer. If the deeds from one grantor all get the same answer, its memory only grows with the number of deeds and notices, and with what the gaps list as offered instead.
+`max_deeds` limits the number of deeds and lookups, and not the size of the answers. A search takes time for each deed in each answer. If the deeds from one grantor all get the same answer, its memory only grows with the number of deeds and notices, and with what the gaps list as offered instead.
 
 | Index | Time | Memory |
 |-|-|-|
@@ -68,7 +68,7 @@ These are the claims on `search`, in titleroot.stet. They're proved for a lookup
 - The gaps are just the deeds that were reached, are under forty years old, and have nothing that can come before them.
 - Each cycle that's reached is reported, with all its deeds in one loop. That a loop holds nothing else is only tested.
 - If there's no root, there's a gap or a loop.
-- The search fails if the owner's deed is from after the search date, or if a lookup fails. Otherwise it only fails once it has made `max_deeds` lookups.
+- The search fails if the owner's deed is from after the search date, or if a lookup fails. Otherwise it fails just when it has met more than `max_deeds` different deeds, and then it makes no more lookups.
 - The search ends, as long as each lookup and each normalization does.
 
 The proofs stop at what the lookup says, so they can't know of a deed or a notice that it leaves out. They rely on the claims of Stet's std and graph packages, and say nothing about running out of memory.
@@ -79,7 +79,7 @@ These are compared with a plain model on generated indexes, or tried on examples
 - That each loop is a real one, and that separate loops are kept apart.
 - The order of the gaps, loops, interests and notices, and that none is listed twice.
 - What a gap lists as offered instead.
-- Which error a failed search gives, and that it may reach exactly `max_deeds` deeds, but no more.
+- Which error a failed search gives.
 - That every lookup goes through the one function whose calls the claims are about.
 
 The compiler refuses a lookup that could change the records, and test/readonly.sh checks that it still does. test/largest.stet runs the indexes in the table, apart from the one of 10,000.

@@ -51,6 +51,7 @@ pub type Walk {
   claim are_the_notices(@notices, @visits)
   claim numbers_agree(@visits, @deeds)
   claim lists_agree(@visits, @deeds, @source_lists)
+  claim are_all_sources(@deeds, @visits)
 
 // Visits every deed that an unbroken chain leads back to. It goes depth first, so that a chain
 // takes in a sale and a sale back, where the shortest one would skip them.
@@ -122,7 +123,19 @@ pub fn walk_back<E>(
     invariant are_the_lookups(walk.visits)
     invariant every visit in walk.visits { has_its_sources(visit, search_date, normalize) }
 
-    if walk.visits.size >= max_deeds { fail SearchError.too_many_deeds(max_deeds) }
+    proof deeds_are_those_met(walk)
+
+    // Each deed that's been found would need a lookup, so there's no use in going on.
+    if walk.deeds.size > max_deeds { fail SearchError.too_many_deeds(max_deeds) }
+    proof some_deed_has_no_visit(walk, step)
+    spec met = walk.deeds.keys()
+    prove met.size <= max_deeds and met.size <= Size.max_items() and met.has(owner_deed)
+    prove every ask(asked, _) returned entries {
+      every source in entries.deeds {
+        if can_precede(source, asked, search_date, normalize) { met.has(source) }
+      }
+    }
+
     deed = walk.deed_at(step)
     entries = ask(deed, lookup)
     sources = sources_of(deed, entries.deeds, search_date, normalize)
@@ -185,6 +198,7 @@ fn number_all(sources: [Deed], edit deeds: Map<Deed, Int?>) -> List<Int> {
   claim terminates
   claim are_numbers_of(result, sources, deeds)
   claim only_adds_deeds(old deeds, deeds)
+  claim every number in (old deeds).size..deeds.size { sources.has(deeds.key_at(number)) }
 
   var numbers = List<Int>()
   for source in sources { numbers.push(deeds.position_or_insert(source, none)) }

@@ -26,6 +26,14 @@ spec fn lists_agree(visits: [Visit], deeds: Map<Deed, Int?>, lists: Map<List<Int
   }
 }
 
+// Each deed but the owner's was found as a source of some visit.
+spec fn are_all_sources(deeds: Map<Deed, Int?>, visits: [Visit]) -> Bool {
+  opaque
+  every number in 1..deeds.size {
+    any visit in visits { visit.sources.has(deeds.entry_list()[number].key) }
+  }
+}
+
 spec fn are_numbers_of(numbers: [Int], sources: [Deed], deeds: Map<Deed, Int?>) -> Bool {
   numbers.size == sources.size and every at, number in numbers {
     0 <= number < deeds.size and deeds.entry_list()[number].key == sources[at]
@@ -48,6 +56,37 @@ spec fn Walk.can_take(self, step: Step) -> Bool {
   if step.number >= @deeds.size or @deeds.value_at(step.number) is not none { return false }
   next = step.next else return @visits.size == 0
   0 <= next < @visits.size and @visits[next].sources.has(@deeds.entry_list()[step.number].key)
+}
+
+// The walk's deeds are the owner's and the sources of its visits, once each.
+proof fn deeds_are_those_met(walk: Walk) {
+  spec met = walk.deeds.keys()
+  claim met.size == walk.deeds.size and met.all_distinct(deed => deed)
+  claim every visit in walk.visits {
+    every source in visit.sources { met.has(source) }
+  }
+
+  claim every deed in met {
+    deed == met[0] or any visit in walk.visits { visit.sources.has(deed) }
+  }
+
+  prove every visit in walk.visits {
+    are_numbers_of(walk.source_lists.entry_list()[visit.list].key, visit.sources, walk.deeds)
+  }
+
+  prove every visit in walk.visits {
+    every at, source in visit.sources {
+      met[walk.source_lists.entry_list()[visit.list].key[at]] == source
+    }
+  }
+}
+
+// The visits and a step that can be taken all have different numbers.
+proof fn some_deed_has_no_visit(walk: Walk, step: Step) {
+  require walk.can_take(step)
+  claim walk.visits.size < walk.deeds.size
+
+  pigeonhole_in_range(walk.visits, visit => visit.number, 0, walk.deeds.size)
 }
 
 // Whether this is the walk `was` with one more visit.
