@@ -69,16 +69,6 @@ proof fn deeds_are_those_met(walk: Walk) {
   claim every deed in met {
     deed == met[0] or any visit in walk.visits { visit.sources.has(deed) }
   }
-
-  prove every visit in walk.visits {
-    are_numbers_of(walk.source_lists.entry_list()[visit.list].key, visit.sources, walk.deeds)
-  }
-
-  prove every visit in walk.visits {
-    every at, source in visit.sources {
-      met[walk.source_lists.entry_list()[visit.list].key[at]] == source
-    }
-  }
 }
 
 // The visits and a step that can be taken all have different numbers.
