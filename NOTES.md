@@ -5,9 +5,11 @@
 - **Must a preserved interest be older than the root?** The spec says "older interests", but also "exactly when" a notice was recorded in time. Here every timely notice counts, however old its interest is, and even if no root is found.
 - **Are the first and last days within the forty years?** Here both are, since dropping a live claim is the worse mistake. So on its fortieth anniversary a deed can be the root, and a notice still preserves.
 - **What if several deeds convey to one grantor?** Here all are followed, and the root is the latest that any of them leads to. Shares aren't tracked, so an owner who bought two halves gets one root, and the other half's may be older.
-- **Does a deed that was recorded after the next one still link to it?** Here it does, since the spec links deeds by names alone. So a sale and a sale back is a loop, though it doesn't hide the root.
-- **Should the walk look behind a deed that's forty years old?** Here it does, back to where the records end, since the spec's root is the latest such deed and a later one may lie behind. With Ann to Bob recorded in 1985 and Bob to Cy in 1980, the root is the 1985 deed. The price is that the lookup is asked about the older deeds too, that they count toward `max_deeds`, and that their loops are reported. A deed that's only reached by going round such a loop can be the root.
-- **How can the walk always end, if a lookup can invent deeds forever?** Only by a limit, which the spec doesn't give. Here the search fails as soon as it has met more than `max_deeds` different deeds. That's 100,000 unless the caller sets it. Nothing limits the size of the lookup's answers, so an index that large in which every deed leads to every other would take about an hour.
+- **Does a deed that was recorded after the next one still link to it?** Here it does, since the spec links deeds by names alone. So a sale and a sale back is a loop, though it doesn't hide the root. And if Bob sold in 1990 but his own deed is from 2020, the chain is unbroken, and nothing is reported. Such a link could be reported, or refused.
+- **Is there a gap if a grantor's only deed comes from the grantor's own sale?** Here there isn't. With Ann to "Bobb" in 1970, Bob to his trust in 1995, back to Bob in 2000 and Bob to Cy in 2010, the report has a loop, no root and no gap, so the misspelled deed isn't shown. A deed from Bob to himself does the same. A loop with no way out could be given a gap too, at its oldest deed.
+- **Should a blank name match another?** Here it does, like any two names that normalize to the same text. So a deed with no grantee links to one with no grantor. That could be a gap instead.
+- **Should the walk look behind a deed that's forty years old?** Here it does, back to where the records end, since the spec's root is the latest such deed and a later one may lie behind. With Ann to Bob recorded in 1985 and Bob to Cy in 1980, the root is the 1985 deed. The price is that the lookup is asked about the older deeds too, that they count toward `max_deeds`, and that their loops are reported. A deed that's only reached by going round such a loop can be the root: with Ann to Bob in 1970, Bob to Cy in 1980, Cy to Ann in 1985 and Cy to Dee in 2010, it's the 1985 deed, though Ann never sold again.
+- **How can the walk always end, if a lookup can invent deeds forever?** Only by a limit, which the spec doesn't give. Here the search fails as soon as it has met more than `max_deeds` different deeds. That's 100,000 unless the caller sets it. Nothing limits the size of the lookup's answers, so an index that large in which every deed leads to every other would take about an hour. Each gap also keeps its own copy of what was offered instead, and that list could be left out or cut short.
 
 ## Rules that must always hold
 1. My root was recorded at least forty years before the search date.

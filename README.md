@@ -32,7 +32,9 @@ fn main() {
 demo/main.stet has a parcel with a gap and a loop. Run it with `stet run demo/main.stet`.
 
 ## The lookup
-It's given a deed, and returns the deeds that convey to that deed's grantor, and the claim notices against the parcel. It may offer too many deeds, since the search checks each name itself. It's asked about the deeds behind the root too, since one of those may have been recorded later. Where the county's records end, it should return no deeds. It has to return notices for the whole parcel, and not just those that cite the deed.
+It's given a deed, and returns the deeds that convey this parcel to that deed's grantor, and the claim notices against the parcel. It may offer this parcel's deeds to other names too, since the search checks each name itself. **It must leave out deeds to other parcels.** The search can't tell those apart, so one could become the root or hide a gap.
+
+It's asked about the deeds behind the root too, since one of those may have been recorded later. Where the county's records end, it should return no deeds. It has to return notices for the whole parcel, and not just those that cite the deed.
 
 It may read files or call a `readonly` port, but the compiler refuses one that writes. If it fails, the search fails in the same way. The search also fails with a `SearchError` if the owner's deed is from after the search date, or as soon as it has met more than `max_deeds` different deeds (100,000 unless you pass another number). Those are the owner's deed and each one that links, whether or not it's been asked about yet.
 
@@ -45,10 +47,15 @@ It may read files or call a `readonly` port, but the compiler refuses one that w
 | `gaps` | Each more recent deed whose grantor has no deed on record, with whatever the lookup offered instead. |
 | `loops` | Each group of deeds that lead back to one another. An ordinary sale and sale back is one. |
 
-There can be gaps and loops beside a root. NOTES.md says how the edge cases were decided.
+There can be gaps and loops beside a root. Deeds link by their names alone, whatever their order, so a report with no gaps doesn't show that the title is clear:
+- A loop can hide a gap. If Bob has no deed, but conveys to his trust and back, the report has that loop and no gap.
+- A deed that was recorded long after the next one still links to it, so check the chain's dates.
+- The search only looks back. It doesn't notice that a grantor had already sold to someone else.
+
+NOTES.md says how the edge cases were decided.
 
 ## Time and memory
-`max_deeds` limits the number of deeds and lookups, and not the size of the answers. A search takes time for each deed in each answer. If the deeds from one grantor all get the same answer, its memory only grows with the number of deeds and notices, and with what the gaps list as offered instead.
+`max_deeds` limits the number of deeds and lookups, and not the size of the answers. A search takes time for each deed and notice in each answer. If the deeds from one grantor all get the same answer, its memory only grows with the number of deeds and notices, and with what the gaps list as offered instead.
 
 | Index | Time | Memory |
 |-|-|-|
@@ -56,8 +63,9 @@ There can be gaps and loops beside a root. NOTES.md says how the edge cases were
 | 3,000 deeds that each lead back to all of them | 2 s | 13 MB |
 | 10,000 like that | 30 s | 13 MB |
 | 3,000 deeds from one grantor, each offered all those before it | 1 s | 200 MB |
+| 3,000 gaps, each offered all 3,000 deeds instead | 1 s | 1.2 GB |
 
-The time of the last three, and the memory of the last, grow with the square of the number of deeds. So pass a smaller `max_deeds` if you don't trust the index. The figures were measured by hand.
+The time of the last four, and the memory of the last two, grow with the square of the number of deeds. So pass a smaller `max_deeds` if you don't trust the index. The figures were measured by hand.
 
 ## What's proved
 These are the claims on `search`, in titleroot.stet. They're proved for a lookup that may answer anything or fail, and for a normalization by any table of names. An unbroken chain is one where each deed is in the lookup's answer for the next, conveys to that one's grantor, and was on record by the search date.
@@ -82,6 +90,6 @@ These are compared with a plain model on generated indexes, or tried on examples
 - Which error a failed search gives.
 - That every lookup goes through the one function whose calls the claims are about.
 
-The compiler refuses a lookup that could change the records, and test/readonly.sh checks that it still does. test/largest.stet runs the indexes in the table, apart from the one of 10,000.
+The compiler refuses a lookup that could change the records, and test/readonly.sh checks that it still does. test/largest.stet runs the indexes in the table, apart from the one of 10,000 and the last.
 
 One thing is checked at run time, by a panic: that the links between the deeds fit in a graph, which holds 2^30 of them.

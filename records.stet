@@ -11,6 +11,7 @@ internal fn Deed.order(self) -> (Date, Str, Str, Str) { (@recorded, @id, @granto
 // interest if they spell `interest` the same way.
 pub data Notice { id: Text, interest: Text, recorded: Date }
 
-// What the index says about one deed: the deeds that convey to its grantor, and the notices that
-// were filed against the parcel. Both can be in any order, and can have repeats.
+// What the index says about one deed: the deeds that convey this parcel, and no other, to its
+// grantor, and the notices that were filed against the parcel. Both can be in any order, and can
+// have repeats.
 pub data Entries { deeds: List<Deed>, notices: List<Notice> }
