@@ -51,6 +51,7 @@ There can be gaps and loops beside a root. Deeds link by their names alone, what
 - A loop can hide a gap. If Bob has no deed, but conveys to his trust and back, the report has that loop and no gap.
 - A deed that was recorded long after the next one still links to it, so check the chain's dates.
 - The search only looks back. It doesn't notice that a grantor had already sold to someone else.
+- Shares aren't tracked. An owner who bought two halves gets one root, the later one, and the other half's may be older.
 
 NOTES.md says how the edge cases were decided.
 
