@@ -1,0 +1,78 @@
+// Whole reports for short histories that an examiner gave, with each deed known by its number.
+import ./samples { deed, notice, today }
+import ./titleroot { Deed, Entries, Report, search }
+
+// A report by its deeds' numbers. Each gap comes with what it lists as offered instead.
+data Summary {
+  root: Int? = none,
+  chain: List<Int> = [],
+  preserved: List<Text> = [],
+  gaps: List<(Int, List<Int>)> = [],
+  loops: List<List<Int>> = [],
+}
+
+fn number(of: Deed) -> Int { of.id.to_int() else panic("ids are numbers") }
+
+fn summary(report: Report) -> Summary {
+  Summary {
+    root: report.root.map(root => number(root)),
+    chain: report.chain.map(number),
+    preserved: report.preserved.map(each => each.interest),
+    gaps: report.gaps.map(gap => (number(gap.deed), gap.unmatched.map(number))),
+    loops: report.loops.map(each => each.deeds.map(number)),
+  }
+}
+
+// Makes deeds from rows of a grantor, a grantee and a year, and numbers them from 1.
+fn numbered(rows: [(Str, Str, Str)]) -> List<Deed> {
+  List.filled_by(rows.size, i => Deed { ..deed(rows[i].0, rows[i].1, rows[i].2), id: "{i + 1}" })
+}
+
+fn tidy(name: Str) -> Text { name.trim().lower_ascii() }
+
+// Searches from the last deed, with a lookup that offers them all each time.
+fn searched(rows: [(Str, Str, Str)]) -> Summary {
+  deeds = numbered(rows)
+  summary(search(deeds[deeds.size - 1], today(), _ => Entries { deeds, notices: [] }, tidy))
+}
+
+test "a deed back to an earlier owner isn't the root of someone who takes nothing through it" {
+  expect searched([
+    ("Ann", "Bob", "1970"),
+    ("Bob", "Cy", "1980"),
+    ("Cy", "Ann", "1985"),
+    ("Cy", "Dee", "2010"),
+  ]) == Summary { root: 2, chain: [2, 4] }
+}
+
+test "a stray deed to someone who sold long ago isn't the root" {
+  expect searched([
+    ("Ann", "Bob", "1950"),
+    ("Bob", "Cy", "1970"),
+    ("Zed", "Ann", "1985"),
+    ("Cy", "Dee", "2010"),
+  ]) == Summary { root: 2, chain: [2, 4] }
+}
+
+data BehindTheRoot {}
+
+test "the deeds behind the root aren't asked about or counted, and aren't gaps" {
+  deeds = numbered([
+    ("Ann", "Bob", "1950"),
+    ("Bob", "Cy", "1970"),
+    ("Zed", "Ann", "2015"),
+    ("Cy", "Dee", "2010"),
+  ])
+
+  report = search(deeds[3], today(), from => {
+    if number(from) is (1 | 3) { fail BehindTheRoot {} }
+    Entries { deeds, notices: [notice("Mineral rights", "2001")] }
+  }, tidy, max_deeds: 2)
+
+  expect summary(report) == Summary { root: 2, chain: [2, 4], preserved: ["Mineral rights"] }
+}
+
+test "a deed that was recorded late doesn't replace the root that it leads to" {
+  expect searched([("Ann", "Bob", "1985"), ("Bob", "Cy", "1980"), ("Cy", "Dee", "2010")])
+    == Summary { root: 2, chain: [2, 3] }
+}
