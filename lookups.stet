@@ -21,14 +21,17 @@ pub spec fn was_filed(notice: Notice) -> Bool {
   any ask(_, _) returned entries { entries.notices.has(notice) }
 }
 
-// Whether `source` can come just before `deed` in a chain.
+// Whether `source` can come just before `deed` in a chain. Each way back ends at the first deed
+// that's forty years old, so nothing comes before one of those.
 pub spec fn can_precede(
   source: Deed,
   deed: Deed,
   search_date: Date,
   normalize: pure fn(Str) -> Text,
 ) -> Bool {
-  source.recorded <= search_date and normalize(source.grantee) == normalize(deed.grantor)
+  not period.is_forty_years_old(deed.recorded, search_date)
+    and source.recorded <= search_date
+    and normalize(source.grantee) == normalize(deed.grantor)
 }
 
 pub spec fn is_unbroken(chain: [Deed], search_date: Date, normalize: pure fn(Str) -> Text) -> Bool {

@@ -46,7 +46,7 @@ fn as_notice(row: Row) -> Notice {
 fn is_old(deed: Deed) -> Bool { deed.recorded <= Date { year: 1987, month: 1, day: 7 } }
 
 fn leads_back(from: Deed, to: Deed) -> Bool {
-  to.recorded <= today() and to.grantee.equals_no_case_ascii(from.grantor)
+  not is_old(from) and to.recorded <= today() and to.grantee.equals_no_case_ascii(from.grantor)
 }
 
 // The deeds that are one or more steps back from this one.
@@ -78,22 +78,14 @@ fn extend_back(chain: [Deed], index: [Deed], edit met: List<List<Deed>>) {
     var longer: List<Deed> = [source]
     longer.extend(chain)
     met.push(longer)
-    if not is_old(source) { extend_back(longer, index, edit met) }
+    extend_back(longer, index, edit met)
   }
 }
 
 // The chain to the owner from each deed that's reached, in the order that they're met.
 fn chains_to(owner: Deed, index: [Deed]) -> List<List<Deed>> {
   var met: List<List<Deed>> = [[owner]]
-  if not is_old(owner) { extend_back([owner], index, edit met) }
-
-  // Then it's the turn of each old deed, including those that are met on the way.
-  var at = 0
-  while at < met.size {
-    if is_old(met[at][0]) { extend_back(met[at], index, edit met) }
-    at += 1
-  }
-
+  extend_back([owner], index, edit met)
   met
 }
 
@@ -121,6 +113,7 @@ fn expect_the_model(owner: Deed, index: [Deed], report: Report) {
   expect report.root?.recorded == reached.filter(is_old).map(deed => deed.recorded).max()
   expect report.chain.first() == report.root
   if report.root is not none { expect report.chain.last() == owner }
+  expect report.chain.count(is_old) == min(report.chain.size, 1)
   for i in 1..report.chain.size {
     expect index.has(report.chain[i - 1]) and leads_back(report.chain[i], report.chain[i - 1])
   }

@@ -97,12 +97,10 @@ pub fn search<E>(
     }
   }
 
-  // Any other deed in the chain that's forty years old is older than the root.
+  // The root is the only deed in the chain that's forty years old.
   claim if succeeds {
     every i in 1..result.chain.size {
-      if period.is_forty_years_old(result.chain[i].recorded, search_date) {
-        result.chain[i].recorded < result.chain[0].recorded
-      }
+      not period.is_forty_years_old(result.chain[i].recorded, search_date)
     }
   }
 
@@ -116,8 +114,8 @@ pub fn search<E>(
     }
   }
 
-  // If any unbroken chain leads back to a deed that's forty years old, there's a root, and it's no
-  // earlier than that deed.
+  // If any unbroken chain leads back through newer deeds to one that's forty years old, there's a
+  // root, and it's no earlier than that deed.
   claim if succeeds {
     every other: List<Deed> {
       if other.last() == owner_deed
