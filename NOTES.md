@@ -3,11 +3,10 @@
 ## Open questions
 - **Is there a gap if a grantor's only deed comes from the grantor's own sale?** Here there isn't. With Ann to "Bobb" in 1970, Bob to his trust in 1995, back to Bob in 2000 and Bob to Cy in 2010, the report has a loop, no root and no gap, so the misspelled deed isn't shown. A deed from Bob to himself does the same. A loop with no way out could be given a gap too, at its oldest deed.
 - **Should a blank name match another?** Here it does, like any two names that normalize to the same text. So a deed with no grantee links to one with no grantor. That could be a gap instead.
-- **Should the walk look behind a deed that's forty years old?** Here it does, back to where the records end, since the spec's root is the latest such deed and a later one may lie behind. With Ann to Bob recorded in 1985 and Bob to Cy in 1980, the root is the 1985 deed. The price is that the lookup is asked about the older deeds too, that they count toward `max_deeds`, and that their loops are reported. A deed that's only reached by going round such a loop can be the root: with Ann to Bob in 1970, Bob to Cy in 1980, Cy to Ann in 1985 and Cy to Dee in 2010, it's the 1985 deed, though Ann never sold again.
 
 ## Rules that must always hold
 1. My root was recorded at least forty years before the search date.
-2. If an unbroken chain leads back to a deed that old, I get a root, and it's the latest such deed.
+2. If an unbroken chain leads back to a deed that old, I get a root. It's the only such deed in my chain, and no later one can be reached through newer deeds alone.
 3. My chain runs from the root to the owner's deed, and each grantee is the next grantor, by my own way of comparing names.
 4. An interest is listed as preserved exactly when a notice for it was recorded within the forty years.
 5. I'm told of each gap and loop that the walk met, so I'm never left with no root and no reason.
@@ -18,6 +17,7 @@
 - Forty years are counted on the calendar, from a date to the same date. A deed of February 29 turns forty on March 1 if that year has no leap day.
 - Both end days are within the forty years. So on its fortieth anniversary a deed can be the root, and a notice still preserves.
 - A notice never moves the root. Every timely notice counts, however new its interest is, and even if no root is found.
+- Each way back ends at the first forty-year-old deed that it reaches. The lookup is asked about that deed, and the notices in its answer count. The deeds in that answer aren't followed from it, so they add no gap or loop, and nothing toward `max_deeds`.
 - Where several deeds convey to one grantor, all are followed.
 - A deed that was recorded after the next one still links to it.
 - `max_deeds` is the only limit. Nothing else is limited or cut short, such as a lookup's answer or what a gap lists.
@@ -25,6 +25,6 @@
 - Nothing that was recorded after the search date counts. If the owner's deed was, the search fails.
 - Two deeds, or two notices, are the same only if all their fields are equal, since an index may list one instrument once for each party.
 - Interests are compared exactly as they're spelled. The normalization is only for names.
-- Where there's a choice of chain, each step back takes the latest deed that wasn't recorded after the one it leads to, and only then tries those that were. Of deeds from one day, the one whose id sorts last goes first, and then the names decide. What lies behind a deed that's forty years old is left until last. Of two possible roots from one day, the first that's met wins. The order of the lookup's answer never matters.
+- Where there's a choice of chain, each step back takes the latest deed that wasn't recorded after the one it leads to, and only then tries those that were. Of deeds from one day, the one whose id sorts last goes first, and then the names decide. Of two possible roots from one day, the first that's met wins. The order of the lookup's answer never matters.
 - Gaps and loops are listed in the order that they were met. Interests are in the order of their first timely notices, by date and then by id.
 - A deed that the lookup offers but that doesn't link is only reported if no other one does, as part of that gap.

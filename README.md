@@ -1,5 +1,5 @@
 # titleroot
-A Stet package that finds a parcel's root of title under a forty-year marketable title statute. Give it the owner's deed, the search date and a lookup into the county's index. It walks back through the index, finds the latest deed that's at least forty years old, and tells you what it met on the way.
+A Stet package that finds a parcel's root of title under a forty-year marketable title statute. Give it the owner's deed, the search date and a lookup into the county's index. It follows each way back through the index to its first deed that's at least forty years old, takes the latest of those, and tells you what it met on the way.
 
 Add it to your project with `stet add PATH_TO_THIS_FOLDER county/titleroot`.
 
@@ -34,14 +34,14 @@ demo/main.stet has a parcel with a gap and a loop. Run it with `stet run demo/ma
 ## The lookup
 It's given a deed, and returns the deeds that convey this parcel to that deed's grantor, and the claim notices against the parcel. It may offer this parcel's deeds to other names too, since the search checks each name itself. **It must leave out deeds to other parcels.** The search can't tell those apart, so one could become the root or hide a gap.
 
-It's asked about the deeds behind the root too, since one of those may have been recorded later. Where the county's records end, it should return no deeds. It has to return notices for the whole parcel, and not just those that cite the deed.
+It's asked about the forty-year-old deed that ends each way back, for its notices, but the deeds in that answer aren't followed. Where the county's records end, it should return no deeds. It has to return notices for the whole parcel, and not just those that cite the deed.
 
-It may read files or call a `readonly` port, but the compiler refuses one that writes. If it fails, the search fails in the same way. The search also fails with a `SearchError` if the owner's deed is from after the search date, or as soon as it has met more than `max_deeds` different deeds (100,000 unless you pass another number). Those are the owner's deed and each one that links, whether or not it's been asked about yet.
+It may read files or call a `readonly` port, but the compiler refuses one that writes. If it fails, the search fails in the same way. The search also fails with a `SearchError` if the owner's deed is from after the search date, or as soon as it has met more than `max_deeds` different deeds (100,000 unless you pass another number). Those are the owner's deed and each one that links to a deed under forty years old, whether or not it's been asked about yet.
 
 ## The report
 | Field | What it holds |
 |-|-|
-| `root` | The latest deed that's at least forty years old and has an unbroken chain to the owner, or none. |
+| `root` | The latest deed that's at least forty years old and has an unbroken chain of newer deeds to the owner, or none. |
 | `chain` | The deeds from the root to the owner's, or nothing if there's no root. |
 | `preserved` | Each interest that has a notice from the last forty years, with those notices. A notice doesn't move the root, so always read the two together. |
 | `gaps` | Each more recent deed whose grantor has no deed on record, with whatever the lookup offered instead. |
@@ -50,6 +50,7 @@ It may read files or call a `readonly` port, but the compiler refuses one that w
 There can be gaps and loops beside a root. Deeds link by their names alone, whatever their order, so a report with no gaps doesn't show that the title is clear:
 - A loop can hide a gap. If Bob has no deed, but conveys to his trust and back, the report has that loop and no gap.
 - A deed that was recorded long after the next one still links to it, so check the chain's dates.
+- An index can't tell a late recording from a stray deed, so the search doesn't look behind a forty-year-old deed. If Ann's deed to Bob was recorded in 1985 and Bob's to Cy in 1980, the root is the 1980 deed. That's the safer one, since a root that's too late clears interests that still bind the parcel.
 - The search only looks back. It doesn't notice that a grantor had already sold to someone else.
 - Shares aren't tracked. An owner who bought two halves gets one root, the later one, and the other half's may be older.
 
@@ -69,9 +70,9 @@ NOTES.md says how the edge cases were decided.
 The time of the last four, and the memory of the last two, grow with the square of the number of deeds. So pass a smaller `max_deeds` if you don't trust the index. The figures were measured by hand.
 
 ## What's proved
-These are the claims on `search`, in titleroot.stet. They're proved for a lookup that may answer anything or fail, and for a normalization by any table of names. An unbroken chain is one where each deed is in the lookup's answer for the next, conveys to that one's grantor, and was on record by the search date.
+These are the claims on `search`, in titleroot.stet. They're proved for a lookup that may answer anything or fail, and for a normalization by any table of names. An unbroken chain is one where each deed is in the lookup's answer for the next, conveys to that one's grantor, and was on record by the search date, and where only the first can be forty years old.
 - A root was recorded at least forty years before the search date, and its chain is an unbroken one from it to the owner's deed.
-- If any unbroken chain leads back to a deed that's forty years old, there's a root, and no such deed is later. Any other old deed in the root's own chain is older than it.
+- If any unbroken chain leads back to a deed that's forty years old, there's a root, and no such deed is later. The root is the only old deed in its own chain.
 - The lookup is asked about each deed that an unbroken chain leads back to, once, and about no other.
 - An interest is listed exactly when some lookup returned a notice for it from the forty years, and it's listed with just those notices.
 - The gaps are just the deeds that were reached, are under forty years old, and have nothing that can come before them.

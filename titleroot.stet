@@ -24,7 +24,8 @@ pub type Loop = walk.Loop
 pub type SearchError = walk.SearchError
 
 pub data Report {
-  // The latest deed that's at least forty years old and has an unbroken chain to the owner.
+  // The latest deed that's at least forty years old and has an unbroken chain of newer deeds to the
+  // owner.
   root: Deed?,
   // From the root to the owner's deed, including both. It's empty if there's no root.
   chain: List<Deed>,
@@ -188,6 +189,12 @@ pub fn search<E>(
 
   found = walk_back(owner_deed, search_date, lookup, normalize, max_deeds)
 
+  prove every other: List<Deed> {
+    if is_in_index(other) and is_unbroken(other, search_date, normalize) {
+      follows_sources(found.visits, other)
+    }
+  }
+
   // The walk has the first deed of every unbroken chain, by induction from the owner's.
   prove every other: List<Deed> {
     if other.last() == owner_deed
@@ -196,7 +203,6 @@ pub fn search<E>(
       has_visit(found.visits, other[0])
     }
   } by {
-    prove follows_sources(found.visits, other)
     chain_is_visited(found.visits, other, 0)
   }
 

@@ -44,13 +44,7 @@ test "of two branches, the one with the later root wins" {
   expect search_in(deeds).chain == [root, owner]
 }
 
-test "a deed that was recorded after the next one is the root, if it's the latest" {
-  deeds = [deed("Ann", "Bob", "1985"), deed("Bob", "Cy", "1980"), deed("Cy", "Dee", "2010")]
-  report = search_in(deeds)
-  expect report.root == deeds[0] and report.chain == deeds
-}
-
-test "the latest root is found however far behind an older one it lies" {
+test "a later deed isn't the root, however far behind an old one it lies" {
   deeds = [
     deed("Ann", "Bob", "1987-01-07"),
     deed("Bob", "Cy", each("1950", "1995")),
@@ -58,16 +52,17 @@ test "the latest root is found however far behind an older one it lies" {
     deed("Dee", "Eve", each("1981", "2010")),
   ]
 
-  expect search_in(deeds).chain == deeds
+  expect search_in(deeds).chain
+    == if deeds[3].recorded.year == 1981 { deeds[3..] } else { deeds[2..] }
 }
 
-test "a deed behind the root doesn't replace it unless it's later, and forty years old" {
-  behind = deed("Ann", "Bob", each("1979", "1980", "1987-01-08"))
+test "a deed behind the root doesn't replace it, whatever its date" {
+  behind = deed("Ann", "Bob", each("1979", "1980", "1981", "1987-01-07", "1987-01-08"))
   deeds = [behind, deed("Bob", "Cy", "1980"), deed("Cy", "Dee", "2010")]
   expect search_in(deeds).chain == deeds[1..]
 }
 
-test "a chain doesn't pass through an old deed if there's another way" {
+test "a deed behind an old one is still the root if newer deeds lead to it too" {
   root = deed("Ann", "Bob", "1985")
   owner = deed("Bob", "Cy", "2010")
   deeds = [root, deed("Bob", "Yan", "1960"), deed("Yan", "Bob", "2005"), owner]
@@ -98,14 +93,6 @@ test "a source that was recorded late is tried last, and the latest of those fir
   owner = deed("Cy", "Dee", "2010")
   expect search_in([root, late, on_time, later, owner]).chain == [root, on_time, owner]
   expect search_in([root, late, later, owner]).chain == [root, later, owner]
-}
-
-test "behind an old deed too, a source that was recorded late is tried last" {
-  root = deed("Ann", "Bob", "1985")
-  on_time = deed("Bob", "Cy", "1970")
-  owner = deed("Cy", "Dee", "1980")
-  expect search_in([root, on_time, deed("Bob", "Cy", "1982"), owner]).chain
-    == [root, on_time, owner]
 }
 
 test "of two sources from one day, the higher id wins, whatever their names are" {
@@ -168,10 +155,11 @@ test "the search ends even if the lookup never runs out of new deeds" {
     == "the index led to more than 50 deeds, which is max_deeds"
 }
 
-test "no root is given if the deeds behind it can't all be seen" {
+test "the root's own lookup has to succeed, but the deeds that it offers aren't followed" {
   owner = deed("Bob", "Bob", "1970")
-  expect search(owner, today(), invent_a_deed, ignore_case, max_deeds: 50) fails :too_many_deeds(50)
-  expect search(owner, today(), from => offline_at("Ann", from), ignore_case) fails Offline {}
+  expect search(owner, today(), invent_a_deed, ignore_case, max_deeds: 1).chain == [owner]
+  expect search(owner, today(), from => offline_at("Ann", from), ignore_case).chain == [owner]
+  expect search(owner, today(), from => offline_at("Bob", from), ignore_case) fails Offline {}
 }
 
 test "a search may reach exactly max_deeds" {

@@ -55,10 +55,6 @@ pub type Walk {
 
 // Visits every deed that an unbroken chain leads back to. It goes depth first, so that a chain
 // takes in a sale and a sale back, where the shortest one would skip them.
-//
-// It goes behind a deed that's forty years old too, since one that was recorded later may lie
-// there. But it leaves that until last, so that a chain doesn't pass through an old deed
-// needlessly.
 pub fn walk_back<E>(
   owner_deed: Deed,
   search_date: Date,
@@ -104,11 +100,11 @@ pub fn walk_back<E>(
 
   var deeds = Map<Deed, Int?>()
   deeds[owner_deed] = none
-  var walk = Walk { search_date, deeds }, pending = Deque<Untried>()
+  var walk = Walk { search_date, deeds }, pending = List<Untried>()
   var upcoming: Step? = Step { number: 0, next: none }
   while upcoming is some(step) {
     decreases max_deeds - walk.visits.size
-    invariant walk.is_on_course(pending.items(), upcoming)
+    invariant walk.is_on_course(pending, upcoming)
     invariant walk.deeds.size > 0 and walk.deeds.key_at(0) == owner_deed
     invariant if walk.visits.size == 0 {
       upcoming == Step { number: 0, next: none }
@@ -157,11 +153,11 @@ fn Walk.advance(
   step: Step,
   entries: Entries,
   sources: [Deed],
-  edit pending: Deque<Untried>,
+  edit pending: List<Untried>,
 ) -> Step? {
-  proved require @is_on_course(pending.items(), step)
+  proved require @is_on_course(pending, step)
   claim terminates
-  claim @is_on_course(pending.items(), result)
+  claim @is_on_course(pending, result)
   claim @has_added(old self, step, entries, sources)
 
   @add(step, entries, sources)
@@ -214,6 +210,9 @@ fn sources_of(
 ) -> List<Deed> {
   claim are_sources(result, deed, offered, search_date, normalize)
 
+  // An index can't tell a late recording from a stray deed, so the way back ends at an old one.
+  if period.is_forty_years_old(deed.recorded, search_date) { return [] }
+
   grantor = normalize(deed.grantor)
   oldest_first(
     offered.filter(
@@ -224,37 +223,30 @@ fn sources_of(
 
 // Adds a visit's sources to `pending`, which is tried from the back. The likeliest source is the
 // latest one that was already on record.
-fn Walk.put_off_sources(self, position: Int, edit pending: Deque<Untried>) {
-  proved require 0 <= position < @visits.size and are_in_range(pending.items(), @visits)
-  claim are_in_range(pending.items(), @visits)
-  claim every untried in old pending.items() { pending.items().has(untried) }
-  claim every at in 0..@visits[position].sources.size { is_pending(pending.items(), position, at) }
+fn Walk.put_off_sources(self, position: Int, edit pending: List<Untried>) {
+  proved require 0 <= position < @visits.size and are_in_range(pending, @visits)
+  claim are_in_range(pending, @visits)
+  claim every untried in old pending { pending.has(untried) }
+  claim every at in 0..@visits[position].sources.size { is_pending(pending, position, at) }
 
   recorded = @visits[position].deed.recorded
   sources = @source_lists.key_at(@visits[position].list)
   on_time_count = sources.partition_point(source => @deeds.key_at(source).recorded <= recorded)
-  on_time = Untried { position, start: 0, end: on_time_count }
-  late = Untried { position, start: on_time_count, end: sources.size }
-  if period.is_forty_years_old(recorded, @search_date) {
-    pending.push_front(on_time)
-    pending.push_front(late)
-  } else {
-    pending.push_back(late)
-    pending.push_back(on_time)
-  }
+  pending.push(Untried { position, start: on_time_count, end: sources.size })
+  pending.push(Untried { position, start: 0, end: on_time_count })
 }
 
 // Drops sources from the back of `pending`, until it comes to one that hasn't been visited.
-fn Walk.next_step(self, edit pending: Deque<Untried>) -> Step? {
-  proved require are_in_range(pending.items(), @visits)
-  proved require forgets_nothing(@visits, pending.items())
+fn Walk.next_step(self, edit pending: List<Untried>) -> Step? {
+  proved require are_in_range(pending, @visits)
+  proved require forgets_nothing(@visits, pending)
   claim terminates
-  claim @is_on_course(pending.items(), result)
+  claim @is_on_course(pending, result)
 
-  while pending.pop_back() is some(untried) {
+  while pending.pop() is some(untried) {
     decreases pending.size
-    invariant are_in_range(pending.items(), @visits)
-    invariant forgets_nothing(@visits, pending.items())
+    invariant are_in_range(pending, @visits)
+    invariant forgets_nothing(@visits, pending)
 
     sources = @source_lists.key_at(@visits[untried.position].list)
     for at in reverse untried.start..untried.end {
@@ -263,7 +255,7 @@ fn Walk.next_step(self, edit pending: Deque<Untried>) -> Step? {
       }
 
       if @deeds.value_at(sources[at]) is not none { continue }
-      pending.push_back(Untried { ..untried, end: at + 1 })
+      pending.push(Untried { ..untried, end: at + 1 })
       return Step { number: sources[at], next: untried.position }
     }
   }
@@ -289,12 +281,6 @@ pub fn Walk.chain_from_root(self) -> List<Deed> {
     any visit in @visits { visit.deed == result[i] and visit.sources.has(result[i - 1]) }
   }
 
-  claim every i in 1..result.size {
-    if period.is_forty_years_old(result[i].recorded, @search_date) {
-      result[i].recorded < result[0].recorded
-    }
-  }
-
   root = @root_position() else return []
   @path_to_owner(root).map(position => @visits[position].deed)
 }
@@ -305,7 +291,6 @@ fn Walk.path_to_owner(self, start: Int) -> List<Int> {
   claim terminates
   claim result.size > 0 and result[0] == start
   claim every position in result { 0 <= position < @visits.size }
-  claim every i in 1..result.size { result[i] < start }
   claim every i in 1..result.size { @visits[result[i - 1]].next == result[i] }
   claim @visits[result[result.size - 1]].next is none
 
