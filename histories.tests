@@ -76,3 +76,35 @@ test "a deed that was recorded late doesn't replace the root that it leads to" {
   expect searched([("Ann", "Bob", "1985"), ("Bob", "Cy", "1980"), ("Cy", "Dee", "2010")])
     == Summary { root: 2, chain: [2, 3] }
 }
+
+test "a loop with no way out has a gap at its earliest deed, which shows the misspelled one" {
+  expect searched([
+    ("Ann", "Bobb", "1970"),
+    ("Bob", "Trust", "1995"),
+    ("Trust", "Bob", "2000"),
+    ("Bob", "Cy", "2010"),
+  ]) == Summary { gaps: [(2, [1, 2, 4])], loops: [[2, 3]] }
+}
+
+test "each of such a loop's deeds from its earliest day is a gap, in the order that they were met" {
+  expect searched([
+    ("Ann", "Bobb", "1970"),
+    ("Bob", "Trust", "2000"),
+    ("Trust", "Bob", "2000"),
+    ("Bob", "Cy", "2010"),
+  ]) == Summary { gaps: [(3, [1, 3, 4]), (2, [1, 2, 4])], loops: [[2, 3]] }
+}
+
+test "a loop with a way out has no gap" {
+  expect searched([
+    ("Ann", "Bob", "1970"),
+    ("Bob", "Trust", "1995"),
+    ("Trust", "Bob", "2000"),
+    ("Bob", "Cy", "2010"),
+  ]) == Summary { root: 1, chain: [1, 2, 3, 4], loops: [[2, 3]] }
+}
+
+test "a grantor's deed to himself is a gap, if he has no other" {
+  expect searched([("Ann", "Bobb", "1970"), ("Bob", "Bob", "1995"), ("Bob", "Cy", "2010")])
+    == Summary { gaps: [(2, [1, 3])], loops: [[2]] }
+}
