@@ -58,3 +58,8 @@ pub spec fn is_dead_end(
   not period.is_forty_years_old(deed.recorded, search_date)
     and every source in offered { not can_precede(source, deed, search_date, normalize) }
 }
+
+// Whether a deed is one of these, and from their earliest day.
+pub spec fn is_earliest(deed: Deed, deeds: [Deed]) -> Bool {
+  deeds.has(deed) and every other in deeds { deed.recorded <= other.recorded }
+}

@@ -59,6 +59,14 @@ fn behind(start: Deed, index: [Deed]) -> Set<Deed> {
   }
 }
 
+// A recent deed is a gap if everything behind it leads back to it, and none of that is earlier. So
+// either nothing is behind it, or it's from the earliest day of a loop with no way out.
+fn is_gap(deed: Deed, index: [Deed]) -> Bool {
+  not is_old(deed)
+    and behind(deed, index)
+      .all(other => other.recorded >= deed.recorded and behind(other, index).has(deed))
+}
+
 // By date, then by id, and then by the names, with no repeats.
 fn in_order(deeds: [Deed]) -> List<Deed> {
   var sorted = Set.of(deeds).keys()
@@ -97,7 +105,7 @@ fn expect_the_choices(owner: Deed, index: [Deed], report: Report) {
 
   var gaps = List<Deed>(), loops = List<List<Deed>>()
   for deed in chains.map(chain => chain[0]) {
-    if not is_old(deed) and behind(deed, index).is_empty() { gaps.push(deed) }
+    if is_gap(deed, index) { gaps.push(deed) }
     together = behind(deed, index).filter(other => behind(other, index).has(deed))
     if not together.is_empty() { loops.push_unique(in_order(together.keys())) }
   }
@@ -118,9 +126,9 @@ fn expect_the_model(owner: Deed, index: [Deed], report: Report) {
     expect index.has(report.chain[i - 1]) and leads_back(report.chain[i], report.chain[i - 1])
   }
 
-  dead_ends = reached.filter(deed => not is_old(deed) and behind(deed, index).is_empty())
-  expect report.gaps.size == dead_ends.size
-  expect Set.of(report.gaps.map(gap => gap.deed)) == Set.of(dead_ends)
+  gaps = reached.filter(deed => is_gap(deed, index))
+  expect report.gaps.size == gaps.size
+  expect Set.of(report.gaps.map(gap => gap.deed)) == Set.of(gaps)
 
   on_cycles = reached.filter(deed => behind(deed, index).has(deed))
   expect report.loops.sum(each => each.deeds.size) == on_cycles.size
@@ -129,7 +137,7 @@ fn expect_the_model(owner: Deed, index: [Deed], report: Report) {
     expect report.loops.any(each => Set.of(each.deeds) == together)
   }
 
-  expect report.root is not none or report.gaps.size + report.loops.size > 0
+  expect report.root is not none or report.gaps.size > 0
 }
 
 test "a search agrees with the model" (rows: Rows, grantor: Name, grantee: Name) {
@@ -141,7 +149,29 @@ test "a search agrees with the model" (rows: Rows, grantor: Name, grantee: Name)
   everything = Entries { deeds: index, notices: [] }
   report = search(owner, today(), _ => everything, ignore_case)
   expect_the_model(owner, index, report)
-  expect report.gaps.all(gap => gap.unmatched == in_order(index))
+  for gap in report.gaps {
+    expect gap.unmatched == in_order(index.filter(offered => not leads_back(gap.deed, offered)))
+  }
+}
+
+// The deeds to the grantor, and strays that depend on the deed that's asked about.
+fn offered_for(from: Deed, index: [Deed]) -> List<Deed> {
+  index.filter(each => leads_back(from, each) or each.id == from.id)
+}
+
+test "a gap lists what was offered for its own deed" (rows: Rows, grantor: Name) {
+  owner = as_deed(Row { grantor, grantee: :dee, day: :lately })
+  index = rows.map(as_deed) + [owner]
+  report = search(
+    owner,
+    today(),
+    from => Entries { deeds: offered_for(from, index), notices: [] },
+    ignore_case,
+  )
+  for gap in report.gaps {
+    expect gap.unmatched
+      == in_order(offered_for(gap.deed, index).filter(each => not leads_back(gap.deed, each)))
+  }
 }
 
 test "a search agrees with the model on every index of three deeds in a small world" {

@@ -8,7 +8,7 @@ must only panic explicitly
 import time { Date }
 import ./interests
 import ./lookups {
-  ask, can_precede, is_dead_end, is_in_index, is_unbroken, was_asked_about, was_filed, was_offered,
+  ask, can_precede, is_dead_end, is_earliest, is_in_index, is_unbroken, was_asked_about, was_filed, was_offered,
 }
 import ./period
 import ./records
@@ -152,7 +152,7 @@ pub fn search<E>(
     }
   }
 
-  // Each dead end that the walk reached is reported as a gap, and nothing else is.
+  // Each dead end that the walk reached is reported as a gap.
   claim if succeeds {
     every ask(deed, _) returned entries {
       if is_dead_end(deed, entries.deeds, search_date, normalize) {
@@ -161,11 +161,40 @@ pub fn search<E>(
     }
   }
 
+  // So is each deed from a loop's earliest day, if all that can come before its deeds is in it.
+  claim if succeeds {
+    every each in result.loops {
+      has_no_way_out = every ask(deed, _) returned entries {
+        every source in entries.deeds {
+          if each.deeds.has(deed) and can_precede(source, deed, search_date, normalize) {
+            each.deeds.has(source)
+          }
+        }
+      }
+
+      every deed in each.deeds {
+        if has_no_way_out and is_earliest(deed, each.deeds) {
+          any gap in result.gaps { gap.deed == deed }
+        }
+      }
+    }
+  }
+
+  // Nothing else is a gap.
   claim if succeeds {
     every gap in result.gaps {
-      any ask(deed, _) returned entries {
+      (any ask(deed, _) returned entries {
         deed == gap.deed and is_dead_end(deed, entries.deeds, search_date, normalize)
-      }
+      })
+        or any each in result.loops {
+          is_earliest(gap.deed, each.deeds) and every ask(deed, _) returned entries {
+            every source in entries.deeds {
+              if each.deeds.has(deed) and can_precede(source, deed, search_date, normalize) {
+                each.deeds.has(source)
+              }
+            }
+          }
+        }
     }
   }
 
@@ -184,8 +213,8 @@ pub fn search<E>(
     }
   }
 
-  // An examiner is never left with no root and no reason.
-  claim if succeeds and result.root is none { result.gaps.size > 0 or result.loops.size > 0 }
+  // An examiner is never left with no root and no deed to look into.
+  claim if succeeds and result.root is none { result.gaps.size > 0 }
 
   found = walk_back(owner_deed, search_date, lookup, normalize, max_deeds)
 
