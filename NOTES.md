@@ -1,7 +1,6 @@
 # Notes
 
 ## Open questions
-- **Is there a gap if a grantor's only deed comes from the grantor's own sale?** Here there isn't. With Ann to "Bobb" in 1970, Bob to his trust in 1995, back to Bob in 2000 and Bob to Cy in 2010, the report has a loop, no root and no gap, so the misspelled deed isn't shown. A deed from Bob to himself does the same. A loop with no way out could be given a gap too, at its oldest deed.
 - **Should a blank name match another?** Here it does, like any two names that normalize to the same text. So a deed with no grantee links to one with no grantor. That could be a gap instead.
 
 ## Rules that must always hold
@@ -9,7 +8,7 @@
 2. If an unbroken chain leads back to a deed that old, I get a root. It's the only such deed in my chain, and no later one can be reached through newer deeds alone.
 3. My chain runs from the root to the owner's deed, and each grantee is the next grantor, by my own way of comparing names.
 4. An interest is listed as preserved exactly when a notice for it was recorded within the forty years.
-5. I'm told of each gap and loop that the walk met, so I'm never left with no root and no reason.
+5. I'm told of each gap and loop that the walk met. If I get no root, I get at least one gap.
 6. The search always ends, and never changes my records.
 7. A link in my chain is listed as out of order exactly when its first deed was recorded on a later day than its second.
 
@@ -26,5 +25,6 @@
 - Two deeds, or two notices, are the same only if all their fields are equal, since an index may list one instrument once for each party.
 - Interests are compared exactly as they're spelled. The normalization is only for names.
 - Where there's a choice of chain, each step back takes the latest deed that wasn't recorded after the one it leads to, and only then tries those that were. Of deeds from one day, the one whose id sorts last goes first, and then the names decide. Of two possible roots from one day, the first that's met wins. The order of the lookup's answer never matters.
-- Gaps and loops are listed in the order that they were met. Interests are in the order of their first timely notices, by date and then by id.
-- A deed that the lookup offers but that doesn't link is only reported if no other one does, as part of that gap.
+- Gaps, of both kinds, and loops are listed in the order that their deeds were met. Interests are in the order of their first timely notices, by date and then by id.
+- When every deed that links to a loop's deeds is itself in that loop, each of the loop's deeds from its earliest day is also a gap. That includes a deed from Bob to himself, if he has no other. The loop is still reported.
+- A deed that the lookup offers but that doesn't link is only reported as part of a gap, the one that it was offered for.

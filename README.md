@@ -44,11 +44,10 @@ It may read files or call a `readonly` port, but the compiler refuses one that w
 | `root` | The latest deed that's at least forty years old and has an unbroken chain of newer deeds to the owner, or none. |
 | `chain` | The deeds from the root to the owner's, or nothing if there's no root. |
 | `preserved` | Each interest that has a notice from the last forty years, with those notices. A notice doesn't move the root, so always read the two together. |
-| `gaps` | Each more recent deed whose grantor has no deed on record, with whatever the lookup offered instead. |
-| `loops` | Each group of deeds that lead back to one another. An ordinary sale and sale back is one. |
+| `gaps` | Each more recent deed whose grantor has no deed on record, and each deed from the earliest day of a loop with no way out. Each lists the deeds that the lookup offered for it that don't link. If there's no root, there's at least one. |
+| `loops` | Each group of deeds that lead back to one another. An ordinary sale and sale back is one. It has no way out if every deed that links to one of its deeds is also in it. |
 
 There can be gaps and loops beside a root. Deeds link by their names alone, whatever their order, so a report with no gaps doesn't show that the title is clear:
-- A loop can hide a gap. If Bob has no deed, but conveys to his trust and back, the report has that loop and no gap.
 - A deed that was recorded long after the next one still links to it, so check the chain's dates.
 - An index can't tell a late recording from a stray deed, so the search doesn't look behind a forty-year-old deed. If Ann's deed to Bob was recorded in 1985 and Bob's to Cy in 1980, the root is the 1980 deed. That's the safer one, since a root that's too late clears interests that still bind the parcel.
 - The search only looks back. It doesn't notice that a grantor had already sold to someone else.
@@ -57,7 +56,7 @@ There can be gaps and loops beside a root. Deeds link by their names alone, what
 NOTES.md says how the edge cases were decided.
 
 ## Time and memory
-`max_deeds` limits the number of deeds and lookups, and not the size of the answers. A search takes time for each deed and notice in each answer. If the deeds from one grantor all get the same answer, its memory only grows with the number of deeds and notices, and with what the gaps list as offered instead.
+`max_deeds` limits the number of deeds and lookups, and not the size of the answers. A search takes time for each deed and notice in each answer. Its memory grows with the number of different deeds and notices, with what the gaps list as offered instead, and with the lists of deeds that it keeps. Those are the deeds that link to each deed, and the whole answer for a deed that has no earlier one linking to it, since that may be a gap. A list that comes again isn't kept again.
 
 | Index | Time | Memory |
 |-|-|-|
@@ -75,9 +74,9 @@ These are the claims on `search`, in titleroot.stet. They're proved for a lookup
 - If any unbroken chain leads back to a deed that's forty years old, there's a root, and no such deed is later. The root is the only old deed in its own chain.
 - The lookup is asked about each deed that an unbroken chain leads back to, once, and about no other.
 - An interest is listed exactly when some lookup returned a notice for it from the forty years, and it's listed with just those notices.
-- The gaps are just the deeds that were reached, are under forty years old, and have nothing that can come before them.
+- The gaps are just the deeds that were reached, are under forty years old, and have nothing that can come before them, along with those from the earliest day of each reported loop that has no way out.
 - Each cycle that's reached is reported, with all its deeds in one loop. That a loop holds nothing else is only tested.
-- If there's no root, there's a gap or a loop.
+- If there's no root, there's a gap.
 - The search fails if the owner's deed is from after the search date, or if a lookup fails. Otherwise it fails just when it has met more than `max_deeds` different deeds, and then it makes no more lookups.
 - The search ends, as long as each lookup and each normalization does.
 
@@ -94,4 +93,4 @@ These are compared with a plain model on generated indexes, or tried on examples
 
 The compiler refuses a lookup that could change the records, and test/readonly.sh checks that it still does. test/largest.stet runs the indexes in the table, apart from the one of 10,000 and the last.
 
-One thing is checked at run time, by a panic: that the links between the deeds fit in a graph, which holds 2^30 of them.
+Two things are checked at run time, by a panic: that the links between the deeds fit in a graph, which holds 2^30 of them, and that the lookup's answer was kept for each gap.

@@ -59,6 +59,20 @@ pub spec fn is_dead_end(
     and every source in offered { not can_precede(source, deed, search_date, normalize) }
 }
 
+// Whether a deed is one of these, and was offered a source that isn't.
+pub spec fn leads_out(
+  deeds: [Deed],
+  deed: Deed,
+  offered: [Deed],
+  search_date: Date,
+  normalize: pure fn(Str) -> Text,
+) -> Bool {
+  opaque
+  deeds.has(deed) and any source in offered {
+    can_precede(source, deed, search_date, normalize) and not deeds.has(source)
+  }
+}
+
 // Whether a deed is one of these, and from their earliest day.
 pub spec fn is_earliest(deed: Deed, deeds: [Deed]) -> Bool {
   deeds.has(deed) and every other in deeds { deed.recorded <= other.recorded }

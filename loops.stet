@@ -11,8 +11,15 @@ pub fn Walk.loops(self) -> List<Loop> {
   proved require @visits.size > 0 and is_complete(@visits)
   claim terminates
 
-  // A trail that never runs out has to go round.
-  claim if every visit in @visits { visit.sources.size > 0 } { result.size > 0 }
+  // A trail that never runs out has to end up in a loop with no way out.
+  claim if every visit in @visits { visit.sources.size > 0 } {
+    any each in result { is_trap(@visits, each.deeds) }
+  }
+
+  claim every each in result {
+    every deed in each.deeds { has_visit(@visits, deed) }
+  }
+
   claim every cycle: List<Deed> {
     if is_cycle(@visits, cycle) {
       any each in result {
@@ -24,7 +31,7 @@ pub fn Walk.loops(self) -> List<Loop> {
   components = @components()
   groups = @group_by_cycle(components)
   proof if every visit in @visits { visit.sources.size > 0 } {
-    some_visit_is_on_cycle(self, components)
+    lowest_group_is_closed(self, components, groups)
   }
 
   prove every cycle: List<Deed> {
@@ -36,7 +43,16 @@ pub fn Walk.loops(self) -> List<Loop> {
     cycle_is_one_component(self, components, cycle)
   }
 
-  as_loops(groups)
+  loops = as_loops(groups)
+  prove every _, group in groups {
+    every each in loops {
+      if have_same_deeds(each.deeds, group) and is_trap(@visits, group) {
+        is_trap(@visits, each.deeds)
+      }
+    }
+  }
+
+  loops
 }
 
 // Numbers the components of a graph whose nodes are the deeds, and then the lists of sources.
@@ -67,11 +83,7 @@ fn Walk.links(self) -> List<(Int, Int)> {
 // A deed is on a cycle if its own list of sources leads back to it.
 fn Walk.group_by_cycle(self, components: [Int]) -> Map<Int, List<Deed>> {
   proved require components.size == @deeds.size + @source_lists.size
-  claim every visit in @visits {
-    if @is_on_cycle(visit, components) {
-      result.get(components[visit.number]) is some(group) and group.has(visit.deed)
-    }
-  }
+  claim @are_the_groups(result, components)
 
   var groups = Map<Int, List<Deed>>()
   for visit in @visits {
@@ -85,11 +97,12 @@ fn Walk.group_by_cycle(self, components: [Int]) -> Map<Int, List<Deed>> {
 }
 
 fn as_loops(groups: Map<Int, List<Deed>>) -> List<Loop> {
-  claim result.size == groups.size
   claim every _, group in groups {
-    any each in result {
-      every deed in group { each.deeds.has(deed) }
-    }
+    any each in result { have_same_deeds(each.deeds, group) }
+  }
+
+  claim every each in result {
+    any _, group in groups { have_same_deeds(each.deeds, group) }
   }
 
   groups.map((_, deeds) => Loop { deeds: oldest_first(deeds) })

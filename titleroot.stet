@@ -8,11 +8,15 @@ must only panic explicitly
 import time { Date }
 import ./interests
 import ./lookups {
-  ask, can_precede, is_dead_end, is_earliest, is_in_index, is_unbroken, was_asked_about, was_filed, was_offered,
+  ask, can_precede, is_dead_end, is_earliest, is_in_index, is_unbroken, leads_out, was_asked_about,
+  was_filed, was_offered,
 }
 import ./period
 import ./records
-import ./visits { chain_is_visited, follows_sources, has_no_way_back, has_visit, is_cycle }
+import ./visits {
+  chain_is_visited, closed_if_none_leads_out, follows_sources, has_no_way_back, has_visit,
+  is_closed, is_cycle,
+}
 import ./walk { Walk, walk_back }
 
 pub type Deed = records.Deed
@@ -32,7 +36,7 @@ pub data Report {
   // Each interest that has a notice from the last forty years, whether or not there's a root.
   preserved: List<Preserved>,
   // These are in the order that they were met. If there's a root, they didn't keep it from being
-  // found. If there's none, there's at least one gap or loop.
+  // found. If there's none, there's at least one gap.
   gaps: List<Gap>,
   loops: List<Loop>,
 }
@@ -165,11 +169,7 @@ pub fn search<E>(
   claim if succeeds {
     every each in result.loops {
       has_no_way_out = every ask(deed, _) returned entries {
-        every source in entries.deeds {
-          if each.deeds.has(deed) and can_precede(source, deed, search_date, normalize) {
-            each.deeds.has(source)
-          }
-        }
+        not leads_out(each.deeds, deed, entries.deeds, search_date, normalize)
       }
 
       every deed in each.deeds {
@@ -188,11 +188,7 @@ pub fn search<E>(
       })
         or any each in result.loops {
           is_earliest(gap.deed, each.deeds) and every ask(deed, _) returned entries {
-            every source in entries.deeds {
-              if each.deeds.has(deed) and can_precede(source, deed, search_date, normalize) {
-                each.deeds.has(source)
-              }
-            }
+            not leads_out(each.deeds, deed, entries.deeds, search_date, normalize)
           }
         }
     }
@@ -259,13 +255,18 @@ pub fn search<E>(
   }
 
   chain = found.chain_from_root()
-  Report {
-    root: chain.first(),
-    chain,
-    preserved: preserved_in(found),
-    gaps: found.gaps,
-    loops: found.loops(),
+  loops = found.loops()
+  gaps = found.gaps(loops, normalize)
+
+  prove every each in loops {
+    is_closed(found.visits, each.deeds) == every ask(deed, _) returned entries {
+      not leads_out(each.deeds, deed, entries.deeds, search_date, normalize)
+    }
+  } by {
+    closed_if_none_leads_out(found.visits, each.deeds, search_date, normalize)
   }
+
+  Report { root: chain.first(), chain, preserved: preserved_in(found), gaps, loops }
 }
 
 fn preserved_in(found: Walk) -> List<Preserved> {

@@ -1,6 +1,6 @@
 // The walk's record of each deed that it reached, and what the proofs know of those records.
 import time { Date }
-import ./lookups { ask, can_precede }
+import ./lookups { ask, can_precede, is_earliest, leads_out }
 import ./period
 import ./records { Deed, Entries, Notice }
 
@@ -92,6 +92,33 @@ pub spec fn are_the_notices(notices: Set<Notice>, visits: [Visit]) -> Bool {
 
 pub spec fn has_no_way_back(visit: Visit, search_date: Date) -> Bool {
   visit.sources.size == 0 and not period.is_forty_years_old(visit.deed.recorded, search_date)
+}
+
+// Whether these deeds have no way out: each source of one of them is among them.
+pub spec fn is_closed(visits: [Visit], deeds: [Deed]) -> Bool {
+  every visit in visits {
+    if deeds.has(visit.deed) {
+      every source in visit.sources { deeds.has(source) }
+    }
+  }
+}
+
+pub proof fn closed_if_none_leads_out(
+  visits: [Visit],
+  deeds: [Deed],
+  search_date: Date,
+  normalize: pure fn(Str) -> Text,
+) {
+  require every visit in visits { has_its_sources(visit, search_date, normalize) }
+  claim is_closed(visits, deeds) == every visit in visits {
+    not leads_out(deeds, visit.deed, visit.entries.deeds, search_date, normalize)
+  }
+}
+
+// Whether these deeds have no way out, and a visit is to one from their earliest day.
+pub spec fn is_trap(visits: [Visit], deeds: [Deed]) -> Bool {
+  opaque
+  is_closed(visits, deeds) and any visit in visits { is_earliest(visit.deed, deeds) }
 }
 
 // Whether each deed in a chain is a source of any visit to the next.

@@ -1,15 +1,16 @@
 // Walks back through the index from the owner's deed, and keeps what it meets.
 
-part loops, proofs/loops, proofs/walk
+part gaps, loops, proofs/loops, proofs/walk
 
 import time { Date }
+import ./answers { Answers }
 import ./components { number_components }
-import ./lookups { ask, can_precede }
+import ./lookups { ask, can_precede, is_earliest }
 import ./period
 import ./records { Deed, Entries, Notice }
 import ./visits {
   Visit, are_sources, are_the_lookups, are_the_notices, chain_is_visited, follows_sources,
-  has_its_sources, has_no_way_back, has_visit, is_complete, is_cycle, is_tree,
+  has_its_sources, has_no_way_back, has_visit, is_closed, is_complete, is_cycle, is_trap, is_tree,
 }
 
 pub type SearchError = deed_after_search_date | too_many_deeds(Int)
@@ -29,11 +30,6 @@ data Step { number: Size, next: Int? }
 // A range of one visit's sources that the walk has yet to try, from the last to the first.
 data Untried { position: Int, start: Int, end: Int }
 
-// A deed that's too recent to be the root, and whose grantor has no deed on record. `unmatched` is
-// whatever the lookup offered instead, oldest first: deeds to another name, or from after the
-// search date.
-pub data Gap { deed: Deed, unmatched: List<Deed> }
-
 pub type Walk {
   pub readonly search_date: Date,
   pub readonly visits: List<Visit> = [],
@@ -43,11 +39,10 @@ pub type Walk {
   // Lists of deeds' numbers. All the deeds from one grantor have the same sources, so each list is
   // kept once. A list for each deed would take memory in the square of their number.
   source_lists: Map<List<Int>, ()> = Map(),
-  pub readonly gaps: List<Gap> = [],
+  answers: Answers = Answers(),
   pub readonly notices: Set<Notice> = Set(),
 }
   claim is_tree(@visits)
-  claim are_the_gaps(@gaps, @visits, @search_date)
   claim are_the_notices(@notices, @visits)
   claim numbers_agree(@visits, @deeds)
   claim lists_agree(@visits, @deeds, @source_lists)
@@ -172,10 +167,7 @@ fn Walk.add(edit self, step: Step, entries: Entries, sources: [Deed]) {
   claim @has_added(old self, step, entries, sources)
 
   deed = copy @deed_at(step)
-  if sources.is_empty() and not period.is_forty_years_old(deed.recorded, @search_date) {
-    @gaps.push(Gap { deed, unmatched: oldest_first(entries.deeds) })
-  }
-
+  if may_be_gap(deed, sources) { @answers.keep(step.number, entries.deeds) }
   @notices.extend(entries.notices)
   list = @source_lists.position_or_insert(number_all(sources, edit @deeds), ())
   @deeds.value_at(step.number) = @visits.size
@@ -214,11 +206,12 @@ fn sources_of(
   if period.is_forty_years_old(deed.recorded, search_date) { return [] }
 
   grantor = normalize(deed.grantor)
-  oldest_first(
-    offered.filter(
-      source => source.recorded <= search_date and normalize(source.grantee) == grantor
-    )
-  )
+  oldest_first(offered.filter(source => conveys_to(grantor, source, search_date, normalize)))
+}
+
+// Whether a deed was on record, and is to this name, which has been normalized.
+fn conveys_to(name: Str, deed: Deed, search_date: Date, normalize: pure fn(Str) -> Text) -> Bool {
+  deed.recorded <= search_date and normalize(deed.grantee) == name
 }
 
 // Adds a visit's sources to `pending`, which is tried from the back. The likeliest source is the
@@ -337,11 +330,11 @@ fn Walk.root_position(self) -> Int? {
   root
 }
 
-fn oldest_first(deeds: [Deed]) -> List<Deed> {
-  claim every deed in deeds { result.has(deed) }
-  claim every deed in result { deeds.has(deed) }
+fn oldest_first(take deeds: List<Deed>) -> List<Deed> {
+  claim every deed in old deeds { result.has(deed) }
+  claim every deed in result { (old deeds).has(deed) }
 
-  var sorted = deeds.sorted_by(deed => deed.order())
-  sorted.dedup()
-  sorted
+  deeds.sort_by(deed => deed.order())
+  deeds.dedup()
+  deeds
 }

@@ -44,11 +44,27 @@ test "gaps are in the order that they were met" {
   expect report.gaps.map(gap => gap.deed) == [later, earlier, late]
 }
 
-test "a cycle with no way out is a loop, and leaves no root" {
+test "a cycle with no way out is a loop and a gap, and leaves no root" {
   cycle = [deed("Ann", "Bob", "1990"), deed("Bob", "Cy", "1995"), deed("Cy", "Ann", "2000")]
   report = search_in([cycle[2], cycle[0], cycle[1], deed("Ann", "Dee", "2010")])
-  expect report.root is none and report.gaps.is_empty()
+  expect report.root is none and report.gaps == [Gap { deed: cycle[0], unmatched: [] }]
   expect report.loops == [Loop { deeds: cycle }]
+}
+
+test "a loop's gap is beside the root, and among the other gaps in the order that they were met" {
+  root = deed("Ann", "Cy", "1970")
+  strays = [deed("Xia", "Cy", "1990"), deed("Yan", "Cy", "2005")]
+  own = deed("Bob", "Bob", "1995")
+  owner = deed("Cy", "Dee", "2010")
+  report = search_in([root, strays[0], strays[1], own, deed("Bob", "Cy", "2000"), owner])
+  expect report.chain == [root, owner]
+  expect report.gaps.map(gap => gap.deed) == [strays[1], own, strays[0]]
+}
+
+test "a loop whose way out leads to a gap has none of its own" {
+  last = deed("Ann", "Bob", "2005")
+  report = search_in([last, deed("Bob", "Bob", "1995"), deed("Bob", "Cy", "2010")])
+  expect report.loops.size == 1 and report.gaps.map(gap => gap.deed) == [last]
 }
 
 test "a deed that leads back to itself is a loop" {
@@ -74,6 +90,12 @@ test "a dense loop's links are kept once, and not once for each deed" {
   deeds = List.filled_by(50, i => Deed { ..deed("Ann", "Ann", "{1990 + i / 2}"), id: "{i}" })
   walk = walk_back(deeds[49], today(), _ => Entries { deeds, notices: [] }, ignore_case, 50)
   expect walk.source_lists.size == 1 and walk.links().size == 100
+}
+
+test "the answer for a deed with an earlier source isn't kept" {
+  deeds = [deed("Ann", "Bob", "1990"), deed("Bob", "Cy", "2010")]
+  walk = walk_back(deeds[1], today(), _ => Entries { deeds, notices: [] }, ignore_case, 2)
+  expect walk.answers.get(0) is none and walk.answers.get(1) == deeds
 }
 
 test "two branches that meet again aren't a loop" {

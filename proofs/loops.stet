@@ -24,15 +24,55 @@ spec fn Walk.never_rises_to_sources(self, components: [Int]) -> Bool {
   }
 }
 
-// The visit with the lowest component has nowhere lower to lead.
-proof fn some_visit_is_on_cycle(walk: Walk, components: [Int]) {
+// Each group has just the deeds of its component that are on a cycle.
+spec fn Walk.are_the_groups(self, groups: Map<Int, List<Deed>>, components: [Int]) -> Bool {
+  (every visit in @visits {
+    if @is_on_cycle(visit, components) {
+      groups.get(components.get(visit.number) else 0) is some(group) and group.has(visit.deed)
+    }
+  })
+    and every component, group in groups {
+      every deed in group {
+        any visit in @visits {
+          visit.deed == deed and components.get(visit.number) == component
+        }
+      }
+    }
+}
+
+spec fn have_same_deeds(a: [Deed], b: [Deed]) -> Bool {
+  (every deed in a { b.has(deed) }) and every deed in b { a.has(deed) }
+}
+
+// The visits with the lowest component have nowhere lower to lead.
+proof fn lowest_group_is_closed(walk: Walk, components: [Int], groups: Map<Int, List<Deed>>) {
   require walk.visits.size > 0, is_complete(walk.visits), walk.never_rises_to_sources(components)
+  require walk.are_the_groups(groups, components)
   require every visit in walk.visits { visit.sources.size > 0 }
   require every component in components { Int.min_value() <= component <= Int.max_value() }
-  claim any visit in walk.visits { walk.is_on_cycle(visit, components) }
+  claim any _, group in groups { is_trap(walk.visits, group) }
 
   if walk.visits.min_by(visit => components.get(visit.number) else 0) is some(lowest) {
-    prove has_visit(walk.visits, lowest.sources[0])
+    spec low = components[lowest.number]
+    prove every visit in walk.visits {
+      if components[visit.number] == low { walk.is_on_cycle(visit, components) }
+    } by {
+      prove has_visit(walk.visits, visit.sources[0])
+    }
+
+    prove groups.get(low) is some(group) and group.has(lowest.deed)
+    if groups.get(low) is some(group) {
+      prove every visit in walk.visits {
+        group.has(visit.deed) == (components[visit.number] == low)
+      }
+
+      prove is_closed(walk.visits, group)
+      if group.min_by(deed => deed.recorded) is some(first) {
+        prove is_earliest(first, group) and has_visit(walk.visits, first)
+      }
+
+      prove is_trap(walk.visits, group)
+    }
   }
 }
 

@@ -118,17 +118,3 @@ spec fn Walk.is_on_course(self, pending: [Untried], upcoming: Step?) -> Bool {
   step = upcoming else return is_complete(@visits)
   @can_take(step) and are_in_range(pending, @visits) and forgets_nothing(@visits, pending)
 }
-
-// There's a gap for each recent visit that has no sources, and for nothing else.
-spec fn are_the_gaps(gaps: [Gap], visits: [Visit], search_date: Date) -> Bool {
-  (every visit in visits {
-    if has_no_way_back(visit, search_date) {
-      any gap in gaps { gap.deed == visit.deed }
-    }
-  })
-    and every gap in gaps {
-      any visit in visits {
-        visit.deed == gap.deed and has_no_way_back(visit, search_date)
-      }
-    }
-}

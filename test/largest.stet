@@ -55,6 +55,7 @@ fn main() {
 
   ring = search(n => [deed(n, (n + 1) % limit)])
   check(ring.root is none and ring.loops.map(each => each.deeds.size) == [limit], "one long loop")
+  check(ring.gaps.size == limit, "one long loop, whose deeds are all from its earliest day")
 
   wide = search(n => if n == 1 { List.filled_by(limit - 1, i => deed(1, i + 2)) } else { [] })
   check(wide.gaps.size == limit - 1, "many gaps")
@@ -63,6 +64,12 @@ fn main() {
   dense = List.filled_by(dense_size, i => Deed { ..deed(1, 1), id: "{i}" })
   knot = search(_ => dense)
   check(knot.loops.map(each => each.deeds.size) == [dense_size], "one dense loop")
+  check(knot.gaps.size == dense_size, "one dense loop, whose deeds are all from its earliest day")
+
+  // Any deed of a chain from one day might be a gap, and each of these is offered the whole chain.
+  one_day = List.filled_by(dense_size, i => deed(i + 1, i + 2))
+  careless = search(_ => one_day)
+  check(careless.gaps.map(gap => gap.unmatched.size) == [dense_size], "a careless lookup")
 
   // Each deed is offered only the ones before it, so no two can share a list of sources.
   ladder = titleroot.search(
