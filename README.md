@@ -74,7 +74,7 @@ These are the claims on `search`, in titleroot.stet. They're proved for a lookup
 - If any unbroken chain leads back to a deed that's forty years old, there's a root, and no such deed is later. The root is the only old deed in its own chain.
 - The lookup is asked about each deed that an unbroken chain leads back to, once, and about no other.
 - An interest is listed exactly when some lookup returned a notice for it from the forty years, and it's listed with just those notices.
-- The gaps are just the deeds that were reached, are under forty years old, and have nothing that can come before them, along with those from the earliest day of each reported loop that has no way out.
+- The gaps are just the deeds that were reached, are under forty years old, and have nothing that can come before them, along with those from the earliest day of each reported loop that has no way out. Each lists just the deeds that were offered for it and don't link to it.
 - Each cycle that's reached is reported, with all its deeds in one loop. That a loop holds nothing else is only tested.
 - If there's no root, there's a gap.
 - The search fails if the owner's deed is from after the search date, or if a lookup fails. Otherwise it fails just when it has met more than `max_deeds` different deeds, and then it makes no more lookups.
@@ -86,8 +86,7 @@ The proofs stop at what the lookup says, so they can't know of a deed or a notic
 These are compared with a plain model on generated indexes, or tried on examples:
 - Which of several chains is returned, and which of two roots from one day.
 - That each loop is a real one, and that separate loops are kept apart.
-- The order of the gaps, loops, interests and notices, and that none is listed twice.
-- What a gap lists as offered instead.
+- The order of each list but the chain, and that nothing is listed twice.
 - Which error a failed search gives.
 - That every lookup goes through the one function whose calls the claims are about.
 

@@ -36,6 +36,13 @@ pub fn Walk.gaps(self, loops: [Loop], normalize: pure fn(Str) -> Text) -> List<G
       }
   }
 
+  claim every gap in result {
+    any visit in @visits {
+      visit.deed == gap.deed
+        and are_unmatched(gap.unmatched, visit.deed, visit.entries.deeds, @search_date, normalize)
+    }
+  }
+
   loop_starts = @starts_of_closed(loops)
   var gaps = List<Gap>()
   for position, visit in @visits {
@@ -126,6 +133,9 @@ fn Walk.are_sources_among(self, visit: Visit, numbers: Set<Int>) -> Bool {
 }
 
 fn Walk.unmatched(self, visit: Visit, normalize: pure fn(Str) -> Text) -> List<Deed> {
+  proved require @visits.has(visit) and has_no_earlier_source(visit)
+  claim are_unmatched(result, visit.deed, visit.entries.deeds, @search_date, normalize)
+
   grantor = normalize(visit.deed.grantor)
   var deeds = @answers.get(visit.number) else panic("a gap has no earlier source, so this was kept")
   deeds.retain(deed => not conveys_to(grantor, deed, @search_date, normalize))

@@ -30,8 +30,33 @@ pub spec fn can_precede(
   normalize: pure fn(Str) -> Text,
 ) -> Bool {
   not period.is_forty_years_old(deed.recorded, search_date)
-    and source.recorded <= search_date
-    and normalize(source.grantee) == normalize(deed.grantor)
+    and links_to(source, deed, search_date, normalize)
+}
+
+spec fn links_to(
+  source: Deed,
+  deed: Deed,
+  search_date: Date,
+  normalize: pure fn(Str) -> Text,
+) -> Bool {
+  source.recorded <= search_date and normalize(source.grantee) == normalize(deed.grantor)
+}
+
+// Whether a list has just the offered deeds that don't link to this one.
+pub spec fn are_unmatched(
+  listed: [Deed],
+  deed: Deed,
+  offered: [Deed],
+  search_date: Date,
+  normalize: pure fn(Str) -> Text,
+) -> Bool {
+  opaque
+  (every each in listed {
+    offered.has(each) and not links_to(each, deed, search_date, normalize)
+  })
+    and every each in offered {
+      listed.has(each) or links_to(each, deed, search_date, normalize)
+    }
 }
 
 pub spec fn is_unbroken(chain: [Deed], search_date: Date, normalize: pure fn(Str) -> Text) -> Bool {

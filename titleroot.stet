@@ -8,8 +8,8 @@ must only panic explicitly
 import time { Date }
 import ./interests
 import ./lookups {
-  ask, can_precede, is_dead_end, is_earliest, is_in_index, is_unbroken, leads_out, was_asked_about,
-  was_filed, was_offered,
+  are_unmatched, ask, can_precede, is_dead_end, is_earliest, is_in_index, is_unbroken, leads_out,
+  was_asked_about, was_filed, was_offered,
 }
 import ./period
 import ./records
@@ -194,6 +194,16 @@ pub fn search<E>(
     }
   }
 
+  // A gap lists just the deeds that were offered for it and don't link to it.
+  claim if succeeds {
+    every gap in result.gaps {
+      any ask(deed, _) returned entries {
+        deed == gap.deed
+          and are_unmatched(gap.unmatched, deed, entries.deeds, search_date, normalize)
+      }
+    }
+  }
+
   // Each cycle that the walk reached is reported, with all its deeds in one loop.
   claim if succeeds {
     every cycle: List<Deed> {
@@ -241,6 +251,14 @@ pub fn search<E>(
   prove every ask(deed, _) returned entries {
     if is_dead_end(deed, entries.deeds, search_date, normalize) {
       any visit in found.visits { visit.deed == deed and has_no_way_back(visit, search_date) }
+    }
+  }
+
+  prove every visit in found.visits {
+    if has_no_way_back(visit, search_date) {
+      any ask(deed, _) returned entries {
+        deed == visit.deed and is_dead_end(deed, entries.deeds, search_date, normalize)
+      }
     }
   }
 

@@ -5,7 +5,7 @@ part gaps, loops, proofs/loops, proofs/walk
 import time { Date }
 import ./answers { Answers }
 import ./components { number_components }
-import ./lookups { ask, can_precede, is_earliest }
+import ./lookups { are_unmatched, ask, can_precede, is_earliest }
 import ./period
 import ./records { Deed, Entries, Notice }
 import ./visits {
@@ -43,6 +43,7 @@ pub type Walk {
   pub readonly notices: Set<Notice> = Set(),
 }
   claim is_tree(@visits)
+  claim are_the_answers(@answers, @visits)
   claim are_the_notices(@notices, @visits)
   claim numbers_agree(@visits, @deeds)
   claim lists_agree(@visits, @deeds, @source_lists)

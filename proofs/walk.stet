@@ -118,3 +118,15 @@ spec fn Walk.is_on_course(self, pending: [Untried], upcoming: Step?) -> Bool {
   step = upcoming else return is_complete(@visits)
   @can_take(step) and are_in_range(pending, @visits) and forgets_nothing(@visits, pending)
 }
+
+// The answer is kept for each visit that has no earlier source.
+spec fn are_the_answers(answers: Answers, visits: [Visit]) -> Bool {
+  opaque
+  every visit in visits {
+    if has_no_earlier_source(visit) { answers.holds(visit.number, visit.entries.deeds) }
+  }
+}
+
+spec fn has_no_earlier_source(visit: Visit) -> Bool {
+  every source in visit.sources { source.recorded >= visit.deed.recorded }
+}
