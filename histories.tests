@@ -108,3 +108,12 @@ test "a grantor's deed to himself is a gap, if he has no other" {
   expect searched([("Ann", "Bobb", "1970"), ("Bob", "Bob", "1995"), ("Bob", "Cy", "2010")])
     == Summary { gaps: [(2, [1, 3])], loops: [[2]] }
 }
+
+test "a deed with no grantee doesn't link to one with no grantor" {
+  expect searched([("Ann", each(" ", ""), "1970"), (each("", " "), "Cy", "2010")])
+    == Summary { gaps: [(2, [1, 2])] }
+}
+
+test "a deed with no names isn't a loop, and lists itself as offered instead" {
+  expect searched([(" ", " ", "2010")]) == Summary { gaps: [(1, [1])] }
+}
