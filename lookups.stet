@@ -33,13 +33,14 @@ pub spec fn can_precede(
     and links_to(source, deed, search_date, normalize)
 }
 
+// Whether `source` was on record and conveys to this deed's grantor. A blank name is nobody's.
 spec fn links_to(
   source: Deed,
   deed: Deed,
   search_date: Date,
   normalize: pure fn(Str) -> Text,
 ) -> Bool {
-  source.recorded <= search_date and normalize(source.grantee) == normalize(deed.grantor)
+  source.recorded <= search_date and normalize(source.grantee) == normalize(deed.grantor) and normalize(source.grantee) != ""
 }
 
 // Whether a list has just the offered deeds that don't link to this one.

@@ -10,7 +10,10 @@ table Name  | spelling: Str {
   bob       | "Bob"
   cy        | "Cy"
   dee       | "Dee"
+  blank     | ""
 }
+
+type Person = Name where it != :blank
 
 table Day     | written: Str {
   long_ago    | "1950-03-04"
@@ -46,7 +49,10 @@ fn as_notice(row: Row) -> Notice {
 fn is_old(deed: Deed) -> Bool { deed.recorded <= Date { year: 1987, month: 1, day: 7 } }
 
 fn leads_back(from: Deed, to: Deed) -> Bool {
-  not is_old(from) and to.recorded <= today() and to.grantee.equals_no_case_ascii(from.grantor)
+  not is_old(from)
+    and to.recorded <= today()
+    and from.grantor != ""
+    and to.grantee.equals_no_case_ascii(from.grantor)
 }
 
 // The deeds that are one or more steps back from this one.
@@ -215,7 +221,7 @@ test "the preserved interests are those with a timely notice" (rows: List<Row>) 
 }
 
 test "a parcel's true history comes back whole, however often an owner returns" (
-  buyers: List<Name>,
+  buyers: List<Person>,
 ) {
   var history = List<Deed>(), seller: Name = :ann, recorded = today()
   for buyer in buyers + [:dee] {
