@@ -1,7 +1,7 @@
 # Notes
 
 ## Open questions
-- **Should a blank name match another?** Here it does, like any two names that normalize to the same text. So a deed with no grantee links to one with no grantor. That could be a gap instead.
+None.
 
 ## Rules that must always hold
 1. My root was recorded at least forty years before the search date.
@@ -23,6 +23,7 @@
 - Ids sort as text, so page 9 comes after page 11.
 - Nothing that was recorded after the search date counts. If the owner's deed was, the search fails.
 - Two deeds, or two notices, are the same only if all their fields are equal, since an index may list one instrument once for each party.
+- A name that normalizes to empty text matches nothing, not even another such name.
 - Interests are compared exactly as they're spelled. The normalization is only for names.
 - Where there's a choice of chain, each step back takes the latest deed that wasn't recorded after the one it leads to, and only then tries those that were. Of deeds from one day, the one whose id sorts last goes first, and then the names decide. Of two possible roots from one day, the first that's met wins. The order of the lookup's answer never matters.
 - Gaps, of both kinds, and loops are listed in the order that their deeds were met. Interests are in the order of their first timely notices, by date and then by id.

@@ -32,7 +32,7 @@ fn main() {
 demo/main.stet has a parcel with a gap and a loop. Run it with `stet run demo/main.stet`.
 
 ## The lookup
-It's given a deed, and returns the deeds that convey this parcel to that deed's grantor, and the claim notices against the parcel. It may offer this parcel's deeds to other names too, since the search checks each name itself. **It must leave out deeds to other parcels.** The search can't tell those apart, so one could become the root or hide a gap.
+It's given a deed, and returns the deeds that convey this parcel to that deed's grantor, and the claim notices against the parcel. It may offer this parcel's deeds to other names too, since the search checks each name itself. A name that normalizes to empty text matches nothing. **It must leave out deeds to other parcels.** The search can't tell those apart, so one could become the root or hide a gap.
 
 It's asked about the forty-year-old deed that ends each way back, for its notices, but the deeds in that answer aren't followed. Where the county's records end, it should return no deeds. It has to return notices for the whole parcel, and not just those that cite the deed.
 
@@ -69,7 +69,7 @@ NOTES.md says how the edge cases were decided.
 The time of the last four, and the memory of the last two, grow with the square of the number of deeds. So pass a smaller `max_deeds` if you don't trust the index. The figures were measured by hand.
 
 ## What's proved
-These are the claims on `search`, in titleroot.stet. They're proved for a lookup that may answer anything or fail, and for a normalization by any table of names. An unbroken chain is one where each deed is in the lookup's answer for the next, conveys to that one's grantor, and was on record by the search date, and where only the first can be forty years old.
+These are the claims on `search`, in titleroot.stet. They're proved for a lookup that may answer anything or fail, and for a normalization by any table of names. An unbroken chain is one where each deed is in the lookup's answer for the next, conveys to that one's grantor by a name that isn't blank, and was on record by the search date, and where only the first can be forty years old.
 - A root was recorded at least forty years before the search date, and its chain is an unbroken one from it to the owner's deed.
 - If any unbroken chain leads back to a deed that's forty years old, there's a root, and no such deed is later. The root is the only old deed in its own chain.
 - The lookup is asked about each deed that an unbroken chain leads back to, once, and about no other.

@@ -4,8 +4,8 @@ part of walk
 
 // A deed that's too recent to be the root, where the trail stops. Either its grantor has no deed on
 // record, or it's from the earliest day of a loop with no way out. `unmatched` is whatever the
-// lookup offered that doesn't link to it, oldest first: deeds to another name, or from after the
-// search date.
+// lookup offered that doesn't link to it, oldest first: deeds to another name or to none, or
+// from after the search date.
 pub data Gap { deed: Deed, unmatched: List<Deed> }
 
 pub fn Walk.gaps(self, loops: [Loop], normalize: pure fn(Str) -> Text) -> List<Gap> {

@@ -40,7 +40,9 @@ spec fn links_to(
   search_date: Date,
   normalize: pure fn(Str) -> Text,
 ) -> Bool {
-  source.recorded <= search_date and normalize(source.grantee) == normalize(deed.grantor) and normalize(source.grantee) != ""
+  source.recorded <= search_date
+    and normalize(source.grantee) == normalize(deed.grantor)
+    and normalize(source.grantee) != ""
 }
 
 // Whether a list has just the offered deeds that don't link to this one.

@@ -44,8 +44,9 @@ pub data Report {
 // Searches the title as it stood on `search_date`.
 //
 // `lookup` is called once for each deed that's reached, and if it fails, so does the
-// search. Two names match if `normalize` returns the same text for both. It fails as soon as it
-// has met more than `max_deeds` different deeds, so it ends even if the lookup never runs out.
+// search. Two names match if `normalize` returns the same text for both, and it isn't empty. It
+// fails as soon as it has met more than `max_deeds` different deeds, so it ends even if the lookup
+// never runs out.
 pub fn search<E>(
   owner_deed: Deed,
   search_date: Date,

@@ -210,9 +210,10 @@ fn sources_of(
   oldest_first(offered.filter(source => conveys_to(grantor, source, search_date, normalize)))
 }
 
-// Whether a deed was on record, and is to this name, which has been normalized.
+// Whether a deed was on record, and is to this name, which has been normalized. A blank name
+// matches nothing, not even another.
 fn conveys_to(name: Str, deed: Deed, search_date: Date, normalize: pure fn(Str) -> Text) -> Bool {
-  deed.recorded <= search_date and normalize(deed.grantee) == name
+  deed.recorded <= search_date and not name.is_empty() and normalize(deed.grantee) == name
 }
 
 // Adds a visit's sources to `pending`, which is tried from the back. The likeliest source is the
