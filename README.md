@@ -26,6 +26,7 @@ fn main() {
   for each in report.preserved { Console.print("Subject to: {each.interest}") }
   for gap in report.gaps { Console.print("Nothing leads to {gap.deed.id}") }
   for each in report.loops { Console.print("A loop includes {each.deeds[0].id}") }
+  for link in report.out_of_order { Console.print("{link.first.id} was recorded late") }
 }
 ```
 
@@ -46,9 +47,9 @@ It may read files or call a `readonly` port, but the compiler refuses one that w
 | `preserved` | Each interest that has a notice from the last forty years, with those notices. A notice doesn't move the root, so always read the two together. |
 | `gaps` | Each more recent deed whose grantor has no deed on record, and each deed from the earliest day of a loop with no way out. Each lists the deeds that the lookup offered for it that don't link. If there's no root, there's at least one. |
 | `loops` | Each group of deeds that lead back to one another. An ordinary sale and sale back is one. It has no way out if every deed that links to one of its deeds is also in it. |
+| `out_of_order` | Each pair of neighbors in the chain whose `first` was recorded on a later day than its `second`, in the chain's order. Such a link still holds, so examine it. |
 
-There can be gaps and loops beside a root. Deeds link by their names alone, whatever their order, so a report with no gaps doesn't show that the title is clear:
-- A deed that was recorded long after the next one still links to it, so check the chain's dates.
+There can be gaps and loops beside a root. The search has limits, so even a report with nothing to examine doesn't show that the title is clear:
 - An index can't tell a late recording from a stray deed, so the search doesn't look behind a forty-year-old deed. If Ann's deed to Bob was recorded in 1985 and Bob's to Cy in 1980, the root is the 1980 deed. That's the safer one, since a root that's too late clears interests that still bind the parcel.
 - The search only looks back. It doesn't notice that a grantor had already sold to someone else.
 - Shares aren't tracked. An owner who bought two halves gets one root, the later one, and the other half's may be older.
@@ -72,6 +73,7 @@ The time of the last four, and the memory of the last two, grow with the square 
 These are the claims on `search`, in titleroot.stet. They're proved for a lookup that may answer anything or fail, and for a normalization by any table of names. An unbroken chain is one where each deed is in the lookup's answer for the next, conveys to that one's grantor by a name that isn't blank, and was on record by the search date, and where only the first can be forty years old.
 - A root was recorded at least forty years before the search date, and its chain is an unbroken one from it to the owner's deed.
 - If any unbroken chain leads back to a deed that's forty years old, there's a root, and no such deed is later. The root is the only old deed in its own chain.
+- A link in the chain is listed as out of order exactly when its first deed was recorded on a later day than its second, and nothing else is listed.
 - The lookup is asked about each deed that an unbroken chain leads back to, once, and about no other.
 - An interest is listed exactly when some lookup returned a notice for it from the forty years, and it's listed with just those notices.
 - The gaps are just the deeds that were reached, are under forty years old, and have nothing that can come before them, along with those from the earliest day of each reported loop that has no way out. Each lists just the deeds that were offered for it and don't link to it.

@@ -9,6 +9,7 @@ data Summary {
   preserved: List<Text> = [],
   gaps: List<(Int, List<Int>)> = [],
   loops: List<List<Int>> = [],
+  out_of_order: List<(Int, Int)> = [],
 }
 
 fn number(of: Deed) -> Int { of.id.to_int() else panic("ids are numbers") }
@@ -20,6 +21,7 @@ fn summary(report: Report) -> Summary {
     preserved: report.preserved.map(each => each.interest),
     gaps: report.gaps.map(gap => (number(gap.deed), gap.unmatched.map(number))),
     loops: report.loops.map(each => each.deeds.map(number)),
+    out_of_order: report.out_of_order.map(link => (number(link.first), number(link.second))),
   }
 }
 
@@ -116,4 +118,13 @@ test "a deed with no grantee doesn't link to one with no grantor" {
 
 test "a deed with no names isn't a loop, and lists itself as offered instead" {
   expect searched([(" ", " ", "2010")]) == Summary { gaps: [(1, [1])] }
+}
+
+test "a deed that was recorded after the next one still links, and is listed as out of order" {
+  expect searched([
+    ("Zed", "Ann", "1970"),
+    ("Ann", "Bob", "2020"),
+    ("Bob", "Cy", "1990"),
+    ("Cy", "Dee", "2010"),
+  ]) == Summary { root: 1, chain: [1, 2, 3, 4], out_of_order: [(2, 3)] }
 }

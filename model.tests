@@ -132,6 +132,11 @@ fn expect_the_model(owner: Deed, index: [Deed], report: Report) {
     expect index.has(report.chain[i - 1]) and leads_back(report.chain[i], report.chain[i - 1])
   }
 
+  neighbors =
+    List.filled_by(max(report.chain.size - 1, 0), i => (report.chain[i], report.chain[i + 1]))
+  expect report.out_of_order.map(link => (link.first, link.second))
+    == neighbors.filter(((first, second)) => second.recorded < first.recorded)
+
   gaps = reached.filter(deed => is_gap(deed, index))
   expect report.gaps.size == gaps.size
   expect Set.of(report.gaps.map(gap => gap.deed)) == Set.of(gaps)

@@ -7,6 +7,7 @@ must only panic explicitly
 
 import time { Date }
 import ./interests
+import ./links
 import ./lookups {
   are_unmatched, ask, can_precede, is_dead_end, is_earliest, is_in_index, is_unbroken, leads_out,
   was_asked_about, was_filed, was_offered,
@@ -25,6 +26,7 @@ pub type Entries = records.Entries
 pub type Preserved = interests.Preserved
 pub type Gap = walk.Gap
 pub type Loop = walk.Loop
+pub type Link = links.Link
 pub type SearchError = walk.SearchError
 
 pub data Report {
@@ -39,6 +41,9 @@ pub data Report {
   // found. If there's none, there's at least one gap.
   gaps: List<Gap>,
   loops: List<Loop>,
+  // Each link in the chain whose first deed was recorded on a later day than its second, in the
+  // chain's order. Such a link still holds, but an examiner has to look into it.
+  out_of_order: List<Link>,
 }
 
 // Searches the title as it stood on `search_date`.
@@ -109,6 +114,10 @@ pub fn search<E>(
       not period.is_forty_years_old(result.chain[i].recorded, search_date)
     }
   }
+
+  // A link is listed as out of order exactly when it's in the chain and its first deed is the
+  // later.
+  claim if succeeds { links.are_out_of_order(result.out_of_order, result.chain) }
 
   // The walk reaches the owner's deed, and each deed that can come just before one that it reaches.
   claim if succeeds { was_asked_about(owner_deed) }
@@ -285,7 +294,14 @@ pub fn search<E>(
     closed_if_none_leads_out(found.visits, each.deeds, search_date, normalize)
   }
 
-  Report { root: chain.first(), chain, preserved: preserved_in(found), gaps, loops }
+  Report {
+    root: chain.first(),
+    chain,
+    preserved: preserved_in(found),
+    gaps,
+    loops,
+    out_of_order: links.out_of_order(chain),
+  }
 }
 
 fn preserved_in(found: Walk) -> List<Preserved> {

@@ -40,6 +40,10 @@ fn print(report: Report) {
   for cycle in report.loops {
     Console.print("Loop: {cycle.deeds.map(each => each.id).join(", ")}")
   }
+
+  for link in report.out_of_order {
+    Console.print("Out of order: {link.first.id} was recorded after {link.second.id}")
+  }
 }
 
 fn main() {

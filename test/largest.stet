@@ -53,6 +53,14 @@ fn main() {
 
   check(long.chain.size == limit and long.preserved.size == limit, "one long chain")
 
+  // Every other deed was recorded late.
+  zigzag = search(n => {
+    if n == limit { return [] }
+    [deed(n, n + 1, if n == limit - 1 { long_ago } else if n % 2 == 1 { today } else { lately })]
+  })
+
+  check(zigzag.out_of_order.size == limit / 2 - 1, "many links out of order")
+
   ring = search(n => [deed(n, (n + 1) % limit)])
   check(ring.root is none and ring.loops.map(each => each.deeds.size) == [limit], "one long loop")
   check(ring.gaps.size == limit, "one long loop, whose deeds are all from its earliest day")
