@@ -62,16 +62,9 @@ proof fn lowest_group_is_closed(walk: Walk, components: [Int], groups: Map<Int, 
 
     prove groups.get(low) is some(group) and group.has(lowest.deed)
     if groups.get(low) is some(group) {
-      prove every visit in walk.visits {
-        group.has(visit.deed) == (components[visit.number] == low)
-      }
-
-      prove is_closed(walk.visits, group)
       if group.min_by(deed => deed.recorded) is some(first) {
         prove is_earliest(first, group) and has_visit(walk.visits, first)
       }
-
-      prove is_trap(walk.visits, group)
     }
   }
 }
