@@ -57,7 +57,7 @@ There can be gaps and loops beside a root. The search has limits, so even a repo
 NOTES.md says how the edge cases were decided.
 
 ## Time and memory
-`max_deeds` limits the number of deeds and lookups, and not the size of the answers. A search takes time for each deed and notice in each answer. Its memory grows with the number of different deeds and notices, with what the gaps list as offered instead, and with the lists of deeds that it keeps. Those are the deeds that link to each deed, and the whole answer for a deed that has no earlier one linking to it, since that may be a gap. A list that comes again isn't kept again.
+`max_deeds` limits the number of deeds and lookups, and not the size of the answers. A search takes time for each deed and notice in each answer. Its memory grows with the number of different deeds and notices, with what the gaps list as offered instead, and with the lists of deeds that it keeps. Those are the deeds that link to each deed, and the whole answer for a recent deed that has no earlier one linking to it, since that may be a gap. A list that comes again isn't kept again.
 
 | Index | Time | Memory |
 |-|-|-|
@@ -76,7 +76,7 @@ These are the claims on `search`, in titleroot.stet. They're proved for a lookup
 - A link in the chain is listed as out of order exactly when its first deed was recorded on a later day than its second, and nothing else is listed.
 - The lookup is asked about each deed that an unbroken chain leads back to, once, and about no other.
 - An interest is listed exactly when some lookup returned a notice for it from the forty years, and it's listed with just those notices.
-- The gaps are just the deeds that were reached, are under forty years old, and have nothing that can come before them, along with those from the earliest day of each reported loop that has no way out. Each lists just the deeds that were offered for it and don't link to it.
+- The gaps are just the deeds that were reached, are under forty years old, and either have nothing that can come before them or are from the earliest day of a reported loop with no way out. Each lists just the deeds that were offered for it and don't link to it.
 - Each cycle that's reached is reported, with all its deeds in one loop. That a loop holds nothing else is only tested.
 - If there's no root, there's a gap.
 - The search fails if the owner's deed is from after the search date, or if a lookup fails. Otherwise it fails just when it has met more than `max_deeds` different deeds, and then it makes no more lookups.

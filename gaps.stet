@@ -20,13 +20,22 @@ pub fn Walk.gaps(self, loops: [Loop], normalize: pure fn(Str) -> Text) -> List<G
     every deed in each.deeds {
       if is_closed(@visits, each.deeds)
           and is_earliest(deed, each.deeds)
-          and has_visit(@visits, deed) {
+          and has_visit(@visits, deed)
+          and not period.is_forty_years_old(deed.recorded, @search_date) {
         any gap in result { gap.deed == deed }
       }
     }
   }
 
-  claim if any each in loops { is_trap(@visits, each.deeds) } { result.size > 0 }
+  claim if any each in loops { is_trap(@visits, each.deeds) } {
+    result.size > 0
+      or any visit in @visits { period.is_forty_years_old(visit.deed.recorded, @search_date) }
+  }
+
+  claim every gap in result {
+    not period.is_forty_years_old(gap.deed.recorded, @search_date)
+  }
+
   claim every gap in result {
     (any visit in @visits {
       visit.deed == gap.deed and has_no_way_back(visit, @search_date)
@@ -47,18 +56,20 @@ pub fn Walk.gaps(self, loops: [Loop], normalize: pure fn(Str) -> Text) -> List<G
   var gaps = List<Gap>()
   for position, visit in @visits {
     invariant every done in @visits[..position] {
-      if has_no_way_back(done, @search_date) or loop_starts.has(done.deed) {
+      if not period.is_forty_years_old(done.deed.recorded, @search_date)
+          and (done.sources.size == 0 or loop_starts.has(done.deed)) {
         any gap in gaps { gap.deed == done.deed }
       }
     }
 
-    if @is_dead_end(visit) or loop_starts.has(visit.deed) {
+    if period.is_forty_years_old(visit.deed.recorded, @search_date) { continue }
+    if not @has_sources(visit) or loop_starts.has(visit.deed) {
       gaps.push(Gap { deed: visit.deed, unmatched: @unmatched(visit, normalize) })
     }
   }
 
   prove every deed in loop_starts {
-    if has_visit(@visits, deed) {
+    if has_visit(@visits, deed) and not period.is_forty_years_old(deed.recorded, @search_date) {
       any gap in gaps { gap.deed == deed }
     }
   }
@@ -72,18 +83,18 @@ pub fn Walk.gaps(self, loops: [Loop], normalize: pure fn(Str) -> Text) -> List<G
   gaps
 }
 
-// Whether a deed could be a gap, as far as its own sources show. An earlier source is either in its
-// loop or a way out of it.
-fn may_be_gap(deed: Deed, sources: [Deed]) -> Bool {
-  sources.all(source => source.recorded >= deed.recorded)
+// Whether a deed could be a gap, as far as its date and its own sources show. An earlier source is
+// either in its loop or a way out of it.
+fn may_be_gap(deed: Deed, sources: [Deed], search_date: Date) -> Bool {
+  not period.is_forty_years_old(deed.recorded, search_date)
+    and sources.all(source => source.recorded >= deed.recorded)
 }
 
-fn Walk.is_dead_end(self, visit: Visit) -> Bool {
+fn Walk.has_sources(self, visit: Visit) -> Bool {
   proved require @visits.has(visit)
-  claim result == has_no_way_back(visit, @search_date)
+  claim result == (visit.sources.size > 0)
 
-  @source_lists.key_at(visit.list).is_empty()
-    and not period.is_forty_years_old(visit.deed.recorded, @search_date)
+  not @source_lists.key_at(visit.list).is_empty()
 }
 
 // Returns the deeds from the earliest day of each loop that has no way out.
@@ -133,11 +144,11 @@ fn Walk.are_sources_among(self, visit: Visit, numbers: Set<Int>) -> Bool {
 }
 
 fn Walk.unmatched(self, visit: Visit, normalize: pure fn(Str) -> Text) -> List<Deed> {
-  proved require @visits.has(visit) and has_no_earlier_source(visit)
+  proved require @visits.has(visit) and needs_its_answer(visit, @search_date)
   claim are_unmatched(result, visit.deed, visit.entries.deeds, @search_date, normalize)
 
   grantor = normalize(visit.deed.grantor)
-  var deeds = @answers.get(visit.number) else panic("a gap has no earlier source, so this was kept")
+  var deeds = @answers.get(visit.number) else panic("each gap's answer was kept")
   deeds.retain(deed => not conveys_to(grantor, deed, @search_date, normalize))
 
   // Otherwise each gap in a dense loop would hold room for all the loop's deeds.

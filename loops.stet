@@ -97,6 +97,7 @@ fn Walk.group_by_cycle(self, components: [Int]) -> Map<Int, List<Deed>> {
 }
 
 fn as_loops(groups: Map<Int, List<Deed>>) -> List<Loop> {
+  claim result.size == groups.size
   claim every _, group in groups {
     any each in result { have_same_deeds(each.deeds, group) }
   }

@@ -175,7 +175,7 @@ pub fn search<E>(
     }
   }
 
-  // So is each deed from a loop's earliest day, if all that can come before its deeds is in it.
+  // So is each recent deed from the earliest day of a loop with no way out.
   claim if succeeds {
     every each in result.loops {
       has_no_way_out = every ask(deed, _) returned entries {
@@ -183,7 +183,9 @@ pub fn search<E>(
       }
 
       every deed in each.deeds {
-        if has_no_way_out and is_earliest(deed, each.deeds) {
+        if has_no_way_out
+            and is_earliest(deed, each.deeds)
+            and not period.is_forty_years_old(deed.recorded, search_date) {
           any gap in result.gaps { gap.deed == deed }
         }
       }
@@ -191,6 +193,12 @@ pub fn search<E>(
   }
 
   // Nothing else is a gap.
+  claim if succeeds {
+    every gap in result.gaps {
+      not period.is_forty_years_old(gap.deed.recorded, search_date)
+    }
+  }
+
   claim if succeeds {
     every gap in result.gaps {
       (any ask(deed, _) returned entries {

@@ -43,7 +43,7 @@ pub type Walk {
   pub readonly notices: Set<Notice> = Set(),
 }
   claim is_tree(@visits)
-  claim are_the_answers(@answers, @visits)
+  claim are_the_answers(@answers, @visits, @search_date)
   claim are_the_notices(@notices, @visits)
   claim numbers_agree(@visits, @deeds)
   claim lists_agree(@visits, @deeds, @source_lists)
@@ -168,7 +168,7 @@ fn Walk.add(edit self, step: Step, entries: Entries, sources: [Deed]) {
   claim @has_added(old self, step, entries, sources)
 
   deed = copy @deed_at(step)
-  if may_be_gap(deed, sources) { @answers.keep(step.number, entries.deeds) }
+  if may_be_gap(deed, sources, @search_date) { @answers.keep(step.number, entries.deeds) }
   @notices.extend(entries.notices)
   list = @source_lists.position_or_insert(number_all(sources, edit @deeds), ())
   @deeds.value_at(step.number) = @visits.size

@@ -92,10 +92,11 @@ test "a dense loop's links are kept once, and not once for each deed" {
   expect walk.source_lists.size == 1 and walk.links().size == 100
 }
 
-test "the answer for a deed with an earlier source isn't kept" {
-  deeds = [deed("Ann", "Bob", "1990"), deed("Bob", "Cy", "2010")]
-  walk = walk_back(deeds[1], today(), _ => Entries { deeds, notices: [] }, ignore_case, 2)
-  expect walk.answers.get(0) is none and walk.answers.get(1) == deeds
+test "no answer is kept for an old deed, or for one with an earlier source" {
+  deeds = [deed("Ann", "Bob", "1970"), deed("Xia", "Bob", "1990"), deed("Bob", "Cy", "2010")]
+  walk = walk_back(deeds[2], today(), _ => Entries { deeds, notices: [] }, ignore_case, 3)
+  kept = deeds.map(each => walk.answers.get(walk.deeds.position(each) else panic("it was met")))
+  expect kept[0] is none and kept[1] == deeds and kept[2] is none
 }
 
 test "two branches that meet again aren't a loop" {

@@ -119,14 +119,15 @@ spec fn Walk.is_on_course(self, pending: [Untried], upcoming: Step?) -> Bool {
   @can_take(step) and are_in_range(pending, @visits) and forgets_nothing(@visits, pending)
 }
 
-// The answer is kept for each visit that has no earlier source.
-spec fn are_the_answers(answers: Answers, visits: [Visit]) -> Bool {
+// The answer is kept for each recent visit that has no earlier source.
+spec fn are_the_answers(answers: Answers, visits: [Visit], search_date: Date) -> Bool {
   opaque
   every visit in visits {
-    if has_no_earlier_source(visit) { answers.holds(visit.number, visit.entries.deeds) }
+    if needs_its_answer(visit, search_date) { answers.holds(visit.number, visit.entries.deeds) }
   }
 }
 
-spec fn has_no_earlier_source(visit: Visit) -> Bool {
-  every source in visit.sources { source.recorded >= visit.deed.recorded }
+spec fn needs_its_answer(visit: Visit, search_date: Date) -> Bool {
+  not period.is_forty_years_old(visit.deed.recorded, search_date)
+    and every source in visit.sources { source.recorded >= visit.deed.recorded }
 }
