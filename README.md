@@ -61,11 +61,12 @@ NOTES.md says how the edge cases were decided.
 
 | Index | Time | Memory |
 |-|-|-|
-| A chain, a loop or a fan of gaps, of 100,000 deeds | under 1 s | up to 150 MB |
+| A chain, a loop or a fan of gaps, of 100,000 deeds | under 1 s | up to 180 MB |
+| A chain of 100,000 deeds from one day, each offered 20 strays of its own | 1 s | 500 MB |
 | 3,000 deeds that each lead back to all of them | 2 s | 13 MB |
-| 10,000 like that | 30 s | 13 MB |
-| 3,000 deeds from one grantor, each offered all those before it | 1 s | 200 MB |
-| 3,000 gaps, each offered all 3,000 deeds instead | 1 s | 1.2 GB |
+| 10,000 like that | 30 s | 18 MB |
+| 3,000 deeds from one grantor, each offered all those before it | 1 s | 230 MB |
+| 3,000 gaps, each offered all 3,000 deeds instead | 2 s | 1.2 GB |
 
 The time of the last four, and the memory of the last two, grow with the square of the number of deeds. So pass a smaller `max_deeds` if you don't trust the index. The figures were measured by hand.
 
@@ -92,6 +93,6 @@ These are compared with a plain model on generated indexes, or tried on examples
 - Which error a failed search gives.
 - That every lookup goes through the one function whose calls the claims are about.
 
-The compiler refuses a lookup that could change the records, and test/readonly.sh checks that it still does. test/largest.stet runs the indexes in the table, apart from the one of 10,000 and the last.
+The compiler refuses a lookup that could change the records, and test/readonly.sh checks that it still does. test/largest.stet runs the indexes in the table, apart from the one with strays, the one of 10,000 and the last.
 
 Two things are checked at run time, by a panic: that the links between the deeds fit in a graph, which holds 2^30 of them, and that the lookup's answer was kept for each gap.
