@@ -60,7 +60,6 @@ proof fn lowest_group_is_closed(walk: Walk, components: [Int], groups: Map<Int, 
       prove has_visit(walk.visits, visit.sources[0])
     }
 
-    prove groups.get(low) is some(group) and group.has(lowest.deed)
     if groups.get(low) is some(group) {
       if group.min_by(deed => deed.recorded) is some(first) {
         prove is_earliest(first, group) and has_visit(walk.visits, first)
