@@ -6,26 +6,46 @@ None.
 ## Rules that must always hold
 1. My root was recorded at least forty years before the search date.
 2. If an unbroken chain leads back to a deed that old, I get a root. It's the only such deed in my chain, and no later one can be reached through newer deeds alone.
-3. My chain runs from the root to the owner's deed, and each grantee is the next grantor, by my own way of comparing names.
+3. My chain runs from the root to the owner's deed, and a grantee of each deed is a grantor of the next, by my own way of comparing names.
 4. An interest is listed as preserved exactly when a notice for it was recorded within the forty years.
 5. I'm told of each gap and loop that the walk met. If I get no root, I get at least one gap.
-6. The search always ends, and never changes my records.
+6. Either search always ends, and never changes my records.
 7. A link in my chain is listed as out of order exactly when its first deed was recorded on a later day than its second.
+8. The holdings and the unaccounted share add up to exactly the whole parcel.
+9. No deed conveys more than its share, and one under forty years old conveys only what its grantors hold.
+10. Each holding's root is at least forty years old.
 
 ## Other rules
 - Forty years are counted on the calendar, from a date to the same date. A deed of February 29 turns forty on March 1 if that year has no leap day.
 - Both end days are within the forty years. So on its fortieth anniversary a deed can be the root, and a notice still preserves.
 - A notice never moves the root. Every timely notice counts, however new its interest is, and even if no root is found.
 - Each way back ends at the first forty-year-old deed that it reaches. The lookup is asked about that deed, and the notices in its answer count. The deeds in that answer aren't followed from it, so they add no gap or loop, and nothing toward `max_deeds`.
-- Where several deeds convey to one grantor, all are followed.
+- A deed links to the next when any of its grantees matches any of that one's grantors. That goes for gaps and loops too, so a deed isn't a gap just because one of its grantors has no deed.
+- Where several deeds link to one, all are followed.
+- A deed's share is of the whole parcel, above 0 and at most 1, and is 1 unless it's stated. Any other is refused. Shares don't affect links or the search's root.
 - A deed that was recorded after the next one still links to it.
-- `max_deeds` is the only limit. Nothing else is limited or cut short, such as a lookup's answer or what a gap lists.
+- `max_deeds` and a holding's denominator are the only limits. Nothing else is limited or cut short, such as a lookup's answer or what a gap lists.
 - Ids sort as text, so page 9 comes after page 11.
 - Nothing that was recorded after the search date counts. If the owner's deed was, the search fails.
-- Two deeds, or two notices, are the same only if all their fields are equal, since an index may list one instrument once for each party.
+- Two deeds, or two notices, are the same only if all their fields are equal, since an index may list one instrument once for each party. Shares are compared by value, so 2/4 is 1/2, and names as they're spelled and listed.
 - A name that normalizes to empty text matches nothing, not even another such name.
 - Interests are compared exactly as they're spelled. The normalization is only for names.
-- Where there's a choice of chain, each step back takes the latest deed that wasn't recorded after the one it leads to, and only then tries those that were. Of deeds from one day, the one whose id sorts last goes first, and then the names decide. Of two possible roots from one day, the first that's met wins. The order of the lookup's answer never matters.
+- Where there's a choice of chain, each step back takes the latest deed that wasn't recorded after the one it leads to, and only then tries those that were. Of deeds from one day, the one whose id sorts last goes first, and then the other fields decide. Of two possible roots from one day, the first that's met wins. The order of the lookup's answer never matters.
 - Gaps, of both kinds, and loops are listed in the order that their deeds were met. Interests are in the order of their first timely notices, by date and then by id.
 - When every deed that links to a loop's deeds is itself in that loop, each of the loop's deeds from its earliest day is also a gap. That includes a deed from Bob to himself, if he has no other. The loop is still reported.
 - A deed that the lookup offers but that doesn't link is only reported as part of a gap, the one that it was offered for.
+
+## Other rules of the ownership search
+- It starts on the day of the latest forty-year-old deed with a share of 1 that the search reached, or else of the earliest forty-year-old deed reached. With no root, no deed is in play.
+- The deeds in play are those reached, and those that the second lookup offers for a deed in play that links to them, whatever their age. Only deeds from the start through the search date count.
+- The second lookup is asked once about each deed in play, and if it fails, so does the call. The order of its answer, and repeats in it, never matter.
+- `max_deeds` counts the different deeds reached or in play, together.
+- At first the whole parcel is unaccounted for. The first unused deed that can convey anything is applied, again and again, until none can. So a deed waits until it can convey something, and applies only once.
+- Deeds are in order of date, id, grantor, grantee, co-grantors, co-grantees, and then the share's numerator and denominator.
+- A deed conveys its share, or all that its grantors hold if that's less, from all their holdings in proportion. A forty-year-old deed makes up what they lack from the unaccounted part, as far as that goes.
+- Grantees split what's conveyed equally, under each root. Names that match count once, on either side.
+- A blank grantee's part becomes unaccounted for. Blank names don't match each other, so each takes a part.
+- A part's root is the last forty-year-old deed that conveyed it.
+- There's one holding for each normalized name and root, sorted by name, as text, and then in the roots' order. None is zero.
+- The short deeds are those in play that conveyed less than their share, even nothing, in the deeds' order.
+- The call fails if, once any deed has been applied, a holding's denominator in lowest terms is above 10^18. The unaccounted share and what a deed conveyed aren't holdings, and have no limit.
