@@ -2,9 +2,9 @@
 
 part of walk
 
-// A deed that's too recent to be the root, where the trail stops. Either its grantor has no deed on
-// record, or it's from the earliest day of a loop with no way out. `unmatched` is whatever the
-// lookup offered that doesn't link to it, oldest first: deeds to another name or to none, or
+// A deed that's too recent to be the root, where the trail stops. Either none of its grantors has a
+// deed on record, or it's from the earliest day of a loop with no way out. `unmatched` is whatever
+// the lookup offered that doesn't link to it, oldest first: deeds to other names or to none, or
 // from after the search date.
 pub data Gap { deed: Deed, unmatched: List<Deed> }
 
@@ -147,9 +147,9 @@ fn Walk.unmatched(self, visit: Visit, normalize: pure fn(Str) -> Text) -> List<D
   proved require @visits.has(visit) and needs_its_answer(visit, @search_date)
   claim are_unmatched(result, visit.deed, visit.entries.deeds, @search_date, normalize)
 
-  grantor = normalize(visit.deed.grantor)
+  grantors = Names.grantors_of(visit.deed, normalize)
   var deeds = @answers.get(visit.number) else panic("each gap's answer was kept")
-  deeds.retain(deed => not conveys_to(grantor, deed, @search_date, normalize))
+  deeds.retain(deed => not conveys_to(grantors, deed, @search_date, normalize))
 
   // Otherwise each gap in a dense loop would hold room for all the loop's deeds.
   deeds.shrink_to_fit()

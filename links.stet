@@ -1,7 +1,7 @@
 // Finds the links in a chain whose deeds were recorded out of order.
 import ./records { Deed }
 
-// Two neighbors in a chain. `first` conveys to the grantor of `second`.
+// Two neighbors in a chain. `first` conveys to a grantor of `second`.
 pub data Link { first: Deed, second: Deed }
 
 // Returns the links whose first deed was recorded on a later day than their second, in the chain's

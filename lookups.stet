@@ -33,16 +33,32 @@ pub spec fn can_precede(
     and links_to(source, deed, search_date, normalize)
 }
 
-// Whether `source` was on record and conveys to this deed's grantor. A blank name is nobody's.
-spec fn links_to(
+// Whether `source` was on record and conveys to any of this deed's grantors.
+pub spec fn links_to(
   source: Deed,
   deed: Deed,
   search_date: Date,
   normalize: pure fn(Str) -> Text,
 ) -> Bool {
-  source.recorded <= search_date
-    and normalize(source.grantee) == normalize(deed.grantor)
-    and normalize(source.grantee) != ""
+  source.recorded <= search_date and shares_a_name(source, deed, normalize)
+}
+
+// Whether any grantee of `first` matches any grantor of `second`.
+pub spec fn shares_a_name(first: Deed, second: Deed, normalize: pure fn(Str) -> Text) -> Bool {
+  opaque
+  any grantee in [first.grantee] + first.co_grantees {
+    is_among(normalize(grantee), second.grantor, second.co_grantors, normalize)
+  }
+}
+
+// Whether a normalized name is on one side of a deed. A blank name is nobody's.
+pub spec fn is_among(
+  name: Str,
+  first: Str,
+  others: [Text],
+  normalize: pure fn(Str) -> Text,
+) -> Bool {
+  name != "" and (normalize(first) == name or any other in others { normalize(other) == name })
 }
 
 // Whether a list has just the offered deeds that don't link to this one.

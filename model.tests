@@ -28,7 +28,24 @@ table Day     | written: Str {
 
 type Id = first | second | third
 
-data Row { grantor: Name, grantee: Name, day: Day, id: Id = :first }
+data Row {
+  grantor: Name,
+  grantee: Name,
+  day: Day,
+  id: Id = :first,
+  co_grantors: Others = :nobody,
+  co_grantees: Others = :nobody,
+}
+
+type Others = nobody | one(Name) | two(Name, Name)
+
+fn Others.spellings(self) -> List<Text> {
+  match self {
+    :nobody => []
+    :one(name) => [name.spelling]
+    :two(first, second) => [first.spelling, second.spelling]
+  }
+}
 
 // The model takes time in the fourth power of an index's size.
 type Rows = List<Row> where it.size <= 16
@@ -39,6 +56,8 @@ fn as_deed(row: Row) -> Deed {
     grantor: row.grantor.spelling,
     grantee: row.grantee.spelling,
     recorded: date(row.day.written),
+    co_grantors: row.co_grantors.spellings(),
+    co_grantees: row.co_grantees.spellings(),
   }
 }
 
@@ -49,10 +68,17 @@ fn as_notice(row: Row) -> Notice {
 fn is_old(deed: Deed) -> Bool { deed.recorded <= Date { year: 1987, month: 1, day: 7 } }
 
 fn leads_back(from: Deed, to: Deed) -> Bool {
-  not is_old(from)
-    and to.recorded <= today()
-    and from.grantor != ""
-    and to.grantee.equals_no_case_ascii(from.grantor)
+  not is_old(from) and to.recorded <= today() and links(to, from)
+}
+
+fn links(first: Deed, second: Deed) -> Bool {
+  is_grantee(second.grantor, first) or second.co_grantors.any(name => is_grantee(name, first))
+}
+
+fn is_grantee(name: Str, of: Deed) -> Bool {
+  name != ""
+    and (name.equals_no_case_ascii(of.grantee)
+      or of.co_grantees.any(other => name.equals_no_case_ascii(other)))
 }
 
 // The deeds that are one or more steps back from this one.
@@ -76,6 +102,8 @@ fn is_gap(deed: Deed, index: [Deed]) -> Bool {
 // By date, then by id, and then by the names, with no repeats.
 fn in_order(deeds: [Deed]) -> List<Deed> {
   var sorted = Set.of(deeds).keys()
+  sorted.sort_by(deed => deed.co_grantees[..])
+  sorted.sort_by(deed => deed.co_grantors[..])
   sorted.sort_by(deed => deed.grantee[..])
   sorted.sort_by(deed => deed.grantor[..])
   sorted.sort_by(deed => deed.id[..])
@@ -151,9 +179,18 @@ fn expect_the_model(owner: Deed, index: [Deed], report: Report) {
   expect report.root is not none or report.gaps.size > 0
 }
 
+// Deeds with several names link so often that they'd crowd out the indexes that have gaps.
+fn as_index(rows: [Row], has_co_owners: Bool) -> List<Deed> {
+  rows.map(
+    row => as_deed(
+      if has_co_owners { row } else { Row { ..row, co_grantors: :nobody, co_grantees: :nobody } }
+    )
+  )
+}
+
 test "a search agrees with the model" (rows: Rows, grantor: Name, grantee: Name) {
   owner = as_deed(Row { grantor, grantee, day: :lately })
-  index = rows.map(as_deed) + [owner]
+  index = as_index(rows, has_co_owners: each(false, true)) + [owner]
   expect_the_model(owner, index, search_in(index))
 
   // A careless lookup, which offers the whole index for every deed.
@@ -172,7 +209,7 @@ fn offered_for(from: Deed, index: [Deed]) -> List<Deed> {
 
 test "a gap lists what was offered for its own deed" (rows: Rows, grantor: Name) {
   owner = as_deed(Row { grantor, grantee: :dee, day: :lately })
-  index = rows.map(as_deed) + [owner]
+  index = as_index(rows, has_co_owners: each(false, true)) + [owner]
   report = search(
     owner,
     today(),
@@ -206,7 +243,7 @@ test "a search agrees with the model on every index of three deeds in a small wo
 
 test "the order of the lookup's answer doesn't matter" (rows: List<Row>, grantor: Name) {
   owner = as_deed(Row { grantor, grantee: :dee, day: :lately })
-  index = rows.map(as_deed)
+  index = as_index(rows, has_co_owners: each(false, true))
   notices = rows.map(as_notice)
   expect search_in(index + [owner], notices)
     == search_in(index.reversed() + [owner], notices.reversed())
@@ -255,7 +292,7 @@ WholeIndex is Index {
 
 test "each deed that's reached is looked up once, and no other is" (rows: Rows) {
   owner = as_deed(Row { grantor: :ann, grantee: :bob, day: :lately })
-  index = rows.map(as_deed)
+  index = as_index(rows, has_co_owners: each(false, true))
   with Index = WholeIndex { deeds: index } {
     _ = search(owner, today(), from => Index.look_up(from), ignore_case)
   }

@@ -1,17 +1,30 @@
 // What a county's index holds.
 import time { Date }
 
-// A recorded conveyance. The id is the county's own, such as a book and a page.
-pub data Deed { id: Text, grantor: Text, grantee: Text, recorded: Date }
+// A recorded conveyance. The id is the county's own, such as a book and a page. An instrument with
+// several parties is one deed, which has the first name on each side and then the others.
+pub data Deed {
+  id: Text,
+  grantor: Text,
+  grantee: Text,
+  recorded: Date,
+  co_grantors: List<Text> = [],
+  co_grantees: List<Text> = [],
+}
+
+pub fn Deed.grantors(self) -> List<Text> { [@grantor] + @co_grantors }
+pub fn Deed.grantees(self) -> List<Text> { [@grantee] + @co_grantees }
 
 // A key that sorts deeds oldest first, with no ties between different ones.
-internal fn Deed.order(self) -> (Date, Str, Str, Str) { (@recorded, @id, @grantor, @grantee) }
+internal fn Deed.order(self) -> (Date, Str, Str, Str, [Text], [Text]) {
+  (@recorded, @id, @grantor, @grantee, @co_grantors, @co_grantees)
+}
 
 // A recorded notice that someone still claims an interest in the parcel. Notices are for the same
 // interest if they spell `interest` the same way.
 pub data Notice { id: Text, interest: Text, recorded: Date }
 
-// What the index says about one deed: the deeds that convey this parcel, and no other, to its
-// grantor, and the notices that were filed against the parcel. Both can be in any order, and can
-// have repeats.
+// What the index says about one deed: the deeds that convey this parcel, and no other, to any of
+// its grantors, and the notices that were filed against the parcel. Both can be in any order, and
+// can have repeats.
 pub data Entries { deeds: List<Deed>, notices: List<Notice> }

@@ -4,10 +4,22 @@ import ./titleroot { Deed, Entries, Notice, Report }
 
 pub fn date(text: Str) -> Date { Date.parse(text) else panic("{text} isn't a date") }
 
-// A deed's id is its parties and its date. A year alone stands for June 1.
-pub fn deed(grantor: Str, grantee: Str, when: Str) -> Deed {
-  Deed { id: "{grantor}>{grantee} {when}", grantor, grantee, recorded: day_or_year(when) }
+// A deed's id is its parties and its date. Several names are written as "Bob&Sue", and a year alone
+// stands for June 1.
+pub fn deed(grantors: Str, grantees: Str, when: Str) -> Deed {
+  from = names_in(grantors)
+  to = names_in(grantees)
+  Deed {
+    id: "{grantors}>{grantees} {when}",
+    grantor: from[0],
+    grantee: to[0],
+    recorded: day_or_year(when),
+    co_grantors: copy from[1..],
+    co_grantees: copy to[1..],
+  }
 }
+
+fn names_in(text: Str) -> List<Text> { text.split('&').map(name => "{name}") }
 
 pub fn notice(interest: Str, when: Str) -> Notice {
   Notice { id: "{interest} {when}", interest, recorded: day_or_year(when) }
@@ -32,6 +44,9 @@ pub fn search_in(deeds: [Deed], notices: [Notice] = []) -> Report {
 }
 
 fn look_up(from: Deed, deeds: [Deed], notices: [Notice]) -> Entries {
-  grantor = ignore_case(from.grantor)
-  Entries { deeds: deeds.filter(each => ignore_case(each.grantee) == grantor), notices }
+  grantors = from.grantors().map(name => ignore_case(name))
+  Entries {
+    deeds: deeds.filter(each => each.grantees().any(name => grantors.has(ignore_case(name)))),
+    notices,
+  }
 }

@@ -100,7 +100,8 @@ pub fn search<E>(
     period.is_forty_years_old(root.recorded, search_date) and result.chain.last() == owner_deed
   }
 
-  // Each deed in the chain came from the lookup, was on record, and conveys to the next grantor.
+  // Each deed in the chain came from the lookup, was on record, and conveys to a grantor of the
+  // next.
   claim if succeeds {
     every i in 1..result.chain.size {
       was_offered(result.chain[i - 1], result.chain[i])

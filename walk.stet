@@ -6,6 +6,7 @@ import time { Date }
 import ./answers { Answers }
 import ./components { number_components }
 import ./lookups { are_unmatched, ask, can_precede, is_earliest }
+import ./names { Names }
 import ./period
 import ./records { Deed, Entries, Notice }
 import ./visits {
@@ -36,8 +37,8 @@ pub type Walk {
   // Each deed that's been found, with the position of its visit once it has one. A deed's number is
   // its place in this map.
   deeds: Map<Deed, Int?>,
-  // Lists of deeds' numbers. All the deeds from one grantor have the same sources, so each list is
-  // kept once. A list for each deed would take memory in the square of their number.
+  // Lists of deeds' numbers. All the deeds from the same grantors have the same sources, so each
+  // list is kept once. A list for each deed would take memory in the square of their number.
   source_lists: Map<List<Int>, ()> = Map(),
   answers: Answers = Answers(),
   pub readonly notices: Set<Notice> = Set(),
@@ -206,14 +207,18 @@ fn sources_of(
   // An index can't tell a late recording from a stray deed, so the way back ends at an old one.
   if period.is_forty_years_old(deed.recorded, search_date) { return [] }
 
-  grantor = normalize(deed.grantor)
-  oldest_first(offered.filter(source => conveys_to(grantor, source, search_date, normalize)))
+  grantors = Names.grantors_of(deed, normalize)
+  oldest_first(offered.filter(source => conveys_to(grantors, source, search_date, normalize)))
 }
 
-// Whether a deed was on record, and is to this name, which has been normalized. A blank name
-// matches nothing, not even another.
-fn conveys_to(name: Str, deed: Deed, search_date: Date, normalize: pure fn(Str) -> Text) -> Bool {
-  deed.recorded <= search_date and not name.is_empty() and normalize(deed.grantee) == name
+// Whether a deed was on record, and is to any of these names.
+fn conveys_to(
+  names: Names,
+  deed: Deed,
+  search_date: Date,
+  normalize: pure fn(Str) -> Text,
+) -> Bool {
+  deed.recorded <= search_date and names.has_any(deed.grantee, deed.co_grantees, normalize)
 }
 
 // Adds a visit's sources to `pending`, which is tried from the back. The likeliest source is the
