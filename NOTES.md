@@ -22,7 +22,7 @@ None.
 - Each way back ends at the first forty-year-old deed that it reaches. The lookup is asked about that deed, and the notices in its answer count. The deeds in that answer aren't followed from it, so they add no gap or loop, and nothing toward `max_deeds`.
 - A deed links to the next when any of its grantees matches any of that one's grantors. That goes for gaps and loops too, so a deed isn't a gap just because one of its grantors has no deed.
 - Where several deeds link to one, all are followed.
-- A deed's share is of the whole parcel, above 0 and at most 1, and is 1 unless it's stated. Any other is refused. Shares don't affect links or the search's root.
+- A deed's share is of the whole parcel, above 0 and at most 1, and is 1 unless it's stated. Any other is refused, as is one that's written with a negative number. Shares don't affect links or the search's root.
 - A deed that was recorded after the next one still links to it.
 - `max_deeds` and a holding's denominator are the only limits. Nothing else is limited or cut short, such as a lookup's answer or what a gap lists.
 - Ids sort as text, so page 9 comes after page 11.

@@ -1,5 +1,6 @@
 // What a county's index holds.
 import time { Date }
+import ./shares { Share, whole_parcel }
 
 // A recorded conveyance. The id is the county's own, such as a book and a page. An instrument with
 // several parties is one deed, which has the first name on each side and then the others.
@@ -10,14 +11,16 @@ pub data Deed {
   recorded: Date,
   co_grantors: List<Text> = [],
   co_grantees: List<Text> = [],
+  // How much of the whole parcel it conveys, and not how much of its grantors' part.
+  share: Share = whole_parcel,
 }
 
 pub fn Deed.grantors(self) -> List<Text> { [@grantor] + @co_grantors }
 pub fn Deed.grantees(self) -> List<Text> { [@grantee] + @co_grantees }
 
 // A key that sorts deeds oldest first, with no ties between different ones.
-internal fn Deed.order(self) -> (Date, Str, Str, Str, [Text], [Text]) {
-  (@recorded, @id, @grantor, @grantee, @co_grantors, @co_grantees)
+internal fn Deed.order(self) -> (Date, Str, Str, Str, [Text], [Text], Share) {
+  (@recorded, @id, @grantor, @grantee, @co_grantors, @co_grantees, @share)
 }
 
 // A recorded notice that someone still claims an interest in the parcel. Notices are for the same

@@ -14,6 +14,7 @@ import ./lookups {
 }
 import ./period
 import ./records
+import ./shares
 import ./visits {
   chain_is_visited, closed_if_none_leads_out, follows_sources, has_no_way_back, has_visit,
   is_closed, is_cycle,
@@ -21,6 +22,8 @@ import ./visits {
 import ./walk { Walk, walk_back }
 
 pub type Deed = records.Deed
+pub type Share = shares.Share
+pub type InvalidShare = shares.InvalidShare
 pub type Notice = records.Notice
 pub type Entries = records.Entries
 pub type Preserved = interests.Preserved

@@ -1,0 +1,44 @@
+// The share of the parcel that a deed states.
+
+// A fraction above 0 and at most 1. Make one with `Share.of`. It's in lowest terms, so that `==`
+// compares values.
+pub data Share { numerator: Int, denominator: Int }
+  where 0 < numerator <= denominator and numerator.gcd(denominator) == 1
+
+pub const whole_parcel = Share { numerator: 1, denominator: 1 }
+
+// This isn't the order of their sizes. It only breaks ties between deeds.
+Share is Ordered
+
+pub Share is Shown {
+  fn text(self) -> Text {
+    if self == whole_parcel { "1" } else { "{@numerator}/{@denominator}" }
+  }
+}
+
+// A caller who saves deeds, as JSON or otherwise, gets a share as its text.
+pub Share is FromText {
+  fn read(text: Str) -> Share? {
+    (above, below) = text.cut('/')
+    Share.of(try above.to_int(), try (below else "1").to_int()) catch _ { none }
+  }
+}
+
+pub data InvalidShare { numerator: Int, denominator: Int }
+
+pub InvalidShare is Shown {
+  fn text(self) -> Text {
+    "a share has to be above 0 and at most 1, and {@numerator}/{@denominator} isn't"
+  }
+}
+
+pub fn Share.of(numerator: Int, denominator: Int) -> Share fails InvalidShare {
+  claim succeeds == (0 < numerator <= denominator)
+  claim if succeeds {
+    result.numerator * denominator == numerator * result.denominator
+  }
+
+  if not (0 < numerator <= denominator) { fail InvalidShare { numerator, denominator } }
+  common = numerator.gcd(denominator)
+  Share { numerator: numerator / common, denominator: denominator / common }
+}

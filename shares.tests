@@ -1,0 +1,54 @@
+import json { Json }
+import ./records { Deed }
+import ./samples { deed, search_in }
+
+test "a share that isn't above 0 and at most 1 is refused" {
+  (numerator, denominator) = each((0, 1), (3, 2), (1, 0), (0, 0), (-1, 2), (1, -2), (-1, -2))
+  expect Share.of(numerator, denominator) fails InvalidShare { .. }
+}
+
+expect "{InvalidShare { numerator: 3, denominator: 2 }}"
+  == "a share has to be above 0 and at most 1, and 3/2 isn't"
+
+test "a share is in lowest terms" {
+  expect Share.of(2, 4) == Share.of(1, 2) and "{Share.of(2, 4)}" == "1/2"
+  expect "{Share.of(Int.max_value(), Int.max_value())}" == "1"
+}
+
+test "a deed that states no share has a share of 1" {
+  expect deed("Ann", "Bob", "1970").share == Share.of(7, 7)
+}
+
+test "shares don't affect links or the root" {
+  deeds = [
+    deed("Ann", "Bob", "1970"),
+    Deed { ..deed("Xia", "Bob", "1980"), share: Share.of(1, 100) },
+    deed("Bob", "Cy", "2010"),
+  ]
+
+  expect search_in(deeds).chain == deeds[1..]
+}
+
+test "deeds that differ only in their shares are different, whatever order they're offered in" {
+  half = Deed { ..deed("Ann", "Bob", "1990"), share: Share.of(1, 2) }
+  third = Deed { ..half, share: Share.of(1, 3) }
+  owner = deed("Bob", "Cy", "2010")
+  report = search_in([half, third, half, owner])
+  expect report.gaps.size == 2 and report == search_in([third, half, owner])
+}
+
+data Saved { deed: Deed }
+
+Saved is Json
+
+test "a caller's saved deeds read back, from before there were shares too" {
+  saved = Saved { deed: Deed { ..deed("Ann", "Bob&Sue", "1970"), share: Share.of(1, each(1, 6)) } }
+  expect json.decode<Saved>(json.encode(saved)) == saved
+
+  earlier = `{"deed":{"id":"Ann>Bob 1970","grantor":"Ann","grantee":"Bob","recorded":"1970-06-01"}}`
+  expect json.decode<Saved>(earlier).deed == deed("Ann", "Bob", "1970")
+}
+
+test "a share that's read from text is refused in the same way" {
+  expect Share.read(each("0", "3/2", "1/0", "1/", "half")) is none
+}
