@@ -8,6 +8,14 @@ pub fn ask<E>(deed: Deed, lookup: readonly fn(Deed) -> Entries fails E) -> Entri
   lookup(deed)
 }
 
+// The same goes for the ownership search's second lookup.
+pub fn ask_onward<E>(
+  deed: Deed,
+  onward_lookup: readonly fn(Deed) -> List<Deed> fails E,
+) -> List<Deed> fails E {
+  onward_lookup(deed)
+}
+
 pub spec fn was_asked_about(deed: Deed) -> Bool {
   any ask(asked, _) returned _ { asked == deed }
 }

@@ -8,6 +8,10 @@ pub fn Names.grantors_of(deed: Deed, normalize: pure fn(Str) -> Text) -> Names {
   Names.of(deed.grantor, deed.co_grantors, normalize)
 }
 
+pub fn Names.grantees_of(deed: Deed, normalize: pure fn(Str) -> Text) -> Names {
+  Names.of(deed.grantee, deed.co_grantees, normalize)
+}
+
 fn Names.of(first: Str, others: [Text], normalize: pure fn(Str) -> Text) -> Names {
   Names { first: normalize(first), others: Set.of(others.map(name => normalize(name))) }
 }

@@ -8,7 +8,7 @@ import ./components { number_components }
 import ./lookups { are_unmatched, ask, can_precede, is_earliest }
 import ./names { Names }
 import ./period
-import ./records { Deed, Entries, Notice }
+import ./records { Deed, Entries, Notice, oldest_first }
 import ./visits {
   Visit, are_sources, are_the_lookups, are_the_notices, chain_is_visited, follows_sources,
   has_its_sources, has_no_way_back, has_visit, is_closed, is_complete, is_cycle, is_trap, is_tree,
@@ -335,13 +335,4 @@ fn Walk.root_position(self) -> Int? {
   }
 
   root
-}
-
-fn oldest_first(take deeds: List<Deed>) -> List<Deed> {
-  claim every deed in old deeds { result.has(deed) }
-  claim every deed in result { (old deeds).has(deed) }
-
-  deeds.sort_by(deed => deed.order())
-  deeds.dedup()
-  deeds
 }
