@@ -1,0 +1,38 @@
+// What a deed asks the ledger to do.
+import time { Date }
+import ./fractions { Fraction }
+import ./period
+import ./records { Deed }
+
+pub data Conveyance {
+  id: Text,
+  // The names are normalized, with no blanks or repeats.
+  grantors: List<Text>,
+  grantees: List<Text>,
+  // Blank names don't match each other, so each takes a part.
+  blank_grantee_count: Size,
+  share: Fraction,
+  // If the deed is forty years old, this is its position, and it's the root of what it conveys.
+  root: Int?,
+} where grantees.size + blank_grantee_count > 0
+
+pub fn Conveyance.of(
+  deed: Deed,
+  position: Int,
+  search_date: Date,
+  normalize: pure fn(Str) -> Text,
+) -> Conveyance {
+  grantees = deed.grantees().map(name => normalize(name))
+  Conveyance {
+    id: deed.id,
+    grantors: different_people(deed.grantors().map(name => normalize(name))),
+    grantees: different_people(grantees),
+    blank_grantee_count: grantees.count(name => name.is_empty()),
+    share: Fraction.of(deed.share),
+    root: if period.is_forty_years_old(deed.recorded, search_date) { position } else { none },
+  }
+}
+
+fn different_people(names: [Text]) -> List<Text> {
+  Set.of(names.filter(name => not name.is_empty())).into_list()
+}
