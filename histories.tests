@@ -1,6 +1,8 @@
 // Whole reports for short histories that an examiner gave, with each deed known by its number.
 import ./samples { deed, notice, today }
-import ./titleroot { Deed, Entries, Report, search }
+import ./titleroot {
+  Deed, Entries, HoldingTooFine, Ownership, Report, Share, search, search_ownership,
+}
 
 // A report by its deeds' numbers. Each gap comes with what it lists as offered instead.
 data Summary {
@@ -127,4 +129,160 @@ test "a deed that was recorded after the next one still links, and is listed as 
     ("Bob", "Cy", "1990"),
     ("Cy", "Dee", "2010"),
   ]) == Summary { root: 1, chain: [1, 2, 3, 4], out_of_order: [(2, 3)] }
+}
+
+// An ownership search by its deeds' numbers. A holding is a name, a share and a root.
+data Owners {
+  report: Summary,
+  holdings: List<(Text, Text, Int)> = [],
+  unaccounted: Text = "0",
+  short: List<(Int, Text)> = [],
+}
+
+port Onward {
+  look_up(from: Deed) readonly -> List<Deed>
+}
+
+type Everything { deeds: List<Deed> }
+
+Everything is Onward {
+  fn look_up(self, _from: Deed) -> List<Deed> { @deeds }
+}
+
+fn asked_onward() -> List<Int> {
+  Onward.look_up.calls.map(call => number(call.args.from)).sorted()
+}
+
+// Searches from the last deed, with two lookups that offer them all each time.
+fn owners(deeds: List<Deed>, max_deeds: Size = 100) -> Owners {
+  found: Ownership = with Onward = Everything { deeds } {
+    search_ownership(
+      deeds[deeds.size - 1],
+      today(),
+      _ => Entries { deeds, notices: [] },
+      from => Onward.look_up(from),
+      tidy,
+      max_deeds,
+    )
+  }
+
+  Owners {
+    report: summary(found.report),
+    holdings: found.holdings.map(each => (each.name, "{each.share}", number(each.root))),
+    unaccounted: "{found.unaccounted}",
+    short: found.short_deeds.map(each => (number(each.deed), "{each.conveyed}")),
+  }
+}
+
+test "a co-owner who never signed still holds her half" {
+  deeds = numbered([("Ann", "Bob", "1970"), ("Bob", "Bob&Sue", "1990"), ("Bob", "Cy", "2010")])
+  expect owners(deeds) == Owners {
+    report: Summary { root: 1, chain: [1, 2, 3], loops: [[2]] },
+    holdings: [("cy", "1/2", 1), ("sue", "1/2", 1)],
+    short: [(3, "1/2")],
+  }
+}
+
+test "two halves each have their own root" {
+  var deeds = numbered([
+    ("Ann", "Bob&Sue", "1960"),
+    ("Sue", "Tom", "1970"),
+    ("Tom", "Uma", "1980"),
+    ("Bob&Uma&Val", "Cy", "2010"),
+  ])
+
+  deeds[1].share = Share.of(1, 2)
+  deeds[2].share = Share.of(1, 2)
+  expect owners(deeds) == Owners {
+    report: Summary { root: 3, chain: [3, 4] },
+    holdings: [("cy", "1/2", 1), ("cy", "1/2", 3)],
+  }
+}
+
+test "a grantor who had already sold conveys nothing" {
+  deeds = numbered([
+    ("Ann", "Bob", "1970"),
+    ("Bob", "Cy", "1990"),
+    ("Cy", "Eve", "2000"),
+    ("Eve", "Flo", "2030"),
+    ("Bob", "Dee", "2010"),
+  ])
+
+  expect owners(deeds, max_deeds: 4) == Owners {
+    report: Summary { root: 1, chain: [1, 5] },
+    holdings: [("eve", "1", 1)],
+    short: [(5, "0")],
+  }
+
+  expect asked_onward() == [1, 2, 3, 5]
+  expect owners(deeds, max_deeds: 3) fails :too_many_deeds(3)
+}
+
+test "a deed from before the latest old deed of the whole parcel isn't in play" {
+  deeds =
+    numbered([("Ann", "Bob&Sue", "1960"), ("Sue", "Sue&Tom", "1980"), ("Sue&Tom", "Cy", "2010")])
+  expect owners(deeds)
+    == Owners { report: Summary { root: 2, chain: [2, 3] }, holdings: [("cy", "1", 2)] }
+  expect asked_onward() == [2, 3]
+}
+
+test "a deed takes from its grantors in proportion, and each grantee gets a part of each root" {
+  var deeds =
+    numbered([("Ann", "Bob", "1950"), ("Xia", "Yan", "1980"), ("Bob&Yan", "Cy&Dee&CY", "2010")])
+  deeds[0].share = Share.of(1, 2)
+  deeds[1].share = Share.of(1, 4)
+  deeds[2].share = Share.of(2, 4)
+  expect owners(deeds) == Owners {
+    report: Summary { root: 2, chain: [2, 3] },
+    holdings: [
+      ("bob", "1/6", 1),
+      ("cy", "1/6", 1),
+      ("cy", "1/12", 2),
+      ("dee", "1/6", 1),
+      ("dee", "1/12", 2),
+      ("yan", "1/12", 2),
+    ],
+    unaccounted: "1/4",
+  }
+}
+
+test "deeds wait for one that was recorded late, and a blank grantee's part is unaccounted for" {
+  expect owners(numbered([
+    ("Zed", "Ann", "1970"),
+    ("Ann", "Bob", "2020"),
+    ("Bob", "Cy", "1990"),
+    ("Cy", "Dee& &Eve", "2010"),
+  ]))
+    == Owners {
+      report: Summary { root: 1, chain: [1, 2, 3, 4], out_of_order: [(2, 3)] },
+      holdings: [("dee", "1/3", 1), ("eve", "1/3", 1)],
+      unaccounted: "1/3",
+    }
+}
+
+test "with no root, no deed is in play" {
+  expect owners(numbered([("Ann", "Bob", "1990"), ("Bob", "Cy", "2010")]))
+    == Owners { report: Summary { gaps: [(1, [1, 2])] }, unaccounted: "1" }
+  expect asked_onward().is_empty()
+}
+
+// Ann's deed to P0, and then deeds from P0 to P1 and Q1, from P1 to P2 and Q2, and so on.
+fn halvings(count: Size) -> List<Deed> {
+  numbered([("Ann", "P0", "1970")]) + List.filled_by(count, i => Deed {
+    ..deed("P{i}", "P{i + 1}&Q{i + 1}", "2000"),
+    id: "{i + 2}",
+  })
+}
+
+test "a share can be halved 59 times, but not 60" {
+  holdings = List.filled_by(59, i => ("q{i + 1}", "1/{2.pow(i + 1)}", 1))
+    + [("p59", "1/576460752303423488", 1)]
+  short = List.filled_by(58, i => (i + 3, "1/{2.pow(i + 1)}"))
+  expect owners(halvings(59)) == Owners {
+    report: Summary { root: 1, chain: List.filled_by(60, i => i + 1) },
+    holdings: holdings.sorted(),
+    short: short.sorted_by(each => "{each.0}"),
+  }
+
+  expect owners(halvings(60)) fails HoldingTooFine { deed_id: "61" }
 }

@@ -1,12 +1,16 @@
 // Finds a parcel's root of title under a forty-year marketable title statute, by walking its chain
-// of deeds back through the caller's index.
+// of deeds back through the caller's index. It can then go forward, to find who holds each share.
 
 pub module
 
 must only panic explicitly
 
 import time { Date }
+import ./fractions
+import ./holdings { run_forward }
+import ./in_play { deeds_in_play }
 import ./interests
+import ./ledger
 import ./links
 import ./lookups {
   are_unmatched, ask, can_precede, is_dead_end, is_earliest, is_in_index, is_unbroken, leads_out,
@@ -17,7 +21,7 @@ import ./records
 import ./shares
 import ./visits {
   chain_is_visited, closed_if_none_leads_out, follows_sources, has_no_way_back, has_visit,
-  is_closed, is_cycle,
+  is_closed, is_complete, is_cycle,
 }
 import ./walk { Walk, walk_back }
 
@@ -31,6 +35,10 @@ pub type Gap = walk.Gap
 pub type Loop = walk.Loop
 pub type Link = links.Link
 pub type SearchError = walk.SearchError
+pub type Fraction = fractions.Fraction
+pub type Holding = holdings.Holding
+pub type ShortDeed = holdings.ShortDeed
+pub type HoldingTooFine = ledger.HoldingTooFine
 
 pub data Report {
   // The latest deed that's at least forty years old and has an unbroken chain of newer deeds to the
@@ -47,6 +55,17 @@ pub data Report {
   // Each link in the chain whose first deed was recorded on a later day than its second, in the
   // chain's order. Such a link still holds, but an examiner has to look into it.
   out_of_order: List<Link>,
+}
+
+pub data Ownership {
+  // What `search` returns.
+  report: Report,
+  // One for each name and root, sorted by name and then with the oldest root first. None is zero.
+  holdings: List<Holding>,
+  // The rest of the parcel.
+  unaccounted: Fraction,
+  // Each deed in play that conveyed less than its share, oldest first.
+  short_deeds: List<ShortDeed>,
 }
 
 // Searches the title as it stood on `search_date`.
@@ -294,11 +313,9 @@ pub fn search<E>(
     }
   }
 
-  chain = found.chain_from_root()
-  loops = found.loops()
-  gaps = found.gaps(loops, normalize)
+  report = report_on(found, normalize)
 
-  prove every each in loops {
+  prove every each in report.loops {
     is_closed(found.visits, each.deeds) == every ask(deed, _) returned entries {
       not leads_out(each.deeds, deed, entries.deeds, search_date, normalize)
     }
@@ -306,6 +323,40 @@ pub fn search<E>(
     closed_if_none_leads_out(found.visits, each.deeds, search_date, normalize)
   }
 
+  report
+}
+
+// Searches the title as `search` does, and then runs it forward, by the steps in README.md.
+//
+// `onward_lookup` is called once for each deed in play, and returns this parcel's deeds from any of
+// that deed's grantees. If it fails, so does this. `max_deeds` counts the different deeds that are
+// reached or in play, together.
+pub fn search_ownership<E>(
+  owner_deed: Deed,
+  search_date: Date,
+  lookup: readonly fn(Deed) -> Entries fails E,
+  onward_lookup: readonly fn(Deed) -> List<Deed> fails E,
+  normalize: pure fn(Str) -> Text,
+  max_deeds: Size = 100_000,
+) -> Ownership fails E | SearchError | HoldingTooFine uses nothing {
+  found = walk_back(owner_deed, search_date, lookup, normalize, max_deeds)
+  reached = found.visits.map(visit => visit.deed)
+  deeds = deeds_in_play(reached, search_date, onward_lookup, normalize, max_deeds)
+  outcome = run_forward(deeds, search_date, normalize)
+  Ownership {
+    report: report_on(found, normalize),
+    holdings: outcome.holdings,
+    unaccounted: outcome.unaccounted,
+    short_deeds: outcome.short_deeds,
+  }
+}
+
+fn report_on(found: Walk, normalize: pure fn(Str) -> Text) -> Report {
+  proved require found.visits.size > 0 and is_complete(found.visits)
+
+  chain = found.chain_from_root()
+  loops = found.loops()
+  gaps = found.gaps(loops, normalize)
   Report {
     root: chain.first(),
     chain,

@@ -178,3 +178,28 @@ test "a search stops asking as soon as it has met more than max_deeds" {
     Entries { deeds: sources, notices: [] }
   }, ignore_case, max_deeds: 3) fails :too_many_deeds(3)
 }
+
+data Busy {}
+
+fn busy_at(name: Str, from: Deed) -> List<Deed> {
+  if from.grantee == name { fail Busy {} }
+  []
+}
+
+test "either lookup's failure is the ownership search's" {
+  owner = deed("Bob", "Cy", "1970")
+  expect search_ownership(
+    owner,
+    today(),
+    from => offline_at("Bob", from),
+    from => busy_at("Zed", from),
+    ignore_case,
+  ) fails Offline {}
+  expect search_ownership(
+    owner,
+    today(),
+    from => offline_at("Zed", from),
+    from => busy_at("Cy", from),
+    ignore_case,
+  ) fails Busy {}
+}
