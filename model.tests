@@ -65,13 +65,13 @@ fn as_notice(row: Row) -> Notice {
   Notice { id: row.grantor.name, interest: row.grantee.spelling, recorded: date(row.day.written) }
 }
 
-fn is_old(deed: Deed) -> Bool { deed.recorded <= Date { year: 1987, month: 1, day: 7 } }
+pub fn is_old(deed: Deed) -> Bool { deed.recorded <= Date { year: 1987, month: 1, day: 7 } }
 
 fn leads_back(from: Deed, to: Deed) -> Bool {
   not is_old(from) and to.recorded <= today() and links(to, from)
 }
 
-fn links(first: Deed, second: Deed) -> Bool {
+pub fn links(first: Deed, second: Deed) -> Bool {
   is_grantee(second.grantor, first) or second.co_grantors.any(name => is_grantee(name, first))
 }
 
@@ -82,7 +82,7 @@ fn is_grantee(name: Str, of: Deed) -> Bool {
 }
 
 // The deeds that are one or more steps back from this one.
-fn behind(start: Deed, index: [Deed]) -> Set<Deed> {
+pub fn behind(start: Deed, index: [Deed]) -> Set<Deed> {
   var found = Set.of(index.filter(to => leads_back(start, to)))
   loop {
     more = index.filter(to => not found.has(to) and found.any(from => leads_back(from, to)))
@@ -99,9 +99,10 @@ fn is_gap(deed: Deed, index: [Deed]) -> Bool {
       .all(other => other.recorded >= deed.recorded and behind(other, index).has(deed))
 }
 
-// By date, then by id, and then by the names, with no repeats.
-fn in_order(deeds: [Deed]) -> List<Deed> {
+// By date, then by id, and then by the names and the share, with no repeats.
+pub fn in_order(deeds: [Deed]) -> List<Deed> {
   var sorted = Set.of(deeds).keys()
+  sorted.sort_by(deed => (deed.share.numerator, deed.share.denominator))
   sorted.sort_by(deed => deed.co_grantees[..])
   sorted.sort_by(deed => deed.co_grantors[..])
   sorted.sort_by(deed => deed.grantee[..])

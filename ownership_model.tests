@@ -1,0 +1,222 @@
+// Compares the ownership search with a slow reading of its six steps, on small and tangled indexes.
+import big { Integer }
+import random
+import ./model { behind, in_order, is_old, links }
+import ./samples { date, ignore_case, today }
+import ./titleroot { Deed, Entries, HoldingTooFine, Ownership, Share, search, search_ownership }
+
+// The model's own fractions, worked as at school.
+data Ratio { above: Integer, below: Integer }
+
+fn ratio(above: Int, below: Int = 1) -> Ratio {
+  reduced(Integer.from_int(above), Integer.from_int(below))
+}
+
+fn reduced(above: Integer, below: Integer) -> Ratio {
+  common = above.magnitude.gcd(below.magnitude).to_integer()
+  Ratio {
+    above: above.div_rem_floor(common)?.quotient else panic("it's divided by 0"),
+    below: below.div_rem_floor(common)?.quotient else panic("it's divided by 0"),
+  }
+}
+
+fn Ratio.plus(self, other: Ratio) -> Ratio {
+  reduced(@above.mul(other.below).add(other.above.mul(@below)), @below.mul(other.below))
+}
+
+fn Ratio.times(self, other: Ratio) -> Ratio {
+  reduced(@above.mul(other.above), @below.mul(other.below))
+}
+
+fn Ratio.minus(self, other: Ratio) -> Ratio { @plus(other.times(ratio(-1))) }
+
+fn Ratio.over(self, other: Ratio) -> Ratio {
+  reduced(@above.mul(other.below), @below.mul(other.above))
+}
+
+fn least(a: Ratio, b: Ratio) -> Ratio {
+  if a.minus(b).above.negative { a } else { b }
+}
+
+fn written(of: Ratio) -> Text { "{of.above}/{of.below}".trim_suffix("/1") }
+fn share_of(deed: Deed) -> Ratio { ratio(deed.share.numerator, deed.share.denominator) }
+
+// Steps 1 and 2.
+fn in_play(reached: [Deed], index: [Deed]) -> List<Deed> {
+  roots = in_order(reached.filter(is_old))
+  start = roots.last_where(deed => share_of(deed) == ratio(1)) else roots.first() else return []
+  counted = index.filter(deed => start.recorded <= deed.recorded <= today())
+  var found = reached.filter(deed => counted.has(deed))
+  while counted.first_where(next => not found.has(next) and found.any(deed => links(deed, next)))
+      is some(next) {
+    found.push(next)
+  }
+
+  in_order(found)
+}
+
+// The holdings are by name and by the root's place among the deeds in play.
+data Books { holdings: Map<(Text, Int), Ratio>, unaccounted: Ratio }
+
+fn is_grantor(name: Str, of: Deed) -> Bool { of.grantors().any(each => ignore_case(each) == name) }
+
+fn Books.held_for(self, deed: Deed) -> Ratio {
+  var held = ratio(0)
+  for (name, _), share in @holdings {
+    if is_grantor(name, deed) { held = held.plus(share) }
+  }
+
+  held
+}
+
+fn Books.can_convey(self, deed: Deed) -> Ratio {
+  least(share_of(deed), @held_for(deed).plus(if is_old(deed) { @unaccounted } else { ratio(0) }))
+}
+
+// Steps 4 to 6.
+fn Books.apply(edit self, deed: Deed, position: Int) {
+  held = @held_for(deed)
+  from_grantors = least(share_of(deed), held)
+  made_up = @can_convey(deed).minus(from_grantors)
+  @unaccounted = @unaccounted.minus(made_up)
+  var parts: List<(Int, Ratio)> = [(position, made_up)]
+  for key in @holdings.keys().filter(key => is_grantor(key.0, deed)) {
+    taken = @holdings[key].times(from_grantors).over(held)
+    @holdings[key] = @holdings[key].minus(taken)
+    parts.push((if is_old(deed) { position } else { key.1 }, taken))
+  }
+
+  var grantees = List<Text>()
+  for name in deed.grantees().map(name => ignore_case(name)) {
+    if name == "" or not grantees.has(name) { grantees.push(name) }
+  }
+
+  for name in grantees {
+    for (root, taken) in parts {
+      split = taken.over(ratio(grantees.size))
+      if name == "" {
+        @unaccounted = @unaccounted.plus(split)
+      } else {
+        @holdings[(name, root)] = (@holdings.get((name, root)) else ratio(0)).plus(split)
+      }
+    }
+  }
+
+  @holdings.retain((_, share) => share != ratio(0))
+}
+
+data Answer { holdings: List<(Text, Text, Deed)>, unaccounted: Text, short: List<(Deed, Text)> }
+
+// Step 3. Returns none if a holding needs too large a denominator.
+fn run(deeds: [Deed]) -> Answer? {
+  var books = Books { holdings: Map(), unaccounted: ratio(1) }, conveyed = Map<Deed, Ratio>()
+  while deeds.find_where(deed => not conveyed.has(deed) and books.can_convey(deed) != ratio(0))
+      is some(position) {
+    conveyed[deeds[position]] = books.can_convey(deeds[position])
+    books.apply(deeds[position], position)
+    if books.holdings.any((_, share) => share.below.compare(Integer.from_int(10).pow(18)) > 0) {
+      return none
+    }
+  }
+
+  Answer {
+    holdings: books.holdings.keys()
+      .sorted()
+      .map(key => (key.0, written(books.holdings[key]), deeds[key.1])),
+    unaccounted: written(books.unaccounted),
+    short: deeds
+      .filter(deed => conveyed.get(deed) != share_of(deed))
+      .map(deed => (deed, written(conveyed.get(deed) else ratio(0)))),
+  }
+}
+
+fn as_answer(found: Ownership) -> Answer {
+  Answer {
+    holdings: found.holdings.map(each => (each.name, "{each.share}", each.root.value)),
+    unaccounted: "{found.unaccounted}",
+    short: found.short_deeds.map(each => (each.deed, "{each.conveyed}")),
+  }
+}
+
+port Onward {
+  look_up(from: Deed) readonly -> List<Deed>
+}
+
+type Everything { deeds: List<Deed> }
+
+Everything is Onward {
+  fn look_up(self, _from: Deed) -> List<Deed> { @deeds }
+}
+
+// Searches from the first deed. The second lookup offers each deed twice, in another order.
+fn searched(index: List<Deed>, max_deeds: Size) -> Ownership {
+  with Onward = Everything { deeds: index.reversed() + index } {
+    search_ownership(
+      index[0],
+      today(),
+      _ => Entries { deeds: index, notices: [] },
+      from => Onward.look_up(from),
+      ignore_case,
+      max_deeds,
+    )
+  }
+}
+
+fn expect_the_model(index: List<Deed>) {
+  reached = behind(index[0], index).union(Set.of([index[0]])).keys()
+  deeds = in_play(reached, index)
+  count = Set.of(reached + deeds).size
+  expect searched(index, count - 1) fails :too_many_deeds(_)
+
+  expected = run(deeds) else {
+    expect searched(index, count) fails HoldingTooFine { .. }
+    return
+  }
+
+  earlier_count = Onward.look_up.calls.size
+  found = searched(index, count)
+  expect as_answer(found) == expected
+  expect found.report
+    == search(index[0], today(), _ => Entries { deeds: index, notices: [] }, ignore_case)
+
+  asked = Onward.look_up.calls[earlier_count..].map(call => call.args.from)
+  expect asked.size == deeds.size and in_order(asked) == deeds
+}
+
+const names: List<Text> = ["Ann", "ANN", "Bob", "Cy", "Dee", "Eve", "Flo", ""]
+
+// The last is after the search date.
+const days: List<Text> = [
+  "1950-03-04", "1970-01-01", "1987-01-07", "1987-01-08", "1995-05-05", "2027-01-07", "2027-01-08",
+]
+
+// Two or three of the last ones together need a denominator above the limit.
+const denominators: List<Int> = [1, 1, 1, 2, 2, 3, 4, 6, 999_999_937, 1_000_000_000]
+
+fn pick<T: Copy>(edit rng: random.Rng, choices: [T]) -> T { choices[rng.below(choices.size)] }
+
+fn others(edit rng: random.Rng) -> List<Text> {
+  List.filled_by(pick(edit rng, [0, 0, 1, 2]), _ => pick(edit rng, names))
+}
+
+fn random_deed(edit rng: random.Rng, day_choices: [Text]) -> Deed {
+  denominator = pick(edit rng, denominators)
+  Deed {
+    id: "{9 + rng.below(2)}",
+    grantor: pick(edit rng, names),
+    grantee: pick(edit rng, names),
+    recorded: date(pick(edit rng, day_choices)),
+    co_grantors: others(edit rng),
+    co_grantees: others(edit rng),
+    share: Share.of(1 + rng.below(denominator), denominator),
+  }
+}
+
+test "an ownership search agrees with the model" (seed: u32) {
+  var rng = random.new(seed)
+  for size in 0..=14 {
+    var index: List<Deed> = [random_deed(edit rng, days[..days.size - 1])]
+    for _ in 0..size { index.push(random_deed(edit rng, days)) }
+    expect_the_model(index)
+  }
+}
