@@ -1,0 +1,118 @@
+// Runs ownership searches with as many deeds as the default limit allows, and with many names on
+// one deed.
+import time { Date }
+import titleroot { Deed, Entries, Ownership, SearchError, Share }
+
+const limit = 100_000
+const today = Date { year: 2027, month: 1, day: 7 }
+const lately = Date { year: 2010, month: 1, day: 1 }
+const long_ago = Date { year: 1970, month: 1, day: 1 }
+
+fn deed(id: Int, grantor: Str, grantee: Str, recorded: Date = lately) -> Deed {
+  Deed { id: id.zero_pad(6), grantor, grantee, recorded }
+}
+
+fn number(of: Deed) -> Int { of.id.to_int() else panic("ids are numbers") }
+
+// Goes forward from a deed that's its own root.
+fn search_from(root: Deed, onward: pure fn(Deed) -> List<Deed>) -> Ownership {
+  titleroot.search_ownership(
+    root,
+    today,
+    _ => Entries { deeds: [], notices: [] },
+    onward,
+    name => name,
+  )
+}
+
+fn check(holds: Bool, what: Str) {
+  if not holds { panic("wrong answer for {what}") }
+}
+
+fn has_one_owner(found: Ownership, name: Str) -> Bool {
+  found.holdings is [only] and only.name == name and "{only.share}" == "1"
+}
+
+// The ids fall, so each deed has to wait for one that comes after it.
+fn check_long_chain() {
+  found = search_from(deed(limit, "Ann", "{limit}", long_ago), from => {
+    n = number(from)
+    if n == 1 { [] } else { [deed(n - 1, "{n}", "{n - 1}")] }
+  })
+
+  check(has_one_owner(found, "1") and found.short_deeds.is_empty(), "one long chain")
+}
+
+// All of Bob's sales come before all the sales back, so they're all waiting each time.
+fn check_sales_back() {
+  count = limit / 2 - 1
+  found = search_from(deed(0, "Ann", "Bob", long_ago), from => {
+    n = number(from)
+    if n == 0 {
+      return List.filled_by(count, i => deed(i + 1, "Bob", "{i + 1}"))
+    }
+
+    if n <= count { [deed(n + count, "{n}", "Bob")] } else { [] }
+  })
+
+  check(has_one_owner(found, "Bob") and found.short_deeds.is_empty(), "many sales back")
+}
+
+// Bob gets a part from each of `count` roots, and then sells all that he has.
+fn search_roots(count: Size, denominator_of: pure fn(Int) -> Int) -> Ownership {
+  roots = List.filled_by(count, i => Deed {
+    ..deed(i, "Ann", "Bob", long_ago),
+    share: Share.of(1, denominator_of(i)) catch _ { panic("it's a share") },
+  })
+
+  owner = deed(count, "Bob", "Cy")
+  titleroot.search_ownership(
+    owner,
+    today,
+    from => Entries { deeds: if from == owner { roots } else { [] }, notices: [] },
+    _ => [],
+    name => name,
+  )
+}
+
+fn check_many_roots() {
+  equal = search_roots(limit - 1, _ => limit)
+  check(equal.holdings.size == limit - 1 and "{equal.unaccounted}" == "1/{limit}", "many roots")
+
+  // These have so few factors in common that their sum's denominator has thousands of digits.
+  unequal = search_roots(3000, i => 1_000_000_000_000_000_000 - i)
+  check(
+    unequal.holdings.size == 3000 and unequal.unaccounted.denominator.bit_length() > 100_000,
+    "many denominators",
+  )
+}
+
+// One deed is to all the heirs, and in the second search they all sign another.
+fn check_many_heirs() {
+  others = List.filled_by(limit - 1, i => "{i + 1}")
+  will = Deed { ..deed(0, "Ann", "0", long_ago), co_grantees: others }
+  kept = search_from(will, _ => [])
+  check(kept.holdings.size == limit and "{kept.holdings[0].share}" == "1/{limit}", "many grantees")
+
+  sale = Deed { ..deed(1, "0", "Bob"), co_grantors: others }
+  check(has_one_owner(search_from(will, _ => [sale]), "Bob"), "many grantors")
+}
+
+fn check_endless() {
+  _ = search_from(deed(1, "Ann", "Ann", long_ago), from => {
+    check(number(from) <= limit, "an endless index, which was asked past the limit")
+    [deed(number(from) + 1, "Ann", "Ann")]
+  }) catch SearchError.too_many_deeds(_) {
+    return
+  }
+
+  panic("an endless index gave an answer")
+}
+
+fn main() {
+  check_long_chain()
+  check_sales_back()
+  check_many_roots()
+  check_many_heirs()
+  check_endless()
+}
