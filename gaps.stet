@@ -85,7 +85,7 @@ pub fn Walk.gaps(self, loops: [Loop], normalize: pure fn(Str) -> Text) -> List<G
 
 // Whether a deed could be a gap, as far as its date and its own sources show. An earlier source is
 // either in its loop or a way out of it.
-fn may_be_gap(deed: Deed, sources: [Deed], search_date: Date) -> Bool {
+fn may_be_gap(deed: Deed, sources: [read Deed], search_date: Date) -> Bool {
   not period.is_forty_years_old(deed.recorded, search_date)
     and sources.all(source => source.recorded >= deed.recorded)
 }

@@ -149,7 +149,7 @@ fn Walk.advance(
   edit self,
   step: Step,
   entries: Entries,
-  sources: [Deed],
+  sources: [read Deed],
   edit pending: List<Untried>,
 ) -> Step? {
   proved require @is_on_course(pending, step)
@@ -163,7 +163,7 @@ fn Walk.advance(
 }
 
 // Visits a deed, given what the lookup said of it.
-fn Walk.add(edit self, step: Step, entries: Entries, sources: [Deed]) {
+fn Walk.add(edit self, step: Step, entries: Entries, sources: [read Deed]) {
   proved require @can_take(step)
   claim terminates
   claim @has_added(old self, step, entries, sources)
@@ -184,7 +184,7 @@ fn Walk.add(edit self, step: Step, entries: Entries, sources: [Deed]) {
 }
 
 // Returns the sources' numbers, giving one to each that's new.
-fn number_all(sources: [Deed], edit deeds: Map<Deed, Int?>) -> List<Int> {
+fn number_all(sources: [read Deed], edit deeds: Map<Deed, Int?>) -> List<Int> {
   claim terminates
   claim are_numbers_of(result, sources, deeds)
   claim only_adds_deeds(old deeds, deeds)
@@ -201,14 +201,22 @@ fn sources_of(
   offered: [Deed],
   search_date: Date,
   normalize: pure fn(Str) -> Text,
-) -> List<Deed> {
+) -> List<read Deed> {
+  from offered
   claim are_sources(result, deed, offered, search_date, normalize)
 
   // An index can't tell a late recording from a stray deed, so the way back ends at an old one.
   if period.is_forty_years_old(deed.recorded, search_date) { return [] }
 
   grantors = Names.grantors_of(deed, normalize)
-  oldest_first(offered.filter(source => conveys_to(grantors, source, search_date, normalize)))
+  var sources = List<read Deed>()
+  for source in offered {
+    if conveys_to(grantors, source, search_date, normalize) { sources.push(source) }
+  }
+
+  sources.sort_by(source => source.order())
+  sources.dedup()
+  sources
 }
 
 // Whether a deed was on record, and is to any of these names.
