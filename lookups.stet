@@ -42,7 +42,7 @@ pub spec fn can_precede(
 }
 
 // Whether `source` was on record and conveys to any of this deed's grantors.
-pub spec fn links_to(
+spec fn links_to(
   source: Deed,
   deed: Deed,
   search_date: Date,
@@ -54,9 +54,10 @@ pub spec fn links_to(
 // Whether any grantee of `first` matches any grantor of `second`.
 pub spec fn shares_a_name(first: Deed, second: Deed, normalize: pure fn(Str) -> Text) -> Bool {
   opaque
-  any grantee in [first.grantee] + first.co_grantees {
-    is_among(normalize(grantee), second.grantor, second.co_grantors, normalize)
-  }
+  is_among(normalize(first.grantee), second.grantor, second.co_grantors, normalize)
+    or any grantee in first.co_grantees {
+      is_among(normalize(grantee), second.grantor, second.co_grantors, normalize)
+    }
 }
 
 // Whether a normalized name is on one side of a deed. A blank name is nobody's.

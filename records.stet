@@ -32,6 +32,15 @@ pub fn oldest_first(take deeds: List<Deed>) -> List<Deed> {
   deeds
 }
 
+pub fn borrowed_oldest_first(take deeds: List<read Deed>) -> List<read Deed> {
+  claim every deed in old deeds { result.has(deed) }
+  claim every deed in result { (old deeds).has(deed) }
+
+  deeds.sort_by(deed => deed.order())
+  deeds.dedup()
+  deeds
+}
+
 // A recorded notice that someone still claims an interest in the parcel. Notices are for the same
 // interest if they spell `interest` the same way.
 pub data Notice { id: Text, interest: Text, recorded: Date }

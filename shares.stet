@@ -40,5 +40,20 @@ pub fn Share.of(numerator: Int, denominator: Int) -> Share fails InvalidShare {
 
   if not (0 < numerator <= denominator) { fail InvalidShare { numerator, denominator } }
   common = numerator.gcd(denominator)
+  proof nothing_is_left_in_common(numerator, denominator)
   Share { numerator: numerator / common, denominator: denominator / common }
+}
+
+proof fn nothing_is_left_in_common(a: Int, b: Int) {
+  require 0 < a <= b <= Int.max_value()
+
+  spec common = a.gcd(b)
+  claim 0 < a / common <= b / common and (a / common).gcd(b / common) == 1
+
+  prove a == a / common * common and b == b / common * common
+  spec more = (a / common).gcd(b / common)
+  prove a == a / common / more * (more * common) and b == b / common / more * (more * common)
+  prove 0 < more * common <= a
+  prove a % (more * common) == 0 and b % (more * common) == 0
+  prove common % (more * common) == 0
 }

@@ -8,7 +8,7 @@ import ./components { number_components }
 import ./lookups { are_unmatched, ask, can_precede, is_earliest }
 import ./names { Names }
 import ./period
-import ./records { Deed, Entries, Notice, oldest_first }
+import ./records { Deed, Entries, Notice, borrowed_oldest_first, oldest_first }
 import ./visits {
   Visit, are_sources, are_the_lookups, are_the_notices, chain_is_visited, follows_sources,
   has_its_sources, has_no_way_back, has_visit, is_closed, is_complete, is_cycle, is_trap, is_tree,
@@ -210,13 +210,13 @@ fn sources_of(
 
   grantors = Names.grantors_of(deed, normalize)
   var sources = List<read Deed>()
-  for source in offered {
+  for at, source in offered {
+    invariant are_sources(sources, deed, offered[..at], search_date, normalize)
+
     if conveys_to(grantors, source, search_date, normalize) { sources.push(source) }
   }
 
-  sources.sort_by(source => source.order())
-  sources.dedup()
-  sources
+  borrowed_oldest_first(sources)
 }
 
 // Whether a deed was on record, and is to any of these names.
