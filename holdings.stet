@@ -35,7 +35,7 @@ pub fn run_forward(deeds: [Deed], search_date: Date, normalize: pure fn(Str) -> 
 
 fn holdings_in(ledger: Ledger, deeds: [Deed]) -> List<Holding> {
   var entries = List<(Text, Int, Fraction)>()
-  for name, stake in ledger.stakes {
+  for name, stake in ledger.holders.by_name {
     for root, share in stake.by_root { entries.push((name, root, share)) }
   }
 

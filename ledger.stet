@@ -1,6 +1,11 @@
 // Keeps who holds what, as deeds are applied one at a time.
+
+part proofs/ledger
+
 import ./conveyances { Conveyance }
-import ./fractions { Fraction }
+import ./fractions { Fraction, product_in_units }
+import ./holders { Holders }
+import ./scales { Scale }
 import ./stakes { Stake }
 
 const max_denominator = 1_000_000_000_000_000_000
@@ -14,16 +19,50 @@ pub HoldingTooFine is Shown {
 }
 
 pub type Ledger {
-  // Someone who holds nothing has no entry.
-  pub readonly stakes: Map<Text, Stake>,
+  pub readonly holders: Holders,
   pub readonly unaccounted: Fraction,
+  // A common denominator of all those shares.
+  pub readonly scale: ProofOnly<Scale>,
 }
 
-pub fn Ledger.new() -> Ledger { Ledger { stakes: Map(), unaccounted: Fraction.whole(1) } }
+// Whether the holdings and the unaccounted share add up to exactly the whole parcel.
+pub spec fn Ledger.is_whole(self) -> Bool { @fits() and @units() == @scale.units }
+
+spec fn Ledger.fits(self) -> Bool { @holders.fits(@scale) and @unaccounted.fits(@scale) }
+spec fn Ledger.units(self) -> Int { @holders.units(@scale) + @unaccounted.units(@scale) }
+
+// Whether a ledger would be whole with what's been taken out of it.
+spec fn Ledger.is_whole_with(self, taken: Stake) -> Bool {
+  @fits() and taken.fits(@scale) and @units() + taken.units(@scale) == @scale.units
+}
+
+// Whether what's been taken out is no more than this share.
+spec fn Ledger.is_at_most(self, taken: Stake, share: Fraction) -> Bool {
+  share.fits(@scale) and taken.units(@scale) <= share.units(@scale)
+}
+
+pub fn Ledger.new() -> Ledger {
+  claim result.is_whole() and result.holders.by_name.size == 0
+
+  Ledger {
+    holders: Holders {},
+    unaccounted: Fraction.whole(1),
+    scale: proof_only(Scale { units: 1 }),
+  }
+}
 
 // Applies a deed that can convey something, and returns how much it did.
 pub fn Ledger.apply(edit self, deed: Conveyance) -> Fraction fails HoldingTooFine {
+  proved require @is_whole()
+  claim @is_whole()
+  claim if succeeds { not deed.share.is_below(result) }
+  claim every root: Int {
+    if @holders.has_root(root) { (old @holders).has_root(root) or deed.root == root }
+  }
+
   conveyed = @withdraw(deed)
+  spec coarse = @scale
+  prove conveyed.fits(coarse) and deed.share.fits(coarse)
   @distribute(conveyed, deed)
 
   // Until now, a grantor who's also a grantee had only part of a holding.
@@ -33,6 +72,24 @@ pub fn Ledger.apply(edit self, deed: Conveyance) -> Fraction fails HoldingTooFin
 
 // Takes out what a deed conveys, and returns it under the roots that it has from now on.
 fn Ledger.withdraw(edit self, deed: Conveyance) -> Stake {
+  proved require @is_whole()
+  claim @is_whole_with(result)
+
+  // No deed conveys more than its share, or takes from anyone but its grantors. Only one that's
+  // forty years old takes from the unaccounted part.
+  claim @is_at_most(result, deed.share)
+  claim every name: Text {
+    deed.grantors.has(name) or @holders.agree_on(old @holders, name)
+  }
+
+  claim if deed.root is none { @unaccounted == old @unaccounted }
+
+  claim every root: Int {
+    if @holders.has_root(root) or result.by_root.has(root) {
+      (old @holders).has_root(root) or deed.root == root
+    }
+  }
+
   taken = @take_from(deed.grantors, deed.share)
   root = deed.root else return taken
 
@@ -44,46 +101,78 @@ fn Ledger.withdraw(edit self, deed: Conveyance) -> Stake {
 
 // Takes this share from all their holdings in proportion, or all that they hold if that's less.
 fn Ledger.take_from(edit self, grantors: [Text], share: Fraction) -> Stake {
-  var sellers = List<(Text, Stake)>(), pooled = Stake {}
-  for name in grantors {
-    stake = @stakes.swap_remove(name) else continue
-    pooled.add(stake)
-    sellers.push((name, stake))
+  proved require @is_whole()
+  claim @is_whole_with(result) and @is_at_most(result, share)
+  claim every name: Text { grantors.has(name) or @holders.agree_on(old @holders, name) }
+
+  claim @unaccounted == old @unaccounted
+  claim every root: Int {
+    if @holders.has_root(root) or result.by_root.has(root) { (old @holders).has_root(root) }
   }
 
+  @cut_units_for(share)
+  sellers = @holders.take_out(grantors)
+  pooled = sellers.pooled()
   held = pooled.total()
   if not share.is_below(held) { return pooled }
 
   sold = share.divided_by(held)
+  spec coarse = @scale
+  spec cut = sold.own_scale()
+  proof sold.in_own_units()
+  proof share.in_finer_units(coarse, cut)
+  proof product_in_units(share, sold, held, cut, coarse)
+  prove share.units(coarse.times(cut)) == held.units(coarse) * sold.units(cut)
+  prove sold.units(cut) <= cut.units
   kept = Fraction.whole(1).minus(sold)
-  for (name, stake) in sellers { @give(name, stake.times(kept)) }
+  @cut_units_for(sold)
+  @holders.give_back(sellers, kept)
   pooled.times(sold)
 }
 
 fn Ledger.distribute(edit self, conveyed: Stake, deed: Conveyance) {
-  part_count = Fraction.whole(deed.grantees.size + deed.blank_grantee_count)
-  part = conveyed.times(Fraction.whole(1).divided_by(part_count))
-  for name in deed.grantees { @give(name, part) }
-  if deed.blank_grantee_count > 0 {
-    @unaccounted = @unaccounted.plus(part.total().times(Fraction.whole(deed.blank_grantee_count)))
-  }
-}
+  proved require @is_whole_with(conveyed)
+  claim @is_whole()
 
-fn Ledger.give(edit self, name: Str, stake: Stake) {
-  @stakes.get_or_insert(name, Stake {}).add(stake)
+  // It hands out just what was withdrawn, and takes nothing more.
+  claim @holders.have_kept(old @holders, @scale) and not @unaccounted.is_below(old @unaccounted)
+
+  claim every root: Int {
+    if @holders.has_root(root) { (old @holders).has_root(root) or conveyed.by_root.has(root) }
+  }
+
+  part_count = deed.grantees.size + deed.blank_grantee_count
+  split = Fraction.one_in(part_count)
+  part = conveyed.times(split)
+  spec whole = conveyed.units(@scale)
+  proof split.in_own_units()
+  @cut_units_for(split)
+  prove part.fits(@scale) and part.units(@scale) == whole
+  prove @units() + whole * part_count == @scale.units
+
+  @holders.give_each(deed.grantees, part)
+  if deed.blank_grantee_count > 0 {
+    blank_parts = part.total().times(Fraction.whole(deed.blank_grantee_count))
+    spec one = Scale { units: 1 }
+    prove Fraction.whole(deed.blank_grantee_count).fits(one) and @scale.times(one) == @scale
+    prove blank_parts.fits(@scale) and blank_parts.units(@scale) == whole * deed.blank_grantee_count
+    @unaccounted = @unaccounted.plus(blank_parts)
+  }
 }
 
 // This only looks at the holdings that the deed may have changed, since a grantee can have many
 // others.
 fn Ledger.is_within_limit(self, deed: Conveyance, conveyed: Stake) -> Bool {
   for name in deed.grantors {
-    stake = @stakes.get(name) else continue
+    stake = @holders.by_name.get(name) else continue
     if stake.by_root.any((_, share) => is_too_fine(share)) { return false }
   }
 
   for name in deed.grantees {
     for root, _ in conveyed.by_root {
-      if @stakes.get(name)?.by_root.get(root) is some(share) and is_too_fine(share) { return false }
+      if @holders.by_name.get(name)?.by_root.get(root) is some(share) and is_too_fine(share) {
+        return false
+      }
     }
   }
 

@@ -14,7 +14,7 @@ fn applied(deeds: [Deed]) -> Text {
   }
 
   var lines = List<Text>()
-  for name, stake in ledger.stakes {
+  for name, stake in ledger.holders.by_name {
     for root, share in stake.by_root { lines.push("{name} {share} from {root}") }
   }
 

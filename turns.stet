@@ -63,7 +63,7 @@ fn is_earlier(a: Candidate, b: Candidate) -> Bool { a.position < b.position }
 
 fn has_anything(source: Source, ledger: Ledger) -> Bool {
   match source {
-    :grantor(name) => ledger.stakes.has(name)
+    :grantor(name) => ledger.holders.by_name.has(name)
     :unaccounted => not ledger.unaccounted.is_zero()
   }
 }

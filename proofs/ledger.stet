@@ -1,0 +1,18 @@
+// How the ledger's common denominator keeps up with the fractions that it meets.
+
+part of ledger
+
+// This does nothing when it's run.
+fn Ledger.cut_units_for(edit self, fraction: Fraction) {
+  proved require @fits()
+  spec cut = fraction.own_scale()
+  claim @scale == (old @scale).times(cut)
+  claim identical(@holders, old @holders) and @unaccounted == old @unaccounted
+  claim @fits() and fraction.fits(@scale) and @units() == (old self).units() * cut.units
+
+  proof @holders.in_finer_units(@scale, cut)
+  proof @unaccounted.in_finer_units(@scale, cut)
+  proof fraction.in_own_units()
+  proof fraction.in_finer_units(cut, @scale)
+  @scale = proof_only(@scale.times(fraction.own_scale()))
+}
