@@ -1,6 +1,7 @@
 // What a deed asks the ledger to do.
 import time { Date }
 import ./fractions { Fraction }
+import ./lookups { is_among }
 import ./period
 import ./records { Deed }
 
@@ -22,6 +23,11 @@ pub fn Conveyance.of(
   search_date: Date,
   normalize: pure fn(Str) -> Text,
 ) -> Conveyance {
+  claim result.root
+    == if period.is_forty_years_old(deed.recorded, search_date) { position } else { none }
+  claim result.share == Fraction.of(deed.share)
+  claim every name in result.grantors { is_among(name, deed.grantor, deed.co_grantors, normalize) }
+
   grantees = deed.grantees().map(name => normalize(name))
   Conveyance {
     id: deed.id,
@@ -34,5 +40,10 @@ pub fn Conveyance.of(
 }
 
 fn different_people(names: [Text]) -> List<Text> {
+  claim every name in result { name != "" and names.has(name) }
+  claim if result.size == 0 {
+    every name in names { name.is_empty() }
+  }
+
   Set.of(names.filter(name => not name.is_empty())).into_list()
 }

@@ -146,6 +146,35 @@ fn Holders.give(edit self, name: Str, stake: Stake) {
   @by_name.get_or_insert(name, Stake {}).add(stake)
 }
 
+pub data Part { name: Text, root: Int, share: Fraction }
+
+// Returns what each person holds under each root.
+pub fn Holders.parts(self) -> List<Part> {
+  claim every part in result { @has_root(part.root) }
+  claim every scale: Scale {
+    if @fits(scale) {
+      (every part in result { part.share.fits(scale) })
+        and result.sum(part => part.share.units(scale)) == @units(scale)
+    }
+  }
+
+  var parts = List<Part>()
+  for name, stake in @by_name { parts.append(parts_of(name, stake)) }
+  parts
+}
+
+fn parts_of(name: Str, stake: Stake) -> List<Part> {
+  claim every part in result { stake.by_root.has(part.root) }
+  claim every scale: Scale {
+    if stake.fits(scale) {
+      (every part in result { part.share.fits(scale) })
+        and result.sum(part => part.share.units(scale)) == stake.units(scale)
+    }
+  }
+
+  stake.by_root.map((root, share) => Part { name, root, share })
+}
+
 pub proof fn Holders.in_finer_units(self, scale: Scale, cut: Scale) {
   require @fits(scale)
 

@@ -2,8 +2,11 @@
 import time { Date }
 import ./conveyances { Conveyance }
 import ./fractions { Fraction }
+import ./holders { Holders }
 import ./ledger { HoldingTooFine, Ledger }
+import ./period
 import ./records { Deed }
+import ./scales { Scale }
 import ./turns { Turns }
 
 // What one person holds from one root. The name is normalized. Holdings share their root's deed,
@@ -15,36 +18,90 @@ pub data ShortDeed { deed: Deed, conveyed: Fraction }
 
 pub data Outcome { holdings: List<Holding>, unaccounted: Fraction, short_deeds: List<ShortDeed> }
 
+// Whether some common denominator shows that these come to exactly the whole parcel.
+pub spec fn add_up_to_one(holdings: [Holding], unaccounted: Fraction) -> Bool {
+  any scale: Scale {
+    unaccounted.fits(scale)
+      and (every holding in holdings { holding.share.fits(scale) })
+      and holdings.sum(holding => holding.share.units(scale)) + unaccounted.units(scale)
+        == scale.units
+  }
+}
+
 // The deeds have to be oldest first, with no repeats.
 pub fn run_forward(deeds: [Deed], search_date: Date, normalize: pure fn(Str) -> Text) -> Outcome
     fails HoldingTooFine {
+  claim terminates
+  claim if succeeds { add_up_to_one(result.holdings, result.unaccounted) }
+  claim if succeeds {
+    every holding in result.holdings {
+      period.is_forty_years_old(holding.root.recorded, search_date)
+    }
+  }
+
   conveyances = List.filled_by(deeds.size, i => Conveyance.of(deeds[i], i, search_date, normalize))
   var ledger = Ledger.new(), turns = Turns.new(conveyances)
   var conveyed = List.filled(deeds.size, Fraction.whole(0))
   while turns.next(ledger) is some(position) {
+    decreases turns.is_used.count(is_used => not is_used)
+    invariant turns.is_used.size == deeds.size and conveyed.size == deeds.size
+    invariant ledger.is_whole()
+    invariant every root: Int {
+      if ledger.holders.has_root(root) {
+        0 <= root < deeds.size and period.is_forty_years_old(deeds[root].recorded, search_date)
+      }
+    }
+
     conveyed[position] = ledger.apply(conveyances[position])
     turns.follow(conveyances[position])
   }
 
   Outcome {
-    holdings: holdings_in(ledger, deeds),
+    holdings: holdings_of(ledger.holders, deeds),
     unaccounted: ledger.unaccounted,
     short_deeds: short_among(deeds, conveyed),
   }
 }
 
-fn holdings_in(ledger: Ledger, deeds: [Deed]) -> List<Holding> {
-  var entries = List<(Text, Int, Fraction)>()
-  for name, stake in ledger.holders.by_name {
-    for root, share in stake.by_root { entries.push((name, root, share)) }
+fn holdings_of(holders: Holders, deeds: [Deed]) -> List<Holding> {
+  proved require every root: Int {
+    if holders.has_root(root) { 0 <= root < deeds.size }
   }
 
-  entries.sort_by(entry => (entry.0[..], entry.1))
+  claim every holding in result {
+    any root in 0..deeds.size { holders.has_root(root) and holding.root.value == deeds[root] }
+  }
+
+  claim every scale: Scale {
+    if holders.fits(scale) {
+      (every holding in result { holding.share.fits(scale) })
+        and result.sum(holding => holding.share.units(scale)) == holders.units(scale)
+    }
+  }
+
+  var parts = holders.parts()
+  spec unsorted = parts
+  parts.sort_by(part => (part.name[..], part.root))
   roots = deeds.map(deed => Frozen.of(deed))
-  entries.map(((name, root, share)) => Holding { name, share, root: roots[root] })
+  holdings =
+    parts.map(part => Holding { name: part.name, share: part.share, root: roots[part.root] })
+  prove every scale: Scale {
+    parts.sum(part => part.share.units(scale)) == unsorted.sum(part => part.share.units(scale))
+  } by {
+    permutation_sum(parts, unsorted, part => part.share.units(scale))
+  }
+
+  prove every scale: Scale {
+    holdings.sum(holding => holding.share.units(scale))
+      == parts.sum(part => part.share.units(scale))
+  }
+
+  holdings
 }
 
 fn short_among(deeds: [Deed], conveyed: [Fraction]) -> List<ShortDeed> {
+  proved require conveyed.size == deeds.size
+
   var short = List<ShortDeed>()
   for position, deed in deeds {
     if conveyed[position].is_below(Fraction.of(deed.share)) {

@@ -25,6 +25,10 @@ pub spec fn was_offered(source: Deed, deed: Deed) -> Bool {
   any ask(asked, _) returned entries { asked == deed and entries.deeds.has(source) }
 }
 
+pub spec fn was_asked_onward(deed: Deed) -> Bool {
+  any ask_onward(asked, _) returned _ { asked == deed }
+}
+
 pub spec fn was_filed(notice: Notice) -> Bool {
   any ask(_, _) returned entries { entries.notices.has(notice) }
 }

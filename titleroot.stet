@@ -7,14 +7,14 @@ must only panic explicitly
 
 import time { Date }
 import ./fractions
-import ./holdings { run_forward }
+import ./holdings { add_up_to_one, run_forward }
 import ./in_play { deeds_in_play }
 import ./interests
 import ./ledger
 import ./links
 import ./lookups {
-  are_unmatched, ask, can_precede, is_dead_end, is_earliest, is_in_index, is_unbroken, leads_out,
-  was_asked_about, was_filed, was_offered,
+  are_unmatched, ask, ask_onward, was_asked_onward, can_precede, is_dead_end, is_earliest,
+  is_in_index, is_unbroken, leads_out, was_asked_about, was_filed, was_offered,
 }
 import ./period
 import ./records
@@ -339,6 +339,24 @@ pub fn search_ownership<E>(
   normalize: pure fn(Str) -> Text,
   max_deeds: Size = 100_000,
 ) -> Ownership fails E | SearchError | HoldingTooFine uses nothing {
+  claim terminates
+
+  // The holdings and the unaccounted share add up to exactly the whole parcel.
+  claim if succeeds { add_up_to_one(result.holdings, result.unaccounted) }
+
+  // Each holding's root is forty years old. What a deed can convey is claimed in ledger.stet.
+  claim if succeeds {
+    every holding in result.holdings {
+      period.is_forty_years_old(holding.root.recorded, search_date)
+    }
+  }
+
+  // It fails if either lookup does. The second is asked about no deed twice, and about at most
+  // `max_deeds`.
+  claim if succeeds { ask never failed and ask_onward never failed }
+  claim before ask_onward(deed, _) { not was_asked_onward(deed) }
+  claim ask_onward.calls.size <= max_deeds
+
   found = walk_back(owner_deed, search_date, lookup, normalize, max_deeds)
   reached = found.visits.map(visit => visit.deed)
   deeds = deeds_in_play(reached, search_date, onward_lookup, normalize, max_deeds)

@@ -10,15 +10,23 @@ type Source = grantor(Text) | unaccounted
 data Candidate { position: Int, queue: Int }
 
 pub type Turns {
-  is_used: List<Bool>,
+  pub readonly is_used: List<Bool>,
   // The positions of the deeds that can take from each source, with the first at the back.
   queues: Map<Source, List<Int>>,
   // This has the first unused deed of each source that has anything. It may have stale ones too.
   candidates: Heap<Candidate> = Heap(),
 }
+  claim every _, waiting in @queues {
+    every position in waiting { 0 <= position < @is_used.size }
+  }
+  claim every candidate in @candidates.items() {
+    0 <= candidate.position < @is_used.size and 0 <= candidate.queue < @queues.size
+  }
 
 // Starts with the whole parcel unaccounted for.
 pub fn Turns.new(deeds: [Conveyance]) -> Turns {
+  claim result.is_used.size == deeds.size
+
   var queues = Map<Source, List<Int>>()
   for position, deed in reverse deeds {
     for name in deed.grantors { queues.get_or_insert(:grantor(name), []).push(position) }
@@ -32,7 +40,16 @@ pub fn Turns.new(deeds: [Conveyance]) -> Turns {
 
 // Returns the position of the deed to apply, which then counts as used.
 pub fn Turns.next(edit self, ledger: Ledger) -> Int? {
+  claim terminates
+  claim if result is some(position) {
+    0 <= position < @is_used.size
+      and not (old @is_used)[position]
+      and @is_used == (old @is_used).with_item_at(position, true)
+  }
+
   while @candidates.pop(is_earlier) is some(candidate) {
+    decreases @candidates.size
+
     if @is_used[candidate.position] { continue }
     if not has_anything(@queues.key_at(candidate.queue), ledger) { continue }
     @is_used[candidate.position] = true
@@ -44,6 +61,8 @@ pub fn Turns.next(edit self, ledger: Ledger) -> Int? {
 
 // A deed that's been applied has left its sources' queues, and has given its grantees something.
 pub fn Turns.follow(edit self, applied: Conveyance) {
+  claim @is_used == old @is_used
+
   for name in applied.grantors { @call_up(:grantor(name)) }
   for name in applied.grantees { @call_up(:grantor(name)) }
   if applied.root is not none or applied.blank_grantee_count > 0 { @call_up(:unaccounted) }
@@ -51,6 +70,8 @@ pub fn Turns.follow(edit self, applied: Conveyance) {
 
 // Makes a candidate of a source's first unused deed.
 fn Turns.call_up(edit self, source: Source) {
+  claim @is_used == old @is_used
+
   queue = @queues.position(source) else return
   edit waiting = @queues.value_at(queue)
   while waiting.last() is some(first) and @is_used[first] { _ = waiting.pop() }
