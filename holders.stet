@@ -116,17 +116,7 @@ pub fn Holders.give_each(edit self, names: [Text], part: Stake) {
     }
   }
 
-  for at, name in names {
-    invariant every scale: Scale {
-      if (old self).fits(scale) and part.fits(scale) {
-        @fits(scale)
-          and @units(scale) == (old self).units(scale) + at * part.units(scale)
-          and @have_kept(old self, scale)
-      }
-    }
-
-    @give(name, part)
-  }
+  for name in names { @give(name, part) }
 }
 
 fn Holders.give(edit self, name: Str, stake: Stake) {

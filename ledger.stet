@@ -61,8 +61,6 @@ pub fn Ledger.apply(edit self, deed: Conveyance) -> Fraction fails HoldingTooFin
   }
 
   conveyed = @withdraw(deed)
-  spec coarse = @scale
-  prove conveyed.fits(coarse) and deed.share.fits(coarse)
   @distribute(conveyed, deed)
 
   // Until now, a grantor who's also a grantee had only part of a holding.
@@ -119,7 +117,6 @@ fn Ledger.take_from(edit self, grantors: [Text], share: Fraction) -> Stake {
   sold = share.divided_by(held)
   spec coarse = @scale
   spec cut = sold.own_scale()
-  proof sold.in_own_units()
   proof share.in_finer_units(coarse, cut)
   proof product_in_units(share, sold, held, cut, coarse)
   prove share.units(coarse.times(cut)) == held.units(coarse) * sold.units(cut)
@@ -155,7 +152,6 @@ fn Ledger.distribute(edit self, conveyed: Stake, deed: Conveyance) {
     blank_parts = part.total().times(Fraction.whole(deed.blank_grantee_count))
     spec one = Scale { units: 1 }
     prove Fraction.whole(deed.blank_grantee_count).fits(one) and @scale.times(one) == @scale
-    prove blank_parts.fits(@scale) and blank_parts.units(@scale) == whole * deed.blank_grantee_count
     @unaccounted = @unaccounted.plus(blank_parts)
   }
 }

@@ -53,7 +53,5 @@ proof fn nothing_is_left_in_common(a: Int, b: Int) {
   prove a == a / common * common and b == b / common * common
   spec more = (a / common).gcd(b / common)
   prove a == a / common / more * (more * common) and b == b / common / more * (more * common)
-  prove 0 < more * common <= a
   prove a % (more * common) == 0 and b % (more * common) == 0
-  prove common % (more * common) == 0
 }

@@ -19,8 +19,6 @@ proof fn order_in_units(a: Fraction, b: Fraction, scale: Scale) {
     (a.numerator.value(), a.denominator.value(), b.numerator.value(), b.denominator.value())
   claim (a.units(scale) < b.units(scale)) == (an * bd < bn * ad)
 
-  prove ad > 0 and bd > 0
-  prove a.units(scale) * (ad * bd) == an * bd * scale.units
   prove b.units(scale) * (ad * bd) == bn * ad * scale.units
   prove (a.units(scale) < b.units(scale))
     == (a.units(scale) * (ad * bd) < b.units(scale) * (ad * bd))
@@ -37,7 +35,6 @@ proof fn sum_in_units(sum: Fraction, a: Fraction, b: Fraction, scale: Scale) {
     sum.numerator.value() * scale.units,
     a.denominator.value() * b.denominator.value(),
   )
-  has_units(sum, scale, units)
 }
 
 proof fn difference_in_units(sum: Fraction, a: Fraction, b: Fraction, scale: Scale) {
@@ -50,7 +47,6 @@ proof fn difference_in_units(sum: Fraction, a: Fraction, b: Fraction, scale: Sca
     a.numerator.value() * scale.units,
     sum.denominator.value() * b.denominator.value(),
   )
-  has_units(a, scale, units)
 }
 
 internal proof fn product_in_units(
@@ -78,12 +74,8 @@ internal proof fn product_in_units(
 internal proof fn Fraction.in_finer_units(self, scale: Scale, cut: Scale) {
   require @fits(scale)
   claim @fits(scale.times(cut)) and @units(scale.times(cut)) == @units(scale) * cut.units
-
-  has_units(self, scale.times(cut), @units(scale) * cut.units)
 }
 
 internal proof fn Fraction.in_own_units(self) {
   claim @fits(@own_scale()) and @units(@own_scale()) == @numerator.value()
-
-  has_units(self, @own_scale(), @numerator.value())
 }

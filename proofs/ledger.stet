@@ -11,8 +11,6 @@ fn Ledger.cut_units_for(edit self, fraction: Fraction) {
   claim @fits() and fraction.fits(@scale) and @units() == (old self).units() * cut.units
 
   proof @holders.in_finer_units(@scale, cut)
-  proof @unaccounted.in_finer_units(@scale, cut)
-  proof fraction.in_own_units()
   proof fraction.in_finer_units(cut, @scale)
   @scale = proof_only(@scale.times(fraction.own_scale()))
 }
