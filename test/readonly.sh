@@ -5,7 +5,7 @@ mkdir -p tmp
 folder=$(mktemp -d tmp/readonly.XXXXXX)
 trap 'rm -rf "$folder"' EXIT
 
-# Checks a program whose lookup begins with the given line.
+# Checks a program whose first and second lookups begin with the given lines.
 check() {
   cat > "$folder/main.stet" <<END
 import io
@@ -22,6 +22,10 @@ fn main() {
     $1
     Entries { deeds, notices: [] }
   }, name => name)
+  _ = titleroot.search_ownership(owner, today, _ => Entries { deeds: [], notices: [] }, _ => {
+    $2
+    deeds
+  }, name => name)
 }
 END
   stet check "$folder/main.stet" > "$folder/output" 2>&1
@@ -33,8 +37,11 @@ fail() {
   exit 1
 }
 
-check '_ = io.read("index")' || fail "a lookup that reads a file was refused"
+reads='_ = io.read("index")'
+check "$reads" "$reads" || fail "a lookup that reads a file was refused"
 for line in 'io.save("index", "")' 'deeds.clear()'; do
-  if check "$line"; then fail "a lookup compiled with $line"; fi
+  if check "$line" "$reads"; then fail "a lookup compiled with $line"; fi
+  grep -q 'readonly' "$folder/output" || fail "$line was refused for another reason"
+  if check "$reads" "$line"; then fail "a second lookup compiled with $line"; fi
   grep -q 'readonly' "$folder/output" || fail "$line was refused for another reason"
 done
