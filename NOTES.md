@@ -1,7 +1,8 @@
 # Notes
 
 ## Open questions
-None.
+- Should two blank grantees on one deed take two parts, or one? They take two, since blank names don't match.
+- Does the limit of 10^18 cover the unaccounted share, and what a short deed conveyed? It doesn't, since only holdings are named.
 
 ## Rules that must always hold
 1. My root was recorded at least forty years before the search date.

@@ -1,5 +1,5 @@
 # titleroot
-A Stet package that finds a parcel's root of title under a forty-year marketable title statute. Give it the owner's deed, the search date and a lookup into the county's index. It follows each way back through the index to its first deed that's at least forty years old, takes the latest of those, and tells you what it met on the way.
+A Stet package that finds a parcel's root of title under a forty-year marketable title statute. Give it the owner's deed, the search date and a lookup into the county's index. It follows each way back through the index to its first deed that's at least forty years old, takes the latest of those, and tells you what it met on the way. The ownership search then runs the title forward, to find who holds each share and from which root.
 
 Add it to your project with `stet add PATH_TO_THIS_FOLDER county/titleroot`.
 
@@ -32,8 +32,13 @@ fn main() {
 
 demo/main.stet has a parcel with a gap and a loop. Run it with `stet run demo/main.stet`.
 
+## Deeds
+A deed with several parties has one name in `grantor` and one in `grantee`, and the rest in `co_grantors` and `co_grantees`. `deed.grantors()` and `deed.grantees()` list them all. A deed links to the next when any of its grantees matches any of that one's grantors.
+
+Its `share` is of the whole parcel, and is 1 unless you state it. `Share.of(1, 2)` makes one, and fails with `InvalidShare` unless it's above 0 and at most 1. Shares don't affect links or the search's root.
+
 ## The lookup
-It's given a deed, and returns the deeds that convey this parcel to that deed's grantor, and the claim notices against the parcel. It may offer this parcel's deeds to other names too, since the search checks each name itself. A name that normalizes to empty text matches nothing. **It must leave out deeds to other parcels.** The search can't tell those apart, so one could become the root or hide a gap.
+It's given a deed, and returns the deeds that convey this parcel to any of that deed's grantors, and the claim notices against the parcel. It may offer this parcel's deeds to other names too, since the search checks each name itself. A name that normalizes to empty text matches nothing. **It must leave out deeds to other parcels.** The search can't tell those apart, so one could become the root or hide a gap.
 
 It's asked about the forty-year-old deed that ends each way back, for its notices, but the deeds in that answer aren't followed. Where the county's records end, it should return no deeds. It has to return notices for the whole parcel, and not just those that cite the deed.
 
@@ -45,33 +50,112 @@ It may read files or call a `readonly` port, but the compiler refuses one that w
 | `root` | The latest deed that's at least forty years old and has an unbroken chain of newer deeds to the owner, or none. |
 | `chain` | The deeds from the root to the owner's, or nothing if there's no root. |
 | `preserved` | Each interest that has a notice from the last forty years, with those notices. A notice doesn't move the root, so always read the two together. |
-| `gaps` | Each more recent deed whose grantor has no deed on record, and each deed from the earliest day of a loop with no way out. Each lists the deeds that the lookup offered for it that don't link. If there's no root, there's at least one. |
+| `gaps` | Each more recent deed with no deed on record to any of its grantors, and each deed from the earliest day of a loop with no way out. Each lists the deeds that the lookup offered for it that don't link. If there's no root, there's at least one. |
 | `loops` | Each group of deeds that lead back to one another. An ordinary sale and sale back is one. It has no way out if every deed that links to one of its deeds is also in it. |
 | `out_of_order` | Each pair of neighbors in the chain whose `first` was recorded on a later day than its `second`, in the chain's order. Such a link still holds, so examine it. |
 
 There can be gaps and loops beside a root. The search has limits, so even a report with nothing to examine doesn't show that the title is clear:
 - An index can't tell a late recording from a stray deed, so the search doesn't look behind a forty-year-old deed. If Ann's deed to Bob was recorded in 1985 and Bob's to Cy in 1980, the root is the 1980 deed. That's the safer one, since a root that's too late clears interests that still bind the parcel.
-- The search only looks back. It doesn't notice that a grantor had already sold to someone else.
-- Shares aren't tracked. An owner who bought two halves gets one root, the later one, and the other half's may be older.
+- The search only looks back. It doesn't notice that a grantor had already sold to someone else, or that a co-owner never signed.
+- It doesn't track shares. An owner who bought two halves gets one root, the later one, and the other half's may be older.
 
-NOTES.md says how the edge cases were decided.
+The ownership search shows the last two. NOTES.md says how the edge cases were decided.
+
+## The ownership search
+`search_ownership` takes what `search` does, and a second lookup. Given a deed, that returns this parcel's deeds from any of its grantees. It may offer this parcel's other deeds too, in any order and with repeats, and it can't change records either.
+
+Here Sue never signed the deed to Cy:
+
+```stet
+import time { Date }
+import county/titleroot { Deed, Entries, Share }
+
+fn new_year(year: Int) -> Date { Date.of(year, 1, 1) else panic("not a year") }
+fn normalize(name: Str) -> Text { name.trim().lower_ascii() }
+
+fn main() {
+  deeds: List<Deed> = [
+    Deed { id: "1", grantor: "Ann", grantee: "Bob", co_grantees: ["Sue"], recorded: new_year(1960) },
+    Deed { id: "2", grantor: "Sue", grantee: "Tom", share: Share.of(1, 6), recorded: new_year(1980) },
+    Deed { id: "3", grantor: "Bob", co_grantors: ["Tom"], grantee: "Cy", recorded: new_year(2010) },
+  ]
+
+  // Both lookups offer all the parcel's deeds, and the search picks those that link.
+  found = titleroot.search_ownership(
+    deeds[2],
+    new_year(2027),
+    _ => Entries { deeds, notices: [] },
+    _ => deeds,
+    normalize,
+  )
+
+  for each in found.holdings { Console.print("{each.name} holds {each.share} from {each.root.id}") }
+  for each in found.short_deeds { Console.print("{each.deed.id} only conveyed {each.conveyed}") }
+  Console.print("Unaccounted for: {found.unaccounted}")
+}
+```
+```text
+cy holds 1/2 from 1
+cy holds 1/6 from 2
+sue holds 1/3 from 1
+3 only conveyed 2/3
+Unaccounted for: 0
+```
+
+1. The start is the day of the latest forty-year-old deed with a share of 1 that the search reached, or else of the earliest forty-year-old deed reached. With no root, no deed is in play.
+2. The deeds in play are those reached, and those that the second lookup offers for a deed in play that links to them, from the start through the search date. The second lookup is asked once about each.
+3. At first the whole parcel is unaccounted for. The first unused deed that can convey anything is applied, until none can. The order is by date, then id, then the other fields.
+4. A deed conveys its share, or all that its grantors hold if that's less, from all their holdings in proportion. A forty-year-old deed makes up what they lack from the unaccounted part, as far as that goes.
+5. Its grantees split that equally, under each root. Names that match count once. A blank grantee's part becomes unaccounted for.
+6. Each part's root is the last forty-year-old deed that conveyed it.
+
+| Field | What it holds |
+|-|-|
+| `report` | What `search` returns. |
+| `holdings` | A normalized `name`, a `share` and its `root`, for each name and root, sorted by name and then by root. None is zero. The root is a `Frozen<Deed>`, so read its fields directly, or the whole deed as `root.value`. |
+| `unaccounted` | The rest of the parcel. |
+| `short_deeds` | Each `deed` in play that conveyed less than its share, with what it `conveyed`, even 0, in step 3's order. |
+
+Those shares are exact `Fraction`s in lowest terms, which print as "1/6", "1" or "0". `Fraction.of(deed.share)` makes one to compare with.
+
+It fails when the search would, or when the second lookup does. `max_deeds` counts the different deeds reached or in play, together. It also fails, with `HoldingTooFine`, if any deed leaves a holding whose denominator is above 10^18.
+
+It has limits too:
+- A death or a will counts only if it's entered as a deed.
+- An instrument with several parties must be given as one deed. If it's given once for each party, each is applied by itself.
+- Ids settle the order within a day, and they sort as text.
+- A forty-year-old deed that states no share is taken to convey the whole parcel. If it sets the start, a co-owner from before that day holds nothing, even one who never signed it.
 
 ## Time and memory
 `max_deeds` limits the number of deeds and lookups, and not the size of the answers. A search takes time for each deed and notice in each answer. Its memory grows with the number of different deeds and notices, with what the gaps list as offered instead, and with the lists of deeds that it keeps. Those are the deeds that link to each deed, and the whole answer for a recent deed that has no earlier one linking to it, since that may be a gap. A list that comes again isn't kept again.
 
 | Index | Time | Memory |
 |-|-|-|
-| A chain, a loop or a fan of gaps, of 100,000 deeds | under 1 s | up to 180 MB |
-| A chain of 100,000 deeds from one day, each offered 20 strays of its own | 1 s | 500 MB |
-| 3,000 deeds that each lead back to all of them | 2 s | 13 MB |
-| 10,000 like that | 30 s | 18 MB |
-| 3,000 deeds from one grantor, each offered all those before it | 1 s | 230 MB |
-| 3,000 gaps, each offered all 3,000 deeds instead | 2 s | 1.2 GB |
+| A chain, a loop or a fan of gaps, of 100,000 deeds | under 1 s | up to 220 MB |
+| A chain of 100,000 deeds from one day, each offered 20 strays of its own | 1 s | 650 MB |
+| 3,000 deeds that each lead back to all of them | 2 s | 8 MB |
+| 10,000 like that | 30 s | 24 MB |
+| 3,000 deeds from one grantor, each offered all those before it | 1 s | 240 MB |
+| 3,000 gaps, each offered all 3,000 deeds instead | 2 s | 1.8 GB |
 
 The time of the last four, and the memory of the last two, grow with the square of the number of deeds. So pass a smaller `max_deeds` if you don't trust the index. The figures were measured by hand.
 
+An ownership search also takes time for each deed that the second lookup offers, and for each holding that a deed changes.
+
+| Index | Time | Memory |
+|-|-|-|
+| 100,000 deeds in a chain, as sales and sales back, or as one owner's roots | under 1 s | up to 200 MB |
+| One deed with 100,000 grantees or grantors | under 1 s | 90 MB |
+| 3,000 roots, all sold on 3,000 times | 6 s | 9 MB |
+| 1,000 roots, sold to 1,000 grantees, which is a million holdings | under 1 s | 380 MB |
+| 3,000 roots whose shares have different denominators of 18 digits | under 1 s | 6 MB |
+| 30,000 like that | 30 s | 60 MB |
+| 3,000 like that, and then a sale of a part, which fails | 1 s | 460 MB |
+
+The time of the last five grows with the square of their size, and so does the memory of the two largest.
+
 ## What's proved
-These are the claims on `search`, in titleroot.stet. They're proved for a lookup that may answer anything or fail, and for a normalization by any table of names. An unbroken chain is one where each deed is in the lookup's answer for the next, conveys to that one's grantor by a name that isn't blank, and was on record by the search date, and where only the first can be forty years old.
+These are the claims on `search`, in titleroot.stet. They're proved for a lookup that may answer anything or fail, and for a normalization by any table of names. An unbroken chain is one where each deed is in the lookup's answer for the next, conveys to one of that one's grantors by a name that isn't blank, and was on record by the search date, and where only the first can be forty years old.
 - A root was recorded at least forty years before the search date, and its chain is an unbroken one from it to the owner's deed.
 - If any unbroken chain leads back to a deed that's forty years old, there's a root, and no such deed is later. The root is the only old deed in its own chain.
 - A link in the chain is listed as out of order exactly when its first deed was recorded on a later day than its second, and nothing else is listed.
@@ -83,7 +167,16 @@ These are the claims on `search`, in titleroot.stet. They're proved for a lookup
 - The search fails if the owner's deed is from after the search date, or if a lookup fails. Otherwise it fails just when it has met more than `max_deeds` different deeds, and then it makes no more lookups.
 - The search ends, as long as each lookup and each normalization does.
 
-The proofs stop at what the lookup says, so they can't know of a deed or a notice that it leaves out. They rely on the claims of Stet's std and graph packages, and say nothing about running out of memory.
+These are proved of the ownership search, for two such lookups. The claims are in titleroot.stet, and those on one deed are in ledger.stet and conveyances.stet.
+- The holdings and the unaccounted share add up to exactly the whole parcel.
+- No deed conveys more than its share, or takes from anyone but its grantors. One under forty years old takes nothing from the unaccounted part, so it conveys only what its grantors hold. That it conveys all that it should, and to the right people, is only tested.
+- Each holding's root is at least forty years old. That it's the right such deed is only tested.
+- The call fails if either lookup does. The second is asked about no deed twice, and about at most `max_deeds`.
+- The call ends, as long as each lookup and each normalization does.
+
+`Share.of` is proved to accept just the shares from above 0 to 1 that are written with positive numbers, and to keep their value.
+
+The proofs stop at what the lookup says, so they can't know of a deed or a notice that it leaves out. They rely on the claims of Stet's std, graph and big packages, and say nothing about running out of memory.
 
 ## What's only tested
 These are compared with a plain model on generated indexes, or tried on examples:
@@ -91,8 +184,12 @@ These are compared with a plain model on generated indexes, or tried on examples
 - That each loop is a real one, and that separate loops are kept apart.
 - The order of each list but the chain, and that nothing is listed twice.
 - Which error a failed search gives.
-- That every lookup goes through the one function whose calls the claims are about.
+- That every lookup goes through the functions whose calls the claims are about.
+- That the ownership search's report is the same as the search's.
+- Which deeds are in play, the order that they're applied in, and that each applies only once.
+- Who holds how much from which root, which deeds are short, and that shares are in lowest terms and no holding is zero.
+- Just when the ownership search fails for `max_deeds` or for a denominator.
 
-The compiler refuses a lookup that could change the records, and test/readonly.sh checks that it still does. test/largest.stet runs the indexes in the table, apart from the one with strays, the one of 10,000 and the last.
+The compiler refuses a lookup that could change the records, and test/readonly.sh checks that it still does. test/largest.stet runs the indexes in the first table, apart from the one with strays, the one of 10,000 and the last. test/largest_ownership.stet runs the first, second and fifth rows of the other.
 
-Two things are checked at run time, by a panic: that the links between the deeds fit in a graph, which holds 2^30 of them, and that the lookup's answer was kept for each gap.
+Four things are checked at run time, by a panic: that the links between the deeds fit in a graph, which holds 2^30 of them, that the lookup's answer was kept for each gap, that a factor that's canceled from a fraction divides it, and that no subtraction of shares goes below zero.
