@@ -1,8 +1,8 @@
 # Notes
 
 ## Open questions
-- Should two blank grantees on one deed take two parts, or one? They take two, since blank names don't match.
-- Does the limit of 10^18 cover the unaccounted share, and what a short deed conveyed? It doesn't, since only holdings are named.
+- Should the decimals add up to exactly 1, even when that keeps a share from its nearest decimal? They do. The ticket for decimals doesn't name rule 8, and three thirds rounded to the nearest would come to 0.999. So they're 0.334, 0.333 and 0.333, and equal owners can differ by one unit of the last place.
+- When shares have an equal claim to the last unit, who should get it? The first that's listed does, and the unaccounted share comes last. So 1/8 and 7/8 to two places are 0.13 and 0.87.
 
 ## Rules that must always hold
 1. My root was recorded at least forty years before the search date.
@@ -10,11 +10,13 @@
 3. My chain runs from the root to the owner's deed, and a grantee of each deed is a grantor of the next, by my own way of comparing names.
 4. An interest is listed as preserved exactly when a notice for it was recorded within the forty years.
 5. I'm told of each gap and loop that the walk met. If I get no root, I get at least one gap.
-6. Either search always ends, and never changes my records.
+6. Each search always ends, and never changes my records.
 7. A link in my chain is listed as out of order exactly when its first deed was recorded on a later day than its second.
-8. The holdings and the unaccounted share add up to exactly the whole parcel.
+8. The holdings and the unaccounted share add up to exactly the whole parcel, as fractions or as decimals.
 9. No deed conveys more than its share, and one under forty years old conveys only what its grantors hold.
 10. Each holding's root is at least forty years old.
+11. A share that fits in the places that I asked for is unchanged. Any other is less than one unit of the last place from the exact share.
+12. Asking for decimals never changes who's listed, or from which root.
 
 ## Other rules
 - Forty years are counted on the calendar, from a date to the same date. A deed of February 29 turns forty on March 1 if that year has no leap day.
@@ -45,8 +47,16 @@
 - Deeds are in order of date, id, grantor, grantee, co-grantors, co-grantees, and then the share's numerator and denominator.
 - A deed conveys its share, or all that its grantors hold if that's less, from all their holdings in proportion. A forty-year-old deed makes up what they lack from the unaccounted part, as far as that goes.
 - Grantees split what's conveyed equally, under each root. Names that match count once, on either side.
-- A blank grantee's part becomes unaccounted for. Blank names don't match each other, so each takes a part.
+- A blank grantee's part becomes unaccounted for. Each blank grantee takes a part of its own, since blank names don't match each other.
 - A part's root is the last forty-year-old deed that conveyed it.
-- There's one holding for each normalized name and root, sorted by name, as text, and then in the roots' order. None is zero.
+- There's one holding for each normalized name and root, sorted by name, as text, and then in the roots' order. No exact holding is zero.
 - The short deeds are those in play that conveyed less than their share, even nothing, in the deeds' order.
-- The call fails if, once any deed has been applied, a holding's denominator in lowest terms is above 10^18. The unaccounted share and what a deed conveyed aren't holdings, and have no limit.
+- The call fails if, once any deed has been applied, a holding's denominator in lowest terms is above 10^18. That limit covers only holdings, so the unaccounted share and what a deed conveyed have none.
+
+## Other rules of decimals
+- I can ask for 1 to 12 places. Any other number is refused, before either lookup is asked. Otherwise the call fails just when the exact search does.
+- Only the holdings and the unaccounted share are rounded, once every deed has been applied. What a short deed conveyed stays an exact fraction.
+- Each share is rounded to the nearest decimal, with a half going up, whenever those add up to 1. When they don't, the fewest shares are rounded the other way, and they're those closest to halfway.
+- Each holding is rounded by itself, even if its owner has others from other roots.
+- A holding that's rounded to zero is still listed.
+- A decimal prints with one digit before the point, and exactly the places that I asked for after it.
