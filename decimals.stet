@@ -5,6 +5,12 @@ import ./fractions { Fraction }
 
 pub type Places = Int where 1 <= it <= 12
 
+pub data InvalidPlaces { places: Int }
+
+pub InvalidPlaces is Shown {
+  fn text(self) -> Text { "a share can have 1 to 12 decimal places, and not {@places}" }
+}
+
 // A share from 0 to 1, in units of its last place. So 0.250 is 250 units at 3 places.
 pub data DecimalShare { units: Int, places: Places } where 0 <= units <= units_in_parcel(places)
 

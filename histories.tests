@@ -1,7 +1,8 @@
 // Whole reports for short histories that an examiner gave, with each deed known by its number.
 import ./samples { deed, notice, today }
 import ./titleroot {
-  Deed, Entries, HoldingTooFine, Ownership, Report, Share, search, search_ownership,
+  Deed, Entries, HoldingTooFine, InvalidPlaces, Ownership, Report, Share, search, search_ownership,
+  search_ownership_in_decimals,
 }
 
 // A report by its deeds' numbers. Each gap comes with what it lists as offered instead.
@@ -285,4 +286,134 @@ test "a share can be halved 59 times, but not 60" {
   }
 
   expect owners(halvings(60)) fails HoldingTooFine { deed_id: "61" }
+}
+
+// The same search as `owners`, to a number of places.
+fn in_decimals(deeds: List<Deed>, places: Int, max_deeds: Size = 100) -> Owners {
+  found = with Onward = Everything { deeds } {
+    search_ownership_in_decimals(
+      deeds[deeds.size - 1],
+      today(),
+      _ => Entries { deeds, notices: [] },
+      from => Onward.look_up(from),
+      tidy,
+      places,
+      max_deeds,
+    )
+  }
+
+  Owners {
+    report: summary(found.report),
+    holdings: found.holdings.map(each => (each.name, "{each.share}", number(each.root))),
+    unaccounted: "{found.unaccounted}",
+    short: found.short_deeds.map(each => (number(each.deed), "{each.conveyed}")),
+  }
+}
+
+test "shares that fit in the places are unchanged" {
+  var deeds = numbered([("Ann", "Bob&Sue", "1970"), ("Bob", "Cy&Dee", "2010")])
+  deeds[1].share = Share.of(1, 2)
+  report = Summary { root: 1, chain: [1, 2] }
+  expect in_decimals(deeds, 8) == Owners {
+    report,
+    holdings: [("cy", "0.25000000", 1), ("dee", "0.25000000", 1), ("sue", "0.50000000", 1)],
+    unaccounted: "0.00000000",
+  }
+
+  expect owners(deeds)
+    == Owners { report, holdings: [("cy", "1/4", 1), ("dee", "1/4", 1), ("sue", "1/2", 1)] }
+}
+
+test "a third is rounded down, and two thirds up" {
+  var deeds = numbered([("Ann", "Bob", "1970"), ("Bob", "Cy", "2010")])
+  deeds[1].share = Share.of(2, 3)
+  report = Summary { root: 1, chain: [1, 2] }
+  expect in_decimals(deeds, 3)
+    == Owners { report, holdings: [("bob", "0.333", 1), ("cy", "0.667", 1)], unaccounted: "0.000" }
+  expect in_decimals(deeds, 12) == Owners {
+    report,
+    holdings: [("bob", "0.333333333333", 1), ("cy", "0.666666666667", 1)],
+    unaccounted: "0.000000000000",
+  }
+}
+
+test "the unaccounted share is rounded, but not what a short deed conveyed" {
+  var deeds = numbered([("Ann", "Bob", "1970"), ("Bob", "Cy", "2010")])
+  deeds[0].share = Share.of(1, 7)
+  expect in_decimals(deeds, 4) == Owners {
+    report: Summary { root: 1, chain: [1, 2] },
+    holdings: [("cy", "0.1429", 1)],
+    unaccounted: "0.8571",
+    short: [(2, "1/7")],
+  }
+}
+
+test "a holding that's too small to show is still listed" {
+  var deeds = numbered([("Ann", "Bob", "1970"), ("Bob", "Cy", "2010")])
+  deeds[1].share = Share.of(1, 1000)
+  report = Summary { root: 1, chain: [1, 2] }
+  expect in_decimals(deeds, 2)
+    == Owners { report, holdings: [("bob", "1.00", 1), ("cy", "0.00", 1)], unaccounted: "0.00" }
+  expect in_decimals(deeds, 3)
+    == Owners { report, holdings: [("bob", "0.999", 1), ("cy", "0.001", 1)], unaccounted: "0.000" }
+}
+
+test "only the answer is rounded, and not each deed" {
+  var deeds = numbered([("Ann", "Bob", "1970"), ("Bob", "Cy", "1990"), ("Bob", "Cy", "2000")])
+  deeds[1].share = Share.of(1, 3)
+  deeds[2].share = Share.of(1, 3)
+  expect in_decimals(deeds, 1) == Owners {
+    report: Summary { root: 1, chain: [1, 3] },
+    holdings: [("bob", "0.3", 1), ("cy", "0.7", 1)],
+    unaccounted: "0.0",
+  }
+}
+
+test "one owner's holdings from two roots are each rounded" {
+  var deeds = numbered([("Ann", "Bob", "1950"), ("Xia", "Yan", "1980"), ("Bob&Yan", "Cy", "2010")])
+  deeds[0].share = Share.of(1, 6)
+  deeds[1].share = Share.of(5, 6)
+  expect in_decimals(deeds, 2) == Owners {
+    report: Summary { root: 2, chain: [2, 3] },
+    holdings: [("cy", "0.17", 1), ("cy", "0.83", 2)],
+    unaccounted: "0.00",
+  }
+}
+
+test "with no root, 1.0 is unaccounted for" {
+  expect in_decimals(numbered([("Ann", "Bob", "1990"), ("Bob", "Cy", "2010")]), 1)
+    == Owners { report: Summary { gaps: [(1, [1, 2])] }, unaccounted: "1.0" }
+}
+
+test "fewer than 1 or more than 12 places are refused, with or without a root" {
+  deeds = numbered([("Ann", "Bob", each("1990", "1970")), ("Bob", "Cy", "2010")])
+  places = each(0, 13, -1, Int.min_value(), Int.max_value())
+  expect in_decimals(deeds, places) fails InvalidPlaces { .. }
+  expect asked_onward().is_empty()
+}
+
+expect "{InvalidPlaces { places: 13 }}" == "a share can have 1 to 12 decimal places, and not 13"
+
+test "three equal owners' decimals add up to the whole parcel" {
+  expect in_decimals(numbered([("Ann", "Dee&Cy&Bob", "1970")]), 3) == Owners {
+    report: Summary { root: 1, chain: [1] },
+    holdings: [("bob", "0.334", 1), ("cy", "0.333", 1), ("dee", "0.333", 1)],
+    unaccounted: "0.000",
+  }
+}
+
+test "a holding wins a tie with the unaccounted share" {
+  var deeds = numbered([("Ann", "Bob", "1970")])
+  deeds[0].share = Share.of(1, 8)
+  expect in_decimals(deeds, 2) == Owners {
+    report: Summary { root: 1, chain: [1] },
+    holdings: [("bob", "0.13", 1)],
+    unaccounted: "0.87",
+  }
+}
+
+test "a search in decimals fails where the exact one does" {
+  expect in_decimals(halvings(59), 1, max_deeds: 60).holdings.size == 60
+  expect in_decimals(halvings(59), 1, max_deeds: 59) fails :too_many_deeds(59)
+  expect in_decimals(halvings(60), 1) fails HoldingTooFine { deed_id: "61" }
 }

@@ -6,6 +6,7 @@ pub module
 must only panic explicitly
 
 import time { Date }
+import ./decimals { round_together }
 import ./fractions
 import ./holdings { add_up_to_one, run_forward }
 import ./in_play { deeds_in_play }
@@ -25,6 +26,8 @@ import ./visits {
 }
 import ./walk { Walk, walk_back }
 
+pub type Places = decimals.Places
+
 pub type Deed = records.Deed
 pub type Share = shares.Share
 pub type InvalidShare = shares.InvalidShare
@@ -39,6 +42,8 @@ pub type Fraction = fractions.Fraction
 pub type Holding = holdings.Holding
 pub type ShortDeed = holdings.ShortDeed
 pub type HoldingTooFine = ledger.HoldingTooFine
+pub type DecimalShare = decimals.DecimalShare
+pub type InvalidPlaces = decimals.InvalidPlaces
 
 pub data Report {
   // The latest deed that's at least forty years old and has an unbroken chain of newer deeds to the
@@ -67,6 +72,18 @@ pub data Ownership {
   // Each deed in play that conveyed less than its share, oldest first.
   short_deeds: List<ShortDeed>,
 }
+
+// An `Ownership` whose holdings and unaccounted share are rounded. They still add up to exactly 1.
+pub data DecimalOwnership {
+  report: Report,
+  // A holding that's too small to show is listed as zero.
+  holdings: List<DecimalHolding>,
+  unaccounted: DecimalShare,
+  // What these conveyed isn't rounded.
+  short_deeds: List<ShortDeed>,
+}
+
+pub data DecimalHolding { name: Text, share: DecimalShare, root: Frozen<Deed> }
 
 // Searches the title as it stood on `search_date`.
 //
@@ -366,6 +383,41 @@ pub fn search_ownership<E>(
     holdings: outcome.holdings,
     unaccounted: outcome.unaccounted,
     short_deeds: outcome.short_deeds,
+  }
+}
+
+// Does what `search_ownership` does, and rounds its answer to 1 to 12 decimal places.
+//
+// Each share goes to its nearest decimal, if those add up to 1. If they don't, the shares that are
+// closest to halfway go the other way, so three thirds are 0.334, 0.333 and 0.333.
+pub fn search_ownership_in_decimals<E>(
+  owner_deed: Deed,
+  search_date: Date,
+  lookup: readonly fn(Deed) -> Entries fails E,
+  onward_lookup: readonly fn(Deed) -> List<Deed> fails E,
+  normalize: pure fn(Str) -> Text,
+  places: Int,
+  max_deeds: Size = 100_000,
+) -> DecimalOwnership fails E | SearchError | HoldingTooFine | InvalidPlaces uses nothing {
+  valid_places = Places.of(places) else fail InvalidPlaces { places }
+  exact = search_ownership(owner_deed, search_date, lookup, onward_lookup, normalize, max_deeds)
+  in_decimals(exact, valid_places)
+}
+
+fn in_decimals(take exact: Ownership, places: Places) -> DecimalOwnership {
+  // The unaccounted share goes last, so a holding wins a tie with it.
+  rounded = round_together(exact.holdings.map(each => each.share) + [exact.unaccounted], places)
+  holdings = List.filled_by(exact.holdings.size, i => DecimalHolding {
+    name: exact.holdings[i].name,
+    share: rounded[i],
+    root: exact.holdings[i].root,
+  })
+
+  DecimalOwnership {
+    report: exact.report,
+    holdings,
+    unaccounted: rounded[holdings.size],
+    short_deeds: exact.short_deeds,
   }
 }
 
