@@ -3,7 +3,10 @@ import big { Integer }
 import random
 import ./model { behind, in_order, is_old, links }
 import ./samples { date, ignore_case, today }
-import ./titleroot { Deed, Entries, HoldingTooFine, Ownership, Share, search, search_ownership }
+import ./titleroot {
+  DecimalOwnership, Deed, Entries, HoldingTooFine, Ownership, Share, search, search_ownership,
+  search_ownership_in_decimals,
+}
 
 // The model's own fractions, worked as at school.
 data Ratio { above: Integer, below: Integer }
@@ -212,11 +215,66 @@ fn random_deed(edit rng: random.Rng, day_choices: [Text]) -> Deed {
   }
 }
 
+// The owner's deed, and then `size` others.
+fn random_index(edit rng: random.Rng, size: Size) -> List<Deed> {
+  var index: List<Deed> = [random_deed(edit rng, days[..days.size - 1])]
+  for _ in 0..size { index.push(random_deed(edit rng, days)) }
+  index
+}
+
 test "an ownership search agrees with the model" (seed: u32) {
   var rng = random.new(seed)
+  for size in 0..=14 { expect_the_model(random_index(edit rng, size)) }
+}
+
+fn searched_in_decimals(index: List<Deed>, places: Int) -> DecimalOwnership {
+  search_ownership_in_decimals(
+    index[0],
+    today(),
+    _ => Entries { deeds: index, notices: [] },
+    _ => index,
+    ignore_case,
+    places,
+  )
+}
+
+// Reads a share as it's printed, such as "1/6", "0" or "0.167".
+fn read_ratio(text: Str) -> Ratio {
+  (above, below) = text.cut('/')
+  (before, after) = above.cut('.')
+  digits = Integer.parse_decimal(before + (after else "")) else panic("{text} isn't a share")
+  divisor = Integer.parse_decimal(below else "1") else panic("{text} isn't a share")
+  reduced(digits, divisor.mul_int(10.pow(after?.size else 0)))
+}
+
+fn expect_close_decimals(index: List<Deed>, places: Int) {
+  exact = searched(index, 100) catch HoldingTooFine(_) {
+    expect searched_in_decimals(index, places) fails HoldingTooFine { .. }
+    return
+  }
+
+  found = searched_in_decimals(index, places)
+  expect found.report == exact.report and found.short_deeds == exact.short_deeds
+  expect found.holdings.map(each => (each.name, each.root))
+    == exact.holdings.map(each => (each.name, each.root))
+
+  fractions = exact.holdings.map(each => "{each.share}") + ["{exact.unaccounted}"]
+  var total = ratio(0)
+  for at, printed in found.holdings.map(each => "{each.share}") + ["{found.unaccounted}"] {
+    expect printed.size == places + 2 and printed[1] == '.'
+    units_off = read_ratio(printed).minus(read_ratio(fractions[at])).times(ratio(10.pow(places)))
+    expect units_off.above.abs().compare(units_off.below) < 0
+    total = total.plus(read_ratio(printed))
+  }
+
+  expect total == ratio(1)
+}
+
+test "printed decimals are close to the exact answer and add up to 1, and the rest is the same" (
+  seed: u32,
+) {
+  var rng = random.new(seed)
   for size in 0..=14 {
-    var index: List<Deed> = [random_deed(edit rng, days[..days.size - 1])]
-    for _ in 0..size { index.push(random_deed(edit rng, days)) }
-    expect_the_model(index)
+    expect_close_decimals(random_index(edit rng, size), 1 + rng.below(12))
   }
 }

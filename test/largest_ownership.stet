@@ -1,7 +1,7 @@
 // Runs ownership searches with as many deeds as the default limit allows, and with many names on
 // one deed.
 import time { Date }
-import titleroot { Deed, Entries, Ownership, SearchError, Share }
+import titleroot { DecimalOwnership, Deed, Entries, Ownership, SearchError, Share }
 
 const limit = 100_000
 const today = Date { year: 2027, month: 1, day: 7 }
@@ -58,13 +58,16 @@ fn check_sales_back() {
   check(has_one_owner(found, "Bob") and found.short_deeds.is_empty(), "many sales back")
 }
 
-// Bob gets a part from each of `count` roots, and then sells all that he has.
-fn search_roots(count: Size, denominator_of: pure fn(Int) -> Int) -> Ownership {
-  roots = List.filled_by(count, i => Deed {
+fn roots_to_bob(count: Size, denominator_of: pure fn(Int) -> Int) -> List<Deed> {
+  List.filled_by(count, i => Deed {
     ..deed(i, "Ann", "Bob", long_ago),
     share: Share.of(1, denominator_of(i)) catch _ { panic("it's a share") },
   })
+}
 
+// Bob gets a part from each of `count` roots, and then sells all that he has.
+fn search_roots(count: Size, denominator_of: pure fn(Int) -> Int) -> Ownership {
+  roots = roots_to_bob(count, denominator_of)
   owner = deed(count, "Bob", "Cy")
   titleroot.search_ownership(
     owner,
@@ -98,6 +101,42 @@ fn check_many_heirs() {
   check(has_one_owner(search_from(will, _ => [sale]), "Bob"), "many grantors")
 }
 
+fn search_in_decimals(roots: [Deed], owner: Deed, places: Int) -> DecimalOwnership {
+  titleroot.search_ownership_in_decimals(
+    owner,
+    today,
+    from => Entries { deeds: if from == owner { roots } else { [] }, notices: [] },
+    _ => [],
+    name => name,
+    places,
+  )
+}
+
+fn total_units(found: DecimalOwnership) -> Int {
+  found.holdings.sum(each => each.share.units) + found.unaccounted.units
+}
+
+fn check_decimals() {
+  // Each share is a tenth of a unit, so the nearest decimals would all be zero.
+  sale = deed(limit, "Bob", "Cy")
+  equal = search_in_decimals(roots_to_bob(limit - 1, _ => limit), sale, 4)
+  check(
+    equal.holdings.size == limit - 1
+      and total_units(equal) == 10_000
+      and equal.holdings[..10_000].all(each => "{each.share}" == "0.0001"),
+    "many roots in decimals",
+  )
+
+  // Each share is just over a third of a unit, and the later ones are the larger.
+  unequal = search_in_decimals(roots_to_bob(3000, i => 3_000_000_000_000 - i), sale, 12)
+  check(
+    "{unequal.unaccounted}" == "0.999999999000"
+      and total_units(unequal) == 1_000_000_000_000
+      and unequal.holdings[2000..].all(each => "{each.share}" == "0.000000000001"),
+    "many denominators in decimals",
+  )
+}
+
 fn check_endless() {
   _ = search_from(deed(1, "Ann", "Ann", long_ago), from => {
     check(number(from) <= limit, "an endless index, which was asked past the limit")
@@ -114,5 +153,6 @@ fn main() {
   check_sales_back()
   check_many_roots()
   check_many_heirs()
+  check_decimals()
   check_endless()
 }
