@@ -1,7 +1,11 @@
 // Rounds the shares of a parcel to a number of decimal places.
+
+part proofs/decimals
+
 import big { Nat }
 import decimal
 import ./fractions { Fraction }
+import ./scales { Scale }
 
 pub type Places = Int where 1 <= it <= 12
 
@@ -12,24 +16,68 @@ pub InvalidPlaces is Shown {
 }
 
 // A share from 0 to 1, in units of its last place. So 0.250 is 250 units at 3 places.
-pub data DecimalShare { units: Int, places: Places } where 0 <= units <= units_in_parcel(places)
+pub data DecimalShare { units: Int, places: Places }
 
 pub DecimalShare is Shown {
   fn text(self) -> Text { decimal.text(@units, @places) }
 }
 
-fn units_in_parcel(places: Places) -> Int { 10.pow(places) }
+fn units_in_parcel(places: Places) -> Int {
+  claim result == 10.power(places) and 10 <= result <= 1_000_000_000_000
+
+  10.pow(places)
+}
+
+// Whether it has these places, is the exact share if that fits in them, and is less than one unit
+// of the last place from it in any case.
+pub spec fn DecimalShare.stands_for(self, exact: Fraction, places: Int) -> Bool {
+  (scaled, below) = (exact.numerator.value() * 10.power(places), exact.denominator.value())
+  @places == places
+    and 0 <= @units <= 10.power(places)
+    and (if scaled % below == 0 { @units * below == scaled })
+    and (@units - 1) * below < scaled < (@units + 1) * below
+}
+
+pub spec fn fill_the_parcel(shares: [Fraction], scale: Scale) -> Bool {
+  (every share in shares { share.fits(scale) })
+    and shares.sum(share => share.units(scale)) == scale.units
+}
 
 // The shares have to add up to 1, and so do the decimals. Rounding each to the nearest could lose
 // part of the parcel, or give out more than there is. So all are rounded down, and the units that
 // are left go to those that lost the most, the earlier first. If the nearest decimals do add up to
 // 1, this gives just those.
 pub fn round_together(shares: [Fraction], places: Places) -> List<DecimalShare> {
+  proved require any scale: Scale { fill_the_parcel(shares, scale) }
+  claim result.size == shares.size
+  claim every at, share in shares { result[at].stands_for(share, places) }
+  claim result.sum(share => share.units) == 10.power(places)
+
   whole = units_in_parcel(places)
+  prove (every share in shares { share.numerator.value() <= share.denominator.value() })
+      and 0
+        <= whole - shares.sum(share => units_down(share, whole))
+        <= shares.count(share => is_cut(share, whole)) by {
+    floors_nearly_fill(shares, whole)
+  }
+
   floors = shares.map(share => round_down(share, whole))
   var units = floors.map(floor => floor.units)
+  prove every count in units { count >= 0 }
+  prove units.sum() == shares.sum(share => units_down(share, whole))
+  prove floors.count(floor => floor.remainder.value() != 0)
+    == shares.count(share => is_cut(share, whole))
+  prove 0 <= units.sum() <= whole
   left_over = whole - units.sum()
-  for at in most_lost_first(floors)[..left_over] { units[at] += 1 }
+  order = most_lost_first(floors)
+  prove 0 <= left_over <= order.size
+  for done, at in order[..left_over] {
+    invariant units.size == floors.size and units.sum() == whole - left_over + done
+    invariant every i, floor in floors { units[i] == floor.units + Int(order[..done].has(i)) }
+
+    units[at] += 1
+  }
+
   units.map(count => DecimalShare { units: count, places })
 }
 
@@ -37,6 +85,12 @@ pub fn round_together(shares: [Fraction], places: Places) -> List<DecimalShare> 
 data Floor { units: Int, remainder: Nat, denominator: Nat }
 
 fn round_down(share: Fraction, whole: Int) -> Floor {
+  proved require 0 < whole <= 1_000_000_000_000
+  proved require share.numerator.value() <= share.denominator.value()
+  claim result.units == units_down(share, whole) and 0 <= result.units <= whole
+  claim (result.remainder.value() != 0) == is_cut(share, whole)
+  claim if is_cut(share, whole) { result.units < whole }
+
   found = share.numerator.mul(Nat.from_u64(u64(whole))).div_rem(share.denominator)
     else panic("a denominator isn't zero")
   units = found.quotient.to_u64() else panic("no share is above 1")
@@ -45,8 +99,14 @@ fn round_down(share: Fraction, whole: Int) -> Floor {
 
 // The positions of the shares that lost anything. The sort is stable, which breaks the ties.
 fn most_lost_first(floors: [Floor]) -> List<Int> {
+  claim result.size == floors.count(floor => floor.remainder.value() != 0)
+  claim result.all_distinct(at => at)
+  claim every at in result { 0 <= at < floors.size and floors[at].remainder.value() != 0 }
+
   var positions = List<Int>()
   for at, floor in floors {
+    invariant every position in positions { 0 <= position < at }
+
     if not floor.remainder.is_zero() { positions.push(at) }
   }
 

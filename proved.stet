@@ -2,7 +2,7 @@
 // search a lookup that may answer anything or fail, and a normalization from any table of names.
 import time { Date }
 import ./lookups { ask, ask_onward }
-import ./titleroot { Deed, Entries, Ownership, Report }
+import ./titleroot { DecimalOwnership, Deed, Entries, Ownership, Report }
 
 pub data Unavailable {}
 
@@ -38,6 +38,24 @@ pub fn search_ownership_in_any_index(
     from => AnyIndex.look_up(from),
     from => AnyIndex.look_up_onward(from),
     name => names.get(name) else name,
+    max_deeds,
+  )
+}
+
+pub fn search_any_index_in_decimals(
+  owner_deed: Deed,
+  search_date: Date,
+  names: Map<Text, Text>,
+  places: Int,
+  max_deeds: Size,
+) -> DecimalOwnership {
+  titleroot.search_ownership_in_decimals(
+    owner_deed,
+    search_date,
+    from => AnyIndex.look_up(from),
+    from => AnyIndex.look_up_onward(from),
+    name => names.get(name) else name,
+    places,
     max_deeds,
   )
 }

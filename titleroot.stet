@@ -6,7 +6,7 @@ pub module
 must only panic explicitly
 
 import time { Date }
-import ./decimals { round_together }
+import ./decimals { fill_the_parcel, round_together }
 import ./fractions
 import ./holdings { add_up_to_one, run_forward }
 import ./in_play { deeds_in_play }
@@ -19,6 +19,7 @@ import ./lookups {
 }
 import ./period
 import ./records
+import ./scales { Scale }
 import ./shares
 import ./visits {
   chain_is_visited, closed_if_none_leads_out, follows_sources, has_no_way_back, has_visit,
@@ -399,14 +400,57 @@ pub fn search_ownership_in_decimals<E>(
   places: Int,
   max_deeds: Size = 100_000,
 ) -> DecimalOwnership fails E | SearchError | HoldingTooFine | InvalidPlaces uses nothing {
+  claim terminates
+
+  // The exact search is the one that was asked for, and doesn't start if the places are refused.
+  claim before search_ownership(deed, date, _, _, _, limit) {
+    1 <= places <= 12 and deed == owner_deed and date == search_date and limit == max_deeds
+  }
+
+  // It fails just when the places are refused, or the exact search fails.
+  claim fails == (not (1 <= places <= 12) or search_ownership failed _)
+
+  // The decimals add up to exactly the whole parcel.
+  claim if succeeds {
+    result.holdings.sum(holding => holding.share.units) + result.unaccounted.units
+      == 10.power(places)
+  }
+
+  // It's the exact search's answer, with only the shares changed, and each by less than one unit.
+  claim if succeeds {
+    any search_ownership(_, _, _, _, _, _) returned exact { is_rounded(result, exact, places) }
+  }
+
+  claim if succeeds {
+    every holding in result.holdings {
+      period.is_forty_years_old(holding.root.recorded, search_date)
+    }
+  }
+
   valid_places = Places.of(places) else fail InvalidPlaces { places }
   exact = search_ownership(owner_deed, search_date, lookup, onward_lookup, normalize, max_deeds)
   in_decimals(exact, valid_places)
 }
 
+spec fn is_rounded(rounded: DecimalOwnership, exact: Ownership, places: Int) -> Bool {
+  rounded.report == exact.report
+    and rounded.short_deeds == exact.short_deeds
+    and rounded.unaccounted.stands_for(exact.unaccounted, places)
+    and rounded.holdings.size == exact.holdings.size
+    and every at, holding in rounded.holdings {
+      holding.name == exact.holdings[at].name
+        and holding.root == exact.holdings[at].root
+        and holding.share.stands_for(exact.holdings[at].share, places)
+    }
+}
+
 fn in_decimals(take exact: Ownership, places: Places) -> DecimalOwnership {
-  // The unaccounted share goes last, so a holding wins a tie with it.
-  rounded = round_together(exact.holdings.map(each => each.share) + [exact.unaccounted], places)
+  proved require add_up_to_one(exact.holdings, exact.unaccounted)
+  claim is_rounded(result, old exact, places)
+  claim result.holdings.sum(holding => holding.share.units) + result.unaccounted.units
+    == 10.power(places)
+
+  rounded = round_together(shares_in(exact), places)
   holdings = List.filled_by(exact.holdings.size, i => DecimalHolding {
     name: exact.holdings[i].name,
     share: rounded[i],
@@ -419,6 +463,21 @@ fn in_decimals(take exact: Ownership, places: Places) -> DecimalOwnership {
     unaccounted: rounded[holdings.size],
     short_deeds: exact.short_deeds,
   }
+}
+
+// The unaccounted share goes last, so a holding wins a tie with it.
+fn shares_in(found: Ownership) -> List<Fraction> {
+  proved require add_up_to_one(found.holdings, found.unaccounted)
+  claim result == found.holdings.map(each => each.share) + [found.unaccounted]
+  claim any scale: Scale { fill_the_parcel(result, scale) }
+
+  listed = found.holdings.map(each => each.share) + [found.unaccounted]
+  prove every scale: Scale {
+    listed.sum(share => share.units(scale))
+      == found.holdings.sum(holding => holding.share.units(scale)) + found.unaccounted.units(scale)
+  }
+
+  listed
 }
 
 fn report_on(found: Walk, normalize: pure fn(Str) -> Text) -> Report {

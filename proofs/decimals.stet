@@ -1,0 +1,51 @@
+// Why the units that are left after rounding down can each go to a different share that lost some.
+
+part of decimals
+
+spec fn units_down(share: Fraction, whole: Int) -> Int {
+  share.numerator.value() * whole / share.denominator.value()
+}
+
+// Whether a share loses anything when it's rounded down.
+spec fn is_cut(share: Fraction, whole: Int) -> Bool {
+  share.numerator.value() * whole % share.denominator.value() != 0
+}
+
+proof fn floor_is_near(share: Fraction, whole: Int, scale: Scale) {
+  require whole > 0, share.fits(scale)
+  claim units_down(share, whole) * scale.units <= share.units(scale) * whole
+  claim share.units(scale) * whole
+    <= (units_down(share, whole) + Int(is_cut(share, whole))) * scale.units
+}
+
+proof fn floors_are_near(shares: [Fraction], whole: Int, scale: Scale) {
+  require whole > 0, every share in shares { share.fits(scale) }
+
+  spec exact = shares.sum(share => share.units(scale)) * whole
+  spec down = shares.sum(share => units_down(share, whole))
+  claim down * scale.units <= exact
+  claim exact <= (down + shares.count(share => is_cut(share, whole))) * scale.units
+
+  if shares.last() is some(last) {
+    floor_is_near(last, whole, scale)
+    floors_are_near(shares[..shares.size - 1], whole, scale)
+  }
+}
+
+proof fn floors_nearly_fill(shares: [Fraction], whole: Int) {
+  require whole > 0, any scale: Scale { fill_the_parcel(shares, scale) }
+  claim every share in shares { share.numerator.value() <= share.denominator.value() }
+  claim 0
+    <= whole - shares.sum(share => units_down(share, whole))
+    <= shares.count(share => is_cut(share, whole))
+
+  prove every scale: Scale {
+    if fill_the_parcel(shares, scale) {
+      0
+        <= whole - shares.sum(share => units_down(share, whole))
+        <= shares.count(share => is_cut(share, whole))
+    }
+  } by {
+    floors_are_near(shares, whole, scale)
+  }
+}
