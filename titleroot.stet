@@ -471,13 +471,7 @@ fn shares_in(found: Ownership) -> List<Fraction> {
   claim result == found.holdings.map(each => each.share) + [found.unaccounted]
   claim any scale: Scale { fill_the_parcel(result, scale) }
 
-  listed = found.holdings.map(each => each.share) + [found.unaccounted]
-  prove every scale: Scale {
-    listed.sum(share => share.units(scale))
-      == found.holdings.sum(holding => holding.share.units(scale)) + found.unaccounted.units(scale)
-  }
-
-  listed
+  found.holdings.map(each => each.share) + [found.unaccounted]
 }
 
 fn report_on(found: Walk, normalize: pure fn(Str) -> Text) -> Report {
