@@ -1,5 +1,5 @@
 # titleroot
-A Stet package that finds a parcel's root of title under a forty-year marketable title statute. Give it the owner's deed, the search date and a lookup into the county's index. It follows each way back through the index to its first deed that's at least forty years old, takes the latest of those, and tells you what it met on the way. The ownership search then runs the title forward, to find who holds each share and from which root.
+A Stet package that finds a parcel's root of title under a forty-year marketable title statute. Give it the owner's deed, the search date and a lookup into the county's index. It follows each way back through the index to its first deed that's at least forty years old, takes the latest of those, and tells you what it met on the way. The ownership search then runs the title forward, to find who holds each share and from which root, as fractions or as decimals.
 
 Add it to your project with `stet add PATH_TO_THIS_FOLDER county/titleroot`.
 
@@ -106,7 +106,7 @@ Unaccounted for: 0
 2. The deeds in play are those reached, and those that the second lookup offers for a deed in play that links to them, from the start through the search date. The second lookup is asked once about each.
 3. At first the whole parcel is unaccounted for. The first unused deed that can convey anything is applied, until none can. The order is by date, then id, then the other fields.
 4. A deed conveys its share, or all that its grantors hold if that's less, from all their holdings in proportion. A forty-year-old deed makes up what they lack from the unaccounted part, as far as that goes.
-5. Its grantees split that equally, under each root. Names that match count once. A blank grantee's part becomes unaccounted for.
+5. Its grantees split that equally, under each root. Names that match count once. Each blank grantee takes a part of its own, which becomes unaccounted for.
 6. Each part's root is the last forty-year-old deed that conveyed it.
 
 | Field | What it holds |
@@ -118,13 +118,40 @@ Unaccounted for: 0
 
 Those shares are exact `Fraction`s in lowest terms, which print as "1/6", "1" or "0". `Fraction.of(deed.share)` makes one to compare with.
 
-It fails when the search would, or when the second lookup does. `max_deeds` counts the different deeds reached or in play, together. It also fails, with `HoldingTooFine`, if any deed leaves a holding whose denominator is above 10^18.
+It fails when the search would, or when the second lookup does. `max_deeds` counts the different deeds reached or in play, together. It also fails, with `HoldingTooFine`, if any deed leaves a holding whose denominator is above 10^18. That limit covers only holdings.
 
 It has limits too:
 - A death or a will counts only if it's entered as a deed.
 - An instrument with several parties must be given as one deed. If it's given once for each party, each is applied by itself.
 - Ids settle the order within a day, and they sort as text.
 - A forty-year-old deed that states no share is taken to convey the whole parcel. If it sets the start, a co-owner from before that day holds nothing, even one who never signed it.
+
+## Shares as decimals
+`search_ownership_in_decimals` takes what `search_ownership` does, and a number of `places` from 1 to 12, before `max_deeds`. In the example above, call it instead:
+
+```stet
+  found = titleroot.search_ownership_in_decimals(
+    deeds[2],
+    new_year(2027),
+    _ => Entries { deeds, notices: [] },
+    _ => deeds,
+    normalize,
+    places: 8,
+  )
+```
+```text
+cy holds 0.50000000 from 1
+cy holds 0.16666667 from 2
+sue holds 0.33333333 from 1
+3 only conveyed 2/3
+Unaccounted for: 0.00000000
+```
+
+It returns a `DecimalOwnership`, which has the same fields. Each holding's `share`, and `unaccounted`, is a `DecimalShare`, which prints with one digit before the point and all its places after it. To calculate with one, use its `units`, so 0.250 is 250 `units` at 3 `places`. Only the answer is rounded. The same holdings are listed, even one that shows as 0.00, and the report and the short deeds are the exact search's.
+
+**The decimals always add up to exactly 1,** counting the unaccounted share. Each share goes to its nearest decimal, with a half going up, whenever those add up. When they don't, the fewest shares go the other way, and they're those closest to halfway. In a tie, the first that's listed gets the larger decimal, and the unaccounted share comes last. So three thirds are 0.334, 0.333 and 0.333, and equal owners can differ by one unit of the last place.
+
+Any other number of places fails with `InvalidPlaces`, before either lookup is asked. Otherwise it fails just when `search_ownership` would.
 
 ## Time and memory
 `max_deeds` limits the number of deeds and lookups, and not the size of the answers. A search takes time for each deed and notice in each answer. Its memory grows with the number of different deeds and notices, with what the gaps list as offered instead, and with the lists of deeds that it keeps. Those are the deeds that link to each deed, and the whole answer for a recent deed that has no earlier one linking to it, since that may be a gap. A list that comes again isn't kept again.
@@ -152,7 +179,7 @@ An ownership search also takes time for each deed that the second lookup offers,
 | 30,000 like that | 30 s | 60 MB |
 | 3,000 like that, and then a sale of a part, which fails | 1 s | 460 MB |
 
-The time of the last five grows with the square of their size, and so does the memory of the two largest.
+The time of the last five grows with the square of their size, and so does the memory of the two largest. Asking for decimals adds up to 1.5 s for a million holdings, and little for 100,000.
 
 ## What's proved
 These are the claims on `search`, in titleroot.stet. They're proved for a lookup that may answer anything or fail, and for a normalization by any table of names. An unbroken chain is one where each deed is in the lookup's answer for the next, conveys to one of that one's grantors by a name that isn't blank, and was on record by the search date, and where only the first can be forty years old.
@@ -174,6 +201,12 @@ These are proved of the ownership search, for two such lookups. The claims are i
 - The call fails if either lookup does. The second is asked about no deed twice, and about at most `max_deeds`.
 - The call ends, as long as each lookup and each normalization does.
 
+These are proved of the search in decimals. The claims are in titleroot.stet and decimals.stet.
+- The holdings and the unaccounted share add up to exactly 1.
+- Each is from 0 to 1, and has the places that were asked for. A share that fits in them is unchanged, and any other is less than one unit of the last place from the exact share. Whether it goes up or down is only tested, and so is how it prints.
+- The holdings have the exact search's names, roots and order, and the report and the short deeds are that search's.
+- The call fails just when the places aren't from 1 to 12, or the exact search fails. It ends if that search's lookups and normalization do.
+
 `Share.of` is proved to accept just the shares from above 0 to 1 that are written with positive numbers, and to keep their value.
 
 The proofs stop at what the lookup says, so they can't know of a deed or a notice that it leaves out. They rely on the claims of Stet's std, graph and big packages, and say nothing about running out of memory.
@@ -187,9 +220,11 @@ These are compared with a plain model on generated indexes, or tried on examples
 - That every lookup goes through the functions whose calls the claims are about.
 - That the ownership search's report is the same as the search's.
 - Which deeds are in play, the order that they're applied in, and that each applies only once.
-- Who holds how much from which root, which deeds are short, and that shares are in lowest terms and no holding is zero.
+- Who holds how much from which root, which deeds are short, and that shares are in lowest terms and no exact holding is zero.
 - Just when the ownership search fails for `max_deeds` or for a denominator.
+- That the decimals are the nearest ones whenever those add up to 1, which shares go the other way when they don't, and how a decimal prints.
+- That the search in decimals passes your lookups and your normalization on to the exact search.
 
-The compiler refuses a lookup that could change the records, and test/readonly.sh checks that it still does. test/largest.stet runs the indexes in the first table, apart from the one with strays, the one of 10,000 and the last. test/largest_ownership.stet runs the first, second and fifth rows of the other.
+The compiler refuses a lookup that could change the records, and test/readonly.sh checks that it still does. test/largest.stet runs the indexes in the first table, apart from the one with strays, the one of 10,000 and the last. test/largest_ownership.stet runs the first, second and fifth rows of the other, and rounds the shares of 100,000 roots and of 3,000 with different denominators.
 
-Four things are checked at run time, by a panic: that the links between the deeds fit in a graph, which holds 2^30 of them, that the lookup's answer was kept for each gap, that a factor that's canceled from a fraction divides it, and that no subtraction of shares goes below zero.
+Four things are checked at run time, by a panic: that the links between the deeds fit in a graph, which holds 2^30 of them, that the lookup's answer was kept for each gap, that a factor that's canceled from a fraction divides it, and that no subtraction of shares goes below zero. The rounding has two more, for a zero denominator and a share above 1, which the claims rule out.
