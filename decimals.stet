@@ -54,13 +54,7 @@ pub fn round_together(shares: [Fraction], places: Places) -> List<DecimalShare> 
   claim result.sum(share => share.units) == 10.power(places)
 
   whole = units_in_parcel(places)
-  prove (every share in shares { share.numerator.value() <= share.denominator.value() })
-      and 0
-        <= whole - shares.sum(share => units_down(share, whole))
-        <= shares.count(share => is_cut(share, whole)) by {
-    floors_nearly_fill(shares, whole)
-  }
-
+  proof floors_nearly_fill(shares, whole)
   floors = shares.map(share => round_down(share, whole))
   var units = floors.map(floor => floor.units)
   prove every count in units { count >= 0 }
