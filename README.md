@@ -149,7 +149,7 @@ Unaccounted for: 0.00000000
 
 It returns a `DecimalOwnership`, which has the same fields. Each holding's `share`, and `unaccounted`, is a `DecimalShare`, which prints with one digit before the point and all its places after it. To calculate with one, use its `units`, so 0.250 is 250 `units` at 3 `places`. Only the answer is rounded. The same holdings are listed, even one that shows as 0.00, and the report and the short deeds are the exact search's.
 
-**The decimals always add up to exactly 1,** counting the unaccounted share. Each share goes to its nearest decimal, with a half going up, whenever those add up. When they don't, the fewest shares go the other way, and they're those closest to halfway. In a tie, the first that's listed gets the larger decimal, and the unaccounted share comes last. So three thirds are 0.334, 0.333 and 0.333, and equal owners can differ by one unit of the last place.
+**The decimals always add up to exactly 1,** counting the unaccounted share. Each share goes to its nearest decimal, with a half going up, whenever those add up. When they don't, the fewest shares go the other way, and they're those closest to halfway. In a tie, the first that's listed gets the larger decimal, and the unaccounted share comes last. So three thirds are 0.334, 0.333 and 0.333, and equal holdings can differ by one unit of the last place. Each holding is rounded by itself, so an owner's total over several roots can be further off. Two owners who each hold 1/12 from each of six roots get 0.52 and 0.48 at two places.
 
 Any other number of places fails with `InvalidPlaces`, before either lookup is asked. Otherwise it fails just when `search_ownership` would.
 
@@ -182,30 +182,38 @@ An ownership search also takes time for each deed that the second lookup offers,
 The time of the last five grows with the square of their size, and so does the memory of the two largest. Asking for decimals adds up to 1.5 s for a million holdings, and little for 100,000.
 
 ## What's proved
-These are the claims on `search`, in titleroot.stet. They're proved for a lookup that may answer anything or fail, and for a normalization by any table of names. An unbroken chain is one where each deed is in the lookup's answer for the next, conveys to one of that one's grantors by a name that isn't blank, and was on record by the search date, and where only the first can be forty years old.
+The proofs hold whatever your lookups answer, even if they fail, and for any normalization that could be written as a table of names.
+
+A chain is *unbroken* if only its first deed can be forty years old, and each deed before the last:
+- is in the lookup's answer for the next,
+- conveys to a grantor of the next, by a name that isn't blank, and
+- was on record by the search date.
+
+These are proved of `search`. The claims are in titleroot.stet.
 - A root was recorded at least forty years before the search date, and its chain is an unbroken one from it to the owner's deed.
 - If any unbroken chain leads back to a deed that's forty years old, there's a root, and no such deed is later. The root is the only old deed in its own chain.
 - A link in the chain is listed as out of order exactly when its first deed was recorded on a later day than its second, and nothing else is listed.
 - The lookup is asked about each deed that an unbroken chain leads back to, once, and about no other.
 - An interest is listed exactly when some lookup returned a notice for it from the forty years, and it's listed with just those notices.
-- The gaps are just the deeds that were reached, are under forty years old, and either have nothing that can come before them or are from the earliest day of a reported loop with no way out. Each lists just the deeds that were offered for it and don't link to it.
+- A deed that's reached is a gap exactly when it's under forty years old, and either no offered deed links to it or it's from the earliest day of a reported loop with no way out. Each gap lists just the deeds that were offered for it and don't link to it.
 - Each cycle that's reached is reported, with all its deeds in one loop. That a loop holds nothing else is only tested.
 - If there's no root, there's a gap.
 - The search fails if the owner's deed is from after the search date, or if a lookup fails. Otherwise it fails just when it has met more than `max_deeds` different deeds, and then it makes no more lookups.
 - The search ends, as long as each lookup and each normalization does.
 
-These are proved of the ownership search, for two such lookups. The claims are in titleroot.stet, and those on one deed are in ledger.stet and conveyances.stet.
+These are proved of the ownership search. The claims are in titleroot.stet, ledger.stet and conveyances.stet.
 - The holdings and the unaccounted share add up to exactly the whole parcel.
-- No deed conveys more than its share, or takes from anyone but its grantors. One under forty years old takes nothing from the unaccounted part, so it conveys only what its grantors hold. That it conveys all that it should, and to the right people, is only tested.
+- No deed conveys more than its share, or takes from anyone but its grantors. One under forty years old takes nothing from the unaccounted part, so it conveys only what its grantors hold. This is proved of the step that takes out what one deed conveys, and not of the whole search. It's only tested that the search gives that step each deed's own share, grantors and age, and that a deed conveys all that it should, to the right people.
 - Each holding's root is at least forty years old. That it's the right such deed is only tested.
 - The call fails if either lookup does. The second is asked about no deed twice, and about at most `max_deeds`.
 - The call ends, as long as each lookup and each normalization does.
 
 These are proved of the search in decimals. The claims are in titleroot.stet and decimals.stet.
 - The holdings and the unaccounted share add up to exactly 1.
-- Each is from 0 to 1, and has the places that were asked for. A share that fits in them is unchanged, and any other is less than one unit of the last place from the exact share. Whether it goes up or down is only tested, and so is how it prints.
+- Each of those is from 0 to 1, and has the places that were asked for. One that fits in them is unchanged, and any other is less than one unit of the last place from the exact share. That doesn't hold for an owner's total over several roots. Whether a share goes up or down is only tested, and so is how it prints.
 - The holdings have the exact search's names, roots and order, and the report and the short deeds are that search's.
-- The call fails just when the places aren't from 1 to 12, or the exact search fails. It ends if that search's lookups and normalization do.
+- The call fails just when the places aren't from 1 to 12, or the exact search fails.
+- The call ends, as long as each lookup and each normalization does.
 
 `Share.of` is proved to accept just the shares from above 0 to 1 that are written with positive numbers, and to keep their value.
 
