@@ -267,6 +267,63 @@ test "with no root, no deed is in play" {
   expect asked_onward().is_empty()
 }
 
+// Gives each deed a share of 1 over its denominator.
+fn one_in(denominators: [Int], take deeds: List<Deed>) -> List<Deed> {
+  for at, denominator in denominators { deeds[at].share = Share.of(1, denominator) }
+  deeds
+}
+
+test "an owner who sold one half and then bought the other holds it" {
+  deeds = one_in([2, 2, 2, 2], numbered([
+    ("Ann", "Bob", "1960"),
+    ("Xia", "Sue", "1955"),
+    ("Sue", "Tom", "1990"),
+    ("Bob", "Sue", "2010"),
+  ]))
+
+  expect owners(deeds, max_deeds: 4) == Owners {
+    report: Summary { root: 1, chain: [1, 4] },
+    holdings: [("sue", "1/2", 1), ("tom", "1/2", 2)],
+  }
+
+  expect owners(deeds, max_deeds: 3) fails :too_many_deeds(3)
+}
+
+test "the start moves back for the second lookup's deeds too, but not behind an old deed" {
+  deeds = one_in([1, 2, 4, 2, 4, 2], numbered([
+    ("Wes", "Xia", "1940"),
+    ("Xia", "Sue", "1950"),
+    ("Sue", "Uma", "1955"),
+    ("Ann", "Bob", "1960"),
+    ("Sue", "Tom", "1990"),
+    ("Bob", "Sue", "2010"),
+  ]))
+
+  expect owners(deeds) == Owners {
+    report: Summary { root: 4, chain: [4, 6] },
+    holdings: [("sue", "1/2", 4), ("tom", "1/4", 2), ("uma", "1/4", 3)],
+  }
+
+  expect asked_onward() == [2, 3, 4, 5, 6]
+}
+
+test "a start that a deed of the whole parcel set doesn't move" {
+  deeds = one_in([1, 1, 2, 2, 2], numbered([
+    ("Xia", "Sue", "1955"),
+    ("Ann", "Bob", "1960"),
+    ("Bob", "Sue", "1990"),
+    ("Sue", "Tom", "2000"),
+    ("Bob", "Cy", "2010"),
+  ]))
+
+  expect owners(deeds, max_deeds: 4) == Owners {
+    report: Summary { root: 2, chain: [2, 5] },
+    holdings: [("cy", "1/2", 2), ("tom", "1/2", 2)],
+  }
+
+  expect asked_onward() == [2, 3, 4, 5]
+}
+
 // Ann's deed to P0, and then deeds from P0 to P1 and Q1, from P1 to P2 and Q2, and so on.
 fn halvings(count: Size) -> List<Deed> {
   numbered([("Ann", "P0", "1970")]) + List.filled_by(count, i => Deed {
