@@ -40,7 +40,9 @@
 
 ## Other rules of the ownership search
 - It starts on the day of the latest forty-year-old deed with a share of 1 that the search reached, or else of the earliest forty-year-old deed reached. With no root, no deed is in play.
-- The deeds in play are those reached, and those that the second lookup offers for a deed in play that links to them, whatever their age. Only deeds from the start through the search date count.
+- The deeds in play are those reached, those that the second lookup offers for a deed in play that links to them, and those that the first lookup offers for a deed in play under forty years old, if they link to it. Only deeds from the start through the search date count.
+- If a deed of the whole parcel set the start, it doesn't move. Otherwise it moves back to the earliest deed that the first lookup brings into play, even past one of the whole parcel, and the second lookup's deeds count from there too.
+- The first lookup is asked about each deed that's reached, each other deed in play that's under forty years old, and none twice. If it fails, so does the call. Only the answers about reached deeds go into the report, so notices in the others don't count.
 - The second lookup is asked once about each deed in play, and if it fails, so does the call. The order of its answer, and repeats in it, never matter.
 - `max_deeds` counts the different deeds reached or in play, together.
 - At first the whole parcel is unaccounted for. The first unused deed that can convey anything is applied, again and again, until none can. So a deed waits until it can convey something, and applies only once.

@@ -102,8 +102,8 @@ sue holds 1/3 from 1
 Unaccounted for: 0
 ```
 
-1. The start is the day of the latest forty-year-old deed with a share of 1 that the search reached, or else of the earliest forty-year-old deed reached. With no root, no deed is in play.
-2. The deeds in play are those reached, and those that the second lookup offers for a deed in play that links to them, from the start through the search date. The second lookup is asked once about each.
+1. The start is the day of the latest forty-year-old deed with a share of 1 that the search reached, or else of the earliest forty-year-old deed reached. With no root, no deed is in play. Unless a deed of the whole parcel set it, the start moves back to the earliest deed that the first lookup brings into play.
+2. The deeds in play are those reached, those that the second lookup offers for a deed in play that links to them, and those that the first lookup offers for a deed in play under forty years old, if they link to it. They all have to be from the start through the search date. The second lookup is asked once about each. The first is also asked once about each that's under forty years old and wasn't reached, and the notices in those answers don't count.
 3. At first the whole parcel is unaccounted for. The first unused deed that can convey anything is applied, until none can. The order is by date, then id, then the other fields.
 4. A deed conveys its share, or all that its grantors hold if that's less, from all their holdings in proportion. A forty-year-old deed makes up what they lack from the unaccounted part, as far as that goes.
 5. Its grantees split that equally, under each root. Names that match count once. Each blank grantee takes a part of its own, which becomes unaccounted for.
@@ -118,11 +118,12 @@ Unaccounted for: 0
 
 Those shares are exact `Fraction`s in lowest terms, which print as "1/6", "1" or "0". `Fraction.of(deed.share)` makes one to compare with.
 
-It fails when the search would, or when the second lookup does. `max_deeds` counts the different deeds reached or in play, together. It also fails, with `HoldingTooFine`, if any deed leaves a holding whose denominator is above 10^18. That limit covers only holdings.
+It fails when the search would, or when either lookup does. `max_deeds` counts the different deeds reached or in play, together. It also fails, with `HoldingTooFine`, if any deed leaves a holding whose denominator is above 10^18. That limit covers only holdings.
 
 It has limits too:
 - A death or a will counts only if it's entered as a deed.
 - An instrument with several parties must be given as one deed. If it's given once for each party, each is applied by itself.
+- Nothing is followed back from a forty-year-old deed. So a sound deed can still be short, where its grantors' title lies behind one.
 - Ids settle the order within a day, and they sort as text.
 - A forty-year-old deed that states no share is taken to convey the whole parcel. If it sets the start, a co-owner from before that day holds nothing, even one who never signed it.
 

@@ -4,8 +4,12 @@ import ./shares { Share }
 fn half(of: Deed) -> Deed { Deed { ..of, share: Share.of(1, 2) } }
 
 fn in_play(reached: [Deed], index: List<Deed>, max_deeds: Size = 100) -> List<Deed> {
-  deeds_in_play(reached, today(), _ => index, ignore_case, max_deeds)
+  entries = Entries { deeds: index, notices: [] }
+  deeds_in_play(reached, today(), _ => entries, _ => index, ignore_case, max_deeds)
 }
+
+fn no_entries(_from: Deed) -> Entries { Entries { deeds: [], notices: [] } }
+fn start_day(reached: [Deed], search_date: Date) -> Date? { Start.of(reached, search_date)?.day }
 
 test "the start is the latest old deed of the whole parcel, or else the earliest old deed" {
   halves = [half(deed("Ann", "Bob", "1980")), half(deed("Ann", "Bob", "1950"))]
@@ -54,7 +58,48 @@ test "the way forward ends even if the lookup never runs out of new deeds" {
   expect deeds_in_play(
     reached,
     today(),
+    no_entries,
     from => [Deed { ..from, id: "{from.id}+" }],
+    ignore_case,
+    50,
+  ) fails :too_many_deeds(50)
+}
+
+test "a recent deed brings in the deeds that link to it, through the search date" {
+  counted: List<Deed> = [
+    half(deed("Xia", "Val", "1950")),
+    half(deed("Ann", "Bob", "1970")),
+    deed("Bob&Sue", "Cy", "1990"),
+    deed("Val", "SUE", "2027-01-07"),
+  ]
+  others: List<Deed> = [
+    deed("Wes", "Xia", "1940"),
+    deed("Wes", "Cy", "1980"),
+    deed("Wes", "Sue", "2027-01-08"),
+  ]
+
+  expect in_play([counted[1]], others + counted, max_deeds: 4) == counted
+  expect in_play([counted[1]], others + counted, max_deeds: 3) fails :too_many_deeds(3)
+}
+
+test "a deed that was too early comes in once the start has moved back to it, and no sooner" {
+  root = half(deed("Ann", "Bob", "1970"))
+  sale = deed("Bob&Sue", "Cy", "1990")
+
+  // A deed of the whole parcel that wasn't reached doesn't set the start.
+  source = deed("Xia", "Sue", "1950-06-01")
+  same_day = deed("Bob", "Dee", "1950-06-01")
+  too_early = deed("Bob", "Eve", "1950-05-31")
+  expect in_play([root], [too_early, same_day, source, sale], max_deeds: 4)
+    == [same_day, source, root, sale]
+}
+
+test "the way back ends even if the lookup never runs out of new deeds" {
+  expect deeds_in_play(
+    [deed("Ann", "Bob", "1970")],
+    today(),
+    from => Entries { deeds: [Deed { ..from, id: "{from.id}+" }], notices: [] },
+    _ => [deed("Bob", "Bob", "1990")],
     ignore_case,
     50,
   ) fails :too_many_deeds(50)
@@ -66,7 +111,7 @@ test "a lookup's failure is the call's, and the same one whatever order it answe
   root = deed("Ann", "Bob", "1970")
   sales: List<Deed> = [deed("Bob", "Cy", "1990"), deed("Bob", "Dee", "2000")]
   answer = each(sales, sales.reversed())
-  expect deeds_in_play([root], today(), from => {
+  expect deeds_in_play([root], today(), no_entries, from => {
     if from != root { fail Offline { id: from.id } }
     answer
   }, ignore_case, 3) fails Offline { id: "Bob>Cy 1990" }

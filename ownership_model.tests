@@ -48,14 +48,22 @@ fn share_of(deed: Deed) -> Ratio { ratio(deed.share.numerator, deed.share.denomi
 fn in_play(reached: [Deed], index: [Deed]) -> List<Deed> {
   roots = in_order(reached.filter(is_old))
   start = roots.last_where(deed => share_of(deed) == ratio(1)) else roots.first() else return []
-  counted = index.filter(deed => start.recorded <= deed.recorded <= today())
+  is_fixed = share_of(start) == ratio(1)
+  counted = index.filter(
+    deed => deed.recorded <= today() and (not is_fixed or start.recorded <= deed.recorded)
+  )
   var found = reached.filter(deed => counted.has(deed))
-  while counted.first_where(next => not found.has(next) and found.any(deed => links(deed, next)))
+  while counted.first_where(next => not found.has(next) and is_brought_in(next, found))
       is some(next) {
     found.push(next)
   }
 
   in_order(found)
+}
+
+fn is_brought_in(next: Deed, found: [Deed]) -> Bool {
+  found.any(deed => not is_old(deed) and links(next, deed))
+    or (found.any(deed => links(deed, next)) and found.any(deed => deed.recorded <= next.recorded))
 }
 
 // The holdings are by name and by the root's place among the deeds in play.
@@ -141,24 +149,26 @@ fn as_answer(found: Ownership) -> Answer {
   }
 }
 
-port Onward {
-  look_up(from: Deed) readonly -> List<Deed>
+port Index {
+  look_back(from: Deed) readonly -> Entries
+  look_onward(from: Deed) readonly -> List<Deed>
 }
 
 type Everything { deeds: List<Deed> }
 
-Everything is Onward {
-  fn look_up(self, _from: Deed) -> List<Deed> { @deeds }
+Everything is Index {
+  fn look_back(self, _from: Deed) -> Entries { Entries { deeds: @deeds, notices: [] } }
+  fn look_onward(self, _from: Deed) -> List<Deed> { @deeds.reversed() + @deeds }
 }
 
 // Searches from the first deed. The second lookup offers each deed twice, in another order.
 fn searched(index: List<Deed>, max_deeds: Size) -> Ownership {
-  with Onward = Everything { deeds: index.reversed() + index } {
+  with Index = Everything { deeds: index } {
     search_ownership(
       index[0],
       today(),
-      _ => Entries { deeds: index, notices: [] },
-      from => Onward.look_up(from),
+      from => Index.look_back(from),
+      from => Index.look_onward(from),
       ignore_case,
       max_deeds,
     )
@@ -176,14 +186,18 @@ fn expect_the_model(index: List<Deed>) {
     return
   }
 
-  earlier_count = Onward.look_up.calls.size
+  (back_count, onward_count) = (Index.look_back.calls.size, Index.look_onward.calls.size)
   found = searched(index, count)
   expect as_answer(found) == expected
   expect found.report
     == search(index[0], today(), _ => Entries { deeds: index, notices: [] }, ignore_case)
 
-  asked = Onward.look_up.calls[earlier_count..].map(call => call.args.from)
+  asked = Index.look_onward.calls[onward_count..].map(call => call.args.from)
   expect asked.size == deeds.size and in_order(asked) == deeds
+
+  asked_back = Index.look_back.calls[back_count..].map(call => call.args.from)
+  expect asked_back.size == Set.of(asked_back).size
+  expect Set.of(asked_back) == Set.of(reached + deeds.filter(deed => not is_old(deed)))
 }
 
 const names: List<Text> = ["Ann", "ANN", "Bob", "Cy", "Dee", "Eve", "Flo", ""]

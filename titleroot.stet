@@ -347,8 +347,9 @@ pub fn search<E>(
 // Searches the title as `search` does, and then runs it forward, by the steps in README.md.
 //
 // `onward_lookup` is called once for each deed in play, and returns this parcel's deeds from any of
-// that deed's grantees. If it fails, so does this. `max_deeds` counts the different deeds that are
-// reached or in play, together.
+// that deed's grantees. `lookup` is also called once for each deed in play that's under forty years
+// old and wasn't reached. If either fails, so does this. `max_deeds` counts the different deeds
+// that are reached or in play, together.
 pub fn search_ownership<E>(
   owner_deed: Deed,
   search_date: Date,
@@ -377,7 +378,7 @@ pub fn search_ownership<E>(
 
   found = walk_back(owner_deed, search_date, lookup, normalize, max_deeds)
   reached = found.visits.map(visit => visit.deed)
-  deeds = deeds_in_play(reached, search_date, onward_lookup, normalize, max_deeds)
+  deeds = deeds_in_play(reached, search_date, lookup, onward_lookup, normalize, max_deeds)
   outcome = run_forward(deeds, search_date, normalize)
   Ownership {
     report: report_on(found, normalize),

@@ -1,4 +1,4 @@
-import ./samples { deed, ignore_case, search_in, today }
+import ./samples { deed, ignore_case, notice, search_in, today }
 
 test "the root is the latest deed that's forty years old" {
   deeds = [
@@ -202,4 +202,27 @@ test "either lookup's failure is the ownership search's" {
     from => busy_at("Cy", from),
     ignore_case,
   ) fails Busy {}
+}
+
+test "the first lookup's failure about a deed that it didn't reach is the ownership search's too" {
+  expect search_ownership(
+    deed("Bob", "Cy", "1970"),
+    today(),
+    from => offline_at("Cy", from),
+    _ => [deed("Cy", "Dee", "2010")],
+    ignore_case,
+  ) fails Offline {}
+}
+
+test "the notices in its answer about such a deed don't count" {
+  sale = deed("Cy", "Dee", "2010")
+  found = search_ownership(
+    deed("Bob", "Cy", "1970"),
+    today(),
+    from => Entries { deeds: [], notices: [notice(from.grantor, "2001")] },
+    _ => [sale],
+    ignore_case,
+  )
+
+  expect found.report.preserved.map(each => each.interest) == ["Bob"]
 }

@@ -196,7 +196,7 @@ fn number_all(sources: [read Deed], edit deeds: Map<Deed, Int?>) -> List<Int> {
 }
 
 // Returns the offered deeds that can come just before this one in a chain, oldest first.
-fn sources_of(
+pub fn sources_of(
   deed: Deed,
   offered: [Deed],
   search_date: Date,
