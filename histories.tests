@@ -324,6 +324,27 @@ test "a start that a deed of the whole parcel set doesn't move" {
   expect asked_onward() == [2, 3, 4, 5]
 }
 
+test "an instrument that's listed twice conveys once, but one with another id is another" {
+  var deeds = one_in([1, 4, 4], numbered([
+    ("Ann", "Bob", "1970"),
+    ("BOB", "DEE&CY", "1990"),
+    ("Bob", "Cy&Dee", "1990"),
+  ]))
+
+  expect owners(deeds) == Owners {
+    report: Summary { root: 1, chain: [1, 3] },
+    holdings: [("bob", "1/2", 1), ("cy", "1/4", 1), ("dee", "1/4", 1)],
+  }
+
+  deeds[2].id = "2"
+  expect owners(deeds, max_deeds: 3) == Owners {
+    report: Summary { root: 1, chain: [1, 2] },
+    holdings: [("bob", "3/4", 1), ("cy", "1/8", 1), ("dee", "1/8", 1)],
+  }
+
+  expect owners(deeds, max_deeds: 2) fails :too_many_deeds(2)
+}
+
 // Ann's deed to P0, and then deeds from P0 to P1 and Q1, from P1 to P2 and Q2, and so on.
 fn halvings(count: Size) -> List<Deed> {
   numbered([("Ann", "P0", "1970")]) + List.filled_by(count, i => Deed {
