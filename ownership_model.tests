@@ -241,6 +241,45 @@ test "an ownership search agrees with the model" (seed: u32) {
   for size in 0..=14 { expect_the_model(random_index(edit rng, size)) }
 }
 
+// The same people in another order and spelling, with one of them twice. It has as many blanks.
+fn respelled(edit rng: random.Rng, listed: [Text]) -> List<Text> {
+  var again = listed + listed.filter(name => name != "").first_items(rng.below(2))
+  rng.shuffle(edit again)
+  again.map(name => if rng.below(2) == 0 { name.upper_ascii() } else { name.lower_ascii() })
+}
+
+fn listed_again(edit rng: random.Rng, deed: Deed) -> Deed {
+  from = respelled(edit rng, deed.grantors() + List.filled(rng.below(2), ""))
+  to = respelled(edit rng, deed.grantees())
+  Deed {
+    ..deed,
+    grantor: from[0],
+    grantee: to[0],
+    co_grantors: copy from[1..],
+    co_grantees: copy to[1..],
+  }
+}
+
+// The answer, with each deed known only by its id.
+fn by_ids(index: List<Deed>) -> Text {
+  found = searched(index, 100) catch HoldingTooFine(e) { return "{e}" }
+  holdings = found.holdings.map(each => (each.name, each.share, each.root.id))
+  short = found.short_deeds.map(each => (each.deed.id, each.conveyed))
+  "{holdings} {found.unaccounted} {short}"
+}
+
+test "the answer is the same however often, and however, an index lists each instrument" (
+  seed: u32,
+) {
+  var rng = random.new(seed)
+  for size in 0..=8 {
+    var index = random_index(edit rng, size)
+    for at in 0..index.size { index[at].id = "{at}" }
+    repeats = List.filled_by(size + 1, _ => listed_again(edit rng, index[rng.below(index.size)]))
+    expect by_ids(index + repeats) == by_ids(index)
+  }
+}
+
 fn searched_in_decimals(index: List<Deed>, places: Int) -> DecimalOwnership {
   search_ownership_in_decimals(
     index[0],
