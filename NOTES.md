@@ -17,6 +17,7 @@
 10. Each holding's root is at least forty years old.
 11. A share that fits in the places that I asked for is unchanged. Any other is less than one unit of the last place from the exact share.
 12. Asking for decimals never changes who's listed, or from which root.
+13. An instrument conveys at most once, however often it's listed.
 
 ## Other rules
 - Forty years are counted on the calendar, from a date to the same date. A deed of February 29 turns forty on March 1 if that year has no leap day.
@@ -45,6 +46,8 @@
 - The first lookup is asked about each deed that's reached, each other deed in play that's under forty years old, and none twice. If it fails, so does the call. Only the answers about reached deeds go into the report, so notices in the others don't count.
 - The second lookup is asked once about each deed in play, and if it fails, so does the call. The order of its answer, and repeats in it, never matter.
 - `max_deeds` counts the different deeds reached or in play, together.
+- Two deeds have the *same terms* if they have the same share, the same grantors and grantees by my comparing of names, in any order, and as many blank grantees. Names that match count once, and blank grantors are ignored.
+- Deeds in play with the same id, date and terms are one instrument. Only the first in the deeds' order can convey or be short. Each is still asked about, and counts toward `max_deeds`.
 - At first the whole parcel is unaccounted for. The first unused deed that can convey anything is applied, again and again, until none can. So a deed waits until it can convey something, and applies only once.
 - Deeds are in order of date, id, grantor, grantee, co-grantors, co-grantees, and then the share's numerator and denominator.
 - A deed conveys its share, or all that its grantors hold if that's less, from all their holdings in proportion. A forty-year-old deed makes up what they lack from the unaccounted part, as far as that goes.

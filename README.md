@@ -109,6 +109,9 @@ Unaccounted for: 0
 5. Its grantees split that equally, under each root. Names that match count once. Each blank grantee takes a part of its own, which becomes unaccounted for.
 6. Each part's root is the last forty-year-old deed that conveyed it.
 
+Two deeds have the *same terms* if they have the same share, the same grantors and grantees by your normalization, in any order, and as many blank grantees. Names that match count once, and blank grantors are ignored.
+- Deeds in play with the same id, date and terms are one instrument. Only the first in step 3's order can convey or be short, though each counts toward `max_deeds`.
+
 | Field | What it holds |
 |-|-|
 | `report` | What `search` returns. |

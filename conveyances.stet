@@ -7,7 +7,8 @@ import ./records { Deed }
 
 pub data Conveyance {
   id: Text,
-  // The names are normalized, with no blanks or repeats.
+  recorded: Date,
+  // The names are normalized and sorted, with no blanks or repeats.
   grantors: List<Text>,
   grantees: List<Text>,
   // Blank names don't match each other, so each takes a part.
@@ -31,6 +32,7 @@ pub fn Conveyance.of(
   grantees = deed.grantees().map(name => normalize(name))
   Conveyance {
     id: deed.id,
+    recorded: deed.recorded,
     grantors: different_people(deed.grantors().map(name => normalize(name))),
     grantees: different_people(grantees),
     blank_grantee_count: grantees.count(name => name.is_empty()),
@@ -45,5 +47,32 @@ fn different_people(names: [Text]) -> List<Text> {
     every name in names { name.is_empty() }
   }
 
-  Set.of(names.filter(name => not name.is_empty())).into_list()
+  var people = names.filter(name => not name.is_empty())
+  people.sort()
+  people.dedup()
+  people
+}
+
+// Deeds have the same terms if these are equal.
+data Terms { share: Fraction, grantors: [Text], grantees: [Text], blank_grantee_count: Size }
+
+fn Conveyance.terms(self) -> Terms {
+  Terms {
+    share: @share,
+    grantors: @grantors,
+    grantees: @grantees,
+    blank_grantee_count: @blank_grantee_count,
+  }
+}
+
+// Whether each deed is the same instrument as an earlier one.
+pub fn listed_again(deeds: [Conveyance]) -> List<Bool> {
+  claim result.size == deeds.size
+
+  var seen = Set<(Str, Date, Terms)>(), is_repeat = List<Bool>()
+  for deed in deeds {
+    is_repeat.push(not seen.put((deed.id, deed.recorded, deed.terms())))
+  }
+
+  is_repeat
 }

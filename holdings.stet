@@ -1,6 +1,6 @@
 // Runs the deeds in play forward, to find who holds each share.
 import time { Date }
-import ./conveyances { Conveyance }
+import ./conveyances { Conveyance, listed_again }
 import ./fractions { Fraction }
 import ./holders { Holders }
 import ./ledger { HoldingTooFine, Ledger }
@@ -40,6 +40,7 @@ pub fn run_forward(deeds: [Deed], search_date: Date, normalize: pure fn(Str) -> 
   }
 
   conveyances = List.filled_by(deeds.size, i => Conveyance.of(deeds[i], i, search_date, normalize))
+  is_listed_again = listed_again(conveyances)
   var ledger = Ledger.new(), turns = Turns.new(conveyances)
   var conveyed = List.filled(deeds.size, Fraction.whole(0))
   while turns.next(ledger) is some(position) {
@@ -52,14 +53,15 @@ pub fn run_forward(deeds: [Deed], search_date: Date, normalize: pure fn(Str) -> 
       }
     }
 
-    conveyed[position] = ledger.apply(conveyances[position])
-    turns.follow(conveyances[position])
+    deed = conveyances[position]
+    if not is_listed_again[position] { conveyed[position] = ledger.apply(deed) }
+    turns.follow(deed)
   }
 
   Outcome {
     holdings: holdings_of(ledger.holders, deeds),
     unaccounted: ledger.unaccounted,
-    short_deeds: short_among(deeds, conveyed),
+    short_deeds: short_among(deeds, conveyed, is_listed_again),
   }
 }
 
@@ -99,12 +101,12 @@ fn holdings_of(holders: Holders, deeds: [Deed]) -> List<Holding> {
   holdings
 }
 
-fn short_among(deeds: [Deed], conveyed: [Fraction]) -> List<ShortDeed> {
-  proved require conveyed.size == deeds.size
+fn short_among(deeds: [Deed], conveyed: [Fraction], is_listed_again: [Bool]) -> List<ShortDeed> {
+  proved require conveyed.size == deeds.size and is_listed_again.size == deeds.size
 
   var short = List<ShortDeed>()
   for position, deed in deeds {
-    if conveyed[position].is_below(Fraction.of(deed.share)) {
+    if not is_listed_again[position] and conveyed[position].is_below(Fraction.of(deed.share)) {
       short.push(ShortDeed { deed, conveyed: conveyed[position] })
     }
   }

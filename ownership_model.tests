@@ -118,8 +118,25 @@ fn Books.apply(edit self, deed: Deed, position: Int) {
 
 data Answer { holdings: List<(Text, Text, Deed)>, unaccounted: Text, short: List<(Deed, Text)> }
 
+fn people(side: [Text]) -> Set<Text> {
+  Set.of(side.map(name => ignore_case(name)).filter(name => name != ""))
+}
+
+fn have_same_terms(a: Deed, b: Deed) -> Bool {
+  share_of(a) == share_of(b)
+    and people(a.grantors()) == people(b.grantors())
+    and people(a.grantees()) == people(b.grantees())
+    and a.grantees().count(name => name == "") == b.grantees().count(name => name == "")
+}
+
+fn are_one_instrument(a: Deed, b: Deed) -> Bool {
+  a.id == b.id and a.recorded == b.recorded and have_same_terms(a, b)
+}
+
 // Step 3. Returns none if a holding needs too large a denominator.
-fn run(deeds: [Deed]) -> Answer? {
+fn run(listed: [Deed]) -> Answer? {
+  deeds =
+    listed.filter(deed => listed.first_where(other => are_one_instrument(other, deed)) == deed)
   var books = Books { holdings: Map(), unaccounted: ratio(1) }, conveyed = Map<Deed, Ratio>()
   while deeds.find_where(deed => not conveyed.has(deed) and books.can_convey(deed) != ratio(0))
       is some(position) {
@@ -277,6 +294,36 @@ test "the answer is the same however often, and however, an index lists each ins
     for at in 0..index.size { index[at].id = "{at}" }
     repeats = List.filled_by(size + 1, _ => listed_again(edit rng, index[rng.below(index.size)]))
     expect by_ids(index + repeats) == by_ids(index)
+  }
+}
+
+// A deed on the same terms or nearly, and often with the same id or day.
+fn lookalike(edit rng: random.Rng, of: Deed) -> Deed {
+  other = random_deed(edit rng, days)
+  var deed = Deed { ..listed_again(edit rng, of), id: other.id }
+  if rng.below(2) == 0 { deed.recorded = other.recorded }
+  match rng.below(8) {
+    0 => deed.share = other.share
+    1 => deed.co_grantors.push(other.grantor)
+    2 => deed.co_grantees.push(other.grantee)
+    3 => deed.co_grantees.push("")
+    else => {}
+  }
+
+  deed
+}
+
+test "an ownership search agrees with the model where deeds have nearly the same terms" (
+  seed: u32,
+) {
+  var rng = random.new(seed)
+  for size in 1..=7 {
+    var index = random_index(edit rng, size)
+    for _ in 0..size {
+      index.push(lookalike(edit rng, index[rng.below(index.size)]))
+    }
+
+    expect_the_model(index)
   }
 }
 

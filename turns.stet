@@ -38,7 +38,7 @@ pub fn Turns.new(deeds: [Conveyance]) -> Turns {
   turns
 }
 
-// Returns the position of the deed to apply, which then counts as used.
+// Returns the position of the deed whose turn it is, which then counts as used.
 pub fn Turns.next(edit self, ledger: Ledger) -> Int? {
   claim terminates
   claim if result is some(position) {
@@ -59,13 +59,14 @@ pub fn Turns.next(edit self, ledger: Ledger) -> Int? {
   none
 }
 
-// A deed that's been applied has left its sources' queues, and has given its grantees something.
-pub fn Turns.follow(edit self, applied: Conveyance) {
+// A deed that's had its turn has left its sources' queues, and may have given its grantees
+// something.
+pub fn Turns.follow(edit self, used: Conveyance) {
   claim @is_used == old @is_used
 
-  for name in applied.grantors { @call_up(:grantor(name)) }
-  for name in applied.grantees { @call_up(:grantor(name)) }
-  if applied.root is not none or applied.blank_grantee_count > 0 { @call_up(:unaccounted) }
+  for name in used.grantors { @call_up(:grantor(name)) }
+  for name in used.grantees { @call_up(:grantor(name)) }
+  if used.root is not none or used.blank_grantee_count > 0 { @call_up(:unaccounted) }
 }
 
 // Makes a candidate of a source's first unused deed.
