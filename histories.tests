@@ -345,6 +345,33 @@ test "an instrument that's listed twice conveys once, but one with another id is
   expect owners(deeds, max_deeds: 2) fails :too_many_deeds(2)
 }
 
+test "a re-recorded deed doesn't take the parcel back" {
+  expect owners(numbered([
+    ("Ann", "Bob", "1970"),
+    ("Bob", "Cy", "1990"),
+    ("BOB", "CY", "1991"),
+    ("Cy", "Bob", "2010"),
+  ]))
+    == Owners {
+      report: Summary { root: 1, chain: [1, 3, 4], loops: [[2, 3, 4]] },
+      holdings: [("bob", "1", 1)],
+      short: [(3, "0")],
+    }
+}
+
+test "a deed with the same terms as an earlier one still waits within its own day" {
+  expect owners(numbered([
+    ("Ann", "Bob", "1970"),
+    ("Bob", "Cy", "1990"),
+    ("Bob", "Cy", "2010"),
+    ("Cy", "Bob", "2010"),
+  ]))
+    == Owners {
+      report: Summary { root: 1, chain: [1, 3, 4], loops: [[2, 3, 4]] },
+      holdings: [("cy", "1", 1)],
+    }
+}
+
 // Ann's deed to P0, and then deeds from P0 to P1 and Q1, from P1 to P2 and Q2, and so on.
 fn halvings(count: Size) -> List<Deed> {
   numbered([("Ann", "P0", "1970")]) + List.filled_by(count, i => Deed {
