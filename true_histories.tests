@@ -1,14 +1,19 @@
 // Compares the ownership search with who really owns the parcel. These tests know none of its
 // rules, so they can catch a rule that's wrong, where the model would agree with it.
 import random
-import ./samples { deed, ignore_case, today }
+import ./samples { date, deed, ignore_case, today }
 import ./titleroot { Deed, Entries, Fraction, Ownership, Share, search_ownership }
 
 const acres = 12
 const people: List<Text> = ["ann", "bob", "cy", "dee", "eve"]
 
 // A parcel's deeds, oldest first, and how many acres each person owns after them.
-data History { deeds: List<Deed> = [], owned: Map<Text, Int> = Map() }
+data History {
+  deeds: List<Deed> = [],
+  owned: Map<Text, Int> = Map(),
+  // The sales that left the seller with nothing.
+  complete_sales: List<Deed> = [],
+}
 
 fn History.acres_of(self, name: Str) -> Int { @owned.get(name) else 0 }
 
@@ -36,6 +41,7 @@ fn true_history(edit rng: random.Rng, sale_count: Size) -> History {
     owned = history.acres_of(seller)
     sold = if rng.below(2) == 0 { owned } else { 1 + rng.below(owned) }
     history.record(seller, anyone(edit rng), sold, 1990 + sale)
+    if history.acres_of(seller) == 0 { history.complete_sales.extend(history.deeds.last_items(1)) }
   }
 
   history
@@ -72,5 +78,24 @@ test "on a faultless index, nobody is given what isn't theirs, and the owner has
     last = history.deeds[history.deeds.size - 1]
     expect acres_found(found, last.grantor) == history.acres_of(last.grantor)
     expect acres_found(found, last.grantee) * last.share.denominator >= acres * last.share.numerator
+  }
+}
+
+test "recording a sale again, when its seller has nothing left, changes nobody's share" (
+  seed: u32,
+) {
+  var rng = random.new(seed)
+  for sale_count in 1..=8 {
+    history = true_history(edit rng, sale_count)
+    again = history.complete_sales.map(sale => Deed {
+      ..sale,
+      id: "{sale.id} again",
+      grantor: sale.grantor.upper_ascii(),
+      recorded: date("{sale.recorded.year}-12-01"),
+    })
+
+    found = searched(again + history.deeds)
+    expect found.holdings == searched(history.deeds).holdings
+    expect found.short_deeds.all(each => again.has(each.deed) and each.conveyed.is_zero())
   }
 }
