@@ -49,6 +49,7 @@
 - Two deeds have the *same terms* if they have the same share, the same grantors and grantees by my comparing of names, in any order, and as many blank grantees. Names that match count once, and blank grantors are ignored.
 - Deeds in play with the same id, date and terms are one instrument. Only the first in the deeds' order can convey or be short. Each is still asked about, and counts toward `max_deeds`.
 - At first the whole parcel is unaccounted for. The first unused deed that can convey anything is applied, again and again, until none can. So a deed waits until it can convey something, and applies only once.
+- A deed with the same terms as an earlier one in play, in the deeds' order, is never applied after a deed from a later day, even if that earlier one is still waiting. If it misses its turn, it's short with 0.
 - Deeds are in order of date, id, grantor, grantee, co-grantors, co-grantees, and then the share's numerator and denominator.
 - A deed conveys its share, or all that its grantors hold if that's less, from all their holdings in proportion. A forty-year-old deed makes up what they lack from the unaccounted part, as far as that goes.
 - Grantees split what's conveyed equally, under each root. Names that match count once, on either side.

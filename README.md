@@ -111,6 +111,7 @@ Unaccounted for: 0
 
 Two deeds have the *same terms* if they have the same share, the same grantors and grantees by your normalization, in any order, and as many blank grantees. Names that match count once, and blank grantors are ignored.
 - Deeds in play with the same id, date and terms are one instrument. Only the first in step 3's order can convey or be short, though each counts toward `max_deeds`.
+- Any other deed with the same terms as an earlier one in play is never applied after a deed from a later day. If it misses its turn, it's short with 0.
 
 | Field | What it holds |
 |-|-|
@@ -127,6 +128,7 @@ It has limits too:
 - A death or a will counts only if it's entered as a deed.
 - An instrument with several parties must be given as one deed. If it's given once for each party, each is applied by itself.
 - Nothing is followed back from a forty-year-old deed. So a sound deed can still be short, where its grantors' title lies behind one.
+- An index can't always tell a re-recording from a second sale. So a re-recording under a new id still conveys again, if there's anything for it to take.
 - Ids settle the order within a day, and they sort as text.
 - A forty-year-old deed that states no share is taken to convey the whole parcel. If it sets the start, a co-owner from before that day holds nothing, even one who never signed it.
 

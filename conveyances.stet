@@ -65,14 +65,20 @@ fn Conveyance.terms(self) -> Terms {
   }
 }
 
-// Whether each deed is the same instrument as an earlier one.
-pub fn listed_again(deeds: [Conveyance]) -> List<Bool> {
+// What a deed has in common with any earlier one.
+pub type Repeat = nothing | terms | instrument
+
+pub fn repeats_in(deeds: [Conveyance]) -> List<Repeat> {
   claim result.size == deeds.size
 
-  var seen = Set<(Str, Date, Terms)>(), is_repeat = List<Bool>()
+  var terms = Set<Terms>(), instruments = Set<(Str, Date, Terms)>(), repeats = List<Repeat>()
   for deed in deeds {
-    is_repeat.push(not seen.put((deed.id, deed.recorded, deed.terms())))
+    has_new_terms = terms.put(deed.terms())
+    is_new_instrument = instruments.put((deed.id, deed.recorded, deed.terms()))
+    repeats.push(
+      if not is_new_instrument { :instrument } else if has_new_terms { :nothing } else { :terms }
+    )
   }
 
-  is_repeat
+  repeats
 }

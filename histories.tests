@@ -372,6 +372,20 @@ test "a deed with the same terms as an earlier one still waits within its own da
     }
 }
 
+test "a deed that missed its turn doesn't hold up another that waits, from any of its grantors" {
+  found = owners(numbered([
+    ("Ann", "Bob", "1970"),
+    ("Bob&Val", "Cy", "1990"),
+    ("Val&Bob", "Cy", "1991"),
+    ("Val", "Dee", "1992"),
+    ("Bob", "Eve", "1993"),
+    ("Cy", "Bob&Val", "2010"),
+  ]))
+
+  expect found.holdings == [("dee", "1/2", 1), ("eve", "1/2", 1)]
+  expect found.short == [(3, "0"), (4, "1/2"), (5, "1/2")]
+}
+
 // Ann's deed to P0, and then deeds from P0 to P1 and Q1, from P1 to P2 and Q2, and so on.
 fn halvings(count: Size) -> List<Deed> {
   numbered([("Ann", "P0", "1970")]) + List.filled_by(count, i => Deed {

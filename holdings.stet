@@ -1,6 +1,6 @@
 // Runs the deeds in play forward, to find who holds each share.
 import time { Date }
-import ./conveyances { Conveyance, listed_again }
+import ./conveyances { Conveyance, Repeat, repeats_in }
 import ./fractions { Fraction }
 import ./holders { Holders }
 import ./ledger { HoldingTooFine, Ledger }
@@ -40,9 +40,9 @@ pub fn run_forward(deeds: [Deed], search_date: Date, normalize: pure fn(Str) -> 
   }
 
   conveyances = List.filled_by(deeds.size, i => Conveyance.of(deeds[i], i, search_date, normalize))
-  is_listed_again = listed_again(conveyances)
+  repeats = repeats_in(conveyances)
   var ledger = Ledger.new(), turns = Turns.new(conveyances)
-  var conveyed = List.filled(deeds.size, Fraction.whole(0))
+  var conveyed = List.filled(deeds.size, Fraction.whole(0)), latest_day: Date? = none
   while turns.next(ledger) is some(position) {
     decreases turns.is_used.count(is_used => not is_used)
     invariant turns.is_used.size == deeds.size and conveyed.size == deeds.size
@@ -54,15 +54,29 @@ pub fn run_forward(deeds: [Deed], search_date: Date, normalize: pure fn(Str) -> 
     }
 
     deed = conveyances[position]
-    if not is_listed_again[position] { conveyed[position] = ledger.apply(deed) }
+    is_late = latest_day is some(day) and deed.recorded < day
+    if may_convey(repeats[position], is_late) {
+      conveyed[position] = ledger.apply(deed)
+      if not is_late { latest_day = deed.recorded }
+    }
+
     turns.follow(deed)
   }
 
   Outcome {
     holdings: holdings_of(ledger.holders, deeds),
     unaccounted: ledger.unaccounted,
-    short_deeds: short_among(deeds, conveyed, is_listed_again),
+    short_deeds: short_among(deeds, conveyed, repeats),
   }
+}
+
+// A deed is late if one from a later day has been applied. One that repeats earlier terms may be a
+// re-recording, which mustn't wait for its grantors to own something again.
+table may_convey(repeat: Repeat, is_late: Bool) -> Bool {
+  :nothing    | _     => true
+  :terms      | false => true
+  :terms      | true  => false
+  :instrument | _     => false
 }
 
 fn holdings_of(holders: Holders, deeds: [Deed]) -> List<Holding> {
@@ -101,12 +115,12 @@ fn holdings_of(holders: Holders, deeds: [Deed]) -> List<Holding> {
   holdings
 }
 
-fn short_among(deeds: [Deed], conveyed: [Fraction], is_listed_again: [Bool]) -> List<ShortDeed> {
-  proved require conveyed.size == deeds.size and is_listed_again.size == deeds.size
+fn short_among(deeds: [Deed], conveyed: [Fraction], repeats: [Repeat]) -> List<ShortDeed> {
+  proved require conveyed.size == deeds.size and repeats.size == deeds.size
 
   var short = List<ShortDeed>()
   for position, deed in deeds {
-    if not is_listed_again[position] and conveyed[position].is_below(Fraction.of(deed.share)) {
+    if repeats[position] != :instrument and conveyed[position].is_below(Fraction.of(deed.share)) {
       short.push(ShortDeed { deed, conveyed: conveyed[position] })
     }
   }

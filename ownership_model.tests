@@ -133,13 +133,19 @@ fn are_one_instrument(a: Deed, b: Deed) -> Bool {
   a.id == b.id and a.recorded == b.recorded and have_same_terms(a, b)
 }
 
+fn may_apply(deed: Deed, deeds: [Deed], applied: [Deed]) -> Bool {
+  is_repeat = deeds.first_where(other => have_same_terms(other, deed)) != deed
+  not applied.has(deed) and not (is_repeat and applied.any(other => other.recorded > deed.recorded))
+}
+
 // Step 3. Returns none if a holding needs too large a denominator.
 fn run(listed: [Deed]) -> Answer? {
   deeds =
     listed.filter(deed => listed.first_where(other => are_one_instrument(other, deed)) == deed)
   var books = Books { holdings: Map(), unaccounted: ratio(1) }, conveyed = Map<Deed, Ratio>()
-  while deeds.find_where(deed => not conveyed.has(deed) and books.can_convey(deed) != ratio(0))
-      is some(position) {
+  while deeds.find_where(
+    deed => may_apply(deed, deeds, conveyed.keys()) and books.can_convey(deed) != ratio(0)
+  ) is some(position) {
     conveyed[deeds[position]] = books.can_convey(deeds[position])
     books.apply(deeds[position], position)
     if books.holdings.any((_, share) => share.below.compare(Integer.from_int(10).pow(18)) > 0) {
