@@ -1,6 +1,6 @@
 #!/bin/sh
 # Stet can only order a record by its fields, and that isn't the order of shares' sizes. So a program
-# that compares shares with `<` has to be refused.
+# that compares any kind of share with `<`, or sorts by that order, has to be refused.
 set -eu
 mkdir -p tmp
 folder=$(mktemp -d tmp/share_order.XXXXXX)
@@ -24,6 +24,10 @@ fail() {
   exit 1
 }
 
-check Share 'a == b' || fail "a == b was refused for Share"
-if check Share 'a < b'; then fail "a < b compiled for Share"; fi
-grep -q 'Ordered' "$folder/output" || fail "a < b was refused for another reason"
+for type in Share Fraction DecimalShare; do
+  check $type 'a == b' || fail "a == b was refused for $type"
+  for comparison in 'a < b' '[a, b].sorted()[0] == a' '[a, b].max() == a'; do
+    if check $type "$comparison"; then fail "$comparison compiled for $type"; fi
+    grep -q 'Ordered' "$folder/output" || fail "$comparison was refused for another reason"
+  done
+done
