@@ -37,6 +37,17 @@ A deed with several parties has one name in `grantor` and one in `grantee`, and 
 
 Its `share` is of the whole parcel, and is 1 unless you state it. `Share.of(1, 2)` makes one, and fails with `InvalidShare` unless it's above 0 and at most 1. Shares don't affect links or the search's root.
 
+Compare shares by size with `is_below`, which a holding's `Fraction` has too. A program that uses `<`, `sorted()` or `max()` on them is refused when it's built.
+
+```stet
+  half = Share.of(1, 2)
+  over_half = deeds.filter(deed => half.is_below(deed.share))
+
+  var shares = [Share.of(1, 8), Share.of(1, 1), half, Share.of(37, 1152), Share.of(3, 4)]
+  shares.sort_with((a, b) => a.is_below(b))
+  Console.print("{shares}")  // [37/1152, 1/8, 1/2, 3/4, 1]
+```
+
 ## The lookup
 It's given a deed, and returns the deeds that convey this parcel to any of that deed's grantors, and the claim notices against the parcel. It may offer this parcel's deeds to other names too, since the search checks each name itself. A name that normalizes to empty text matches nothing. **It must leave out deeds to other parcels.** The search can't tell those apart, so one could become the root or hide a gap.
 
@@ -239,6 +250,6 @@ These are compared with a plain model on generated indexes, or tried on examples
 - That the decimals are the nearest ones whenever those add up to 1, which shares go the other way when they don't, and how a decimal prints.
 - That the search in decimals passes your lookups and your normalization on to the exact search.
 
-The compiler refuses a lookup that could change the records, and test/readonly.sh checks that it still does. test/largest.stet runs the indexes in the first table, apart from the one with strays, the one of 10,000 and the last. test/largest_ownership.stet runs the first, second and fifth rows of the other, and rounds the shares of 100,000 roots and of 3,000 with different denominators.
+The compiler refuses a lookup that could change the records, and test/readonly.sh checks that it still does. test/share_order.sh does the same for `<` on shares. test/largest.stet runs the indexes in the first table, apart from the one with strays, the one of 10,000 and the last. test/largest_ownership.stet runs the first, second and fifth rows of the other, and rounds the shares of 100,000 roots and of 3,000 with different denominators.
 
 Four things are checked at run time, by a panic: that the links between the deeds fit in a graph, which holds 2^30 of them, that the lookup's answer was kept for each gap, that a factor that's canceled from a fraction divides it, and that no subtraction of shares goes below zero. The rounding has two more, for a zero denominator and a share above 1, which the claims rule out.

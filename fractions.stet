@@ -60,7 +60,7 @@ internal fn Fraction.one_in(count: Int) -> Fraction {
 
 pub fn Fraction.is_zero(self) -> Bool { @numerator.is_zero() }
 
-internal fn Fraction.is_below(self, other: Fraction) -> Bool {
+pub fn Fraction.is_below(self, other: Fraction) -> Bool {
   claim every scale: Scale {
     if @fits(scale) and other.fits(scale) { result == (@units(scale) < other.units(scale)) }
   } by {

@@ -19,8 +19,17 @@ pub fn Deed.grantors(self) -> List<Text> { [@grantor] + @co_grantors }
 pub fn Deed.grantees(self) -> List<Text> { [@grantee] + @co_grantees }
 
 // A key that sorts deeds oldest first, with no ties between different ones.
-internal fn Deed.order(self) -> (Date, Str, Str, Str, [Text], [Text], Share) {
-  (@recorded, @id, @grantor, @grantee, @co_grantors, @co_grantees, @share)
+internal fn Deed.order(self) -> (Date, Str, Str, Str, [Text], [Text], Int, Int) {
+  (
+    @recorded,
+    @id,
+    @grantor,
+    @grantee,
+    @co_grantors,
+    @co_grantees,
+    @share.numerator,
+    @share.denominator,
+  )
 }
 
 pub fn oldest_first(take deeds: List<Deed>) -> List<Deed> {

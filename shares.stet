@@ -1,14 +1,18 @@
 // The share of the parcel that a deed states.
 
 // A fraction above 0 and at most 1. Make one with `Share.of`. It's in lowest terms, so that `==`
-// compares values.
+// compares values. It mustn't be Ordered, since `<` would then go by the fields and not by size.
 pub data Share { numerator: Int, denominator: Int }
   where 0 < numerator <= denominator and numerator.gcd(denominator) == 1
 
 pub const whole_parcel = Share { numerator: 1, denominator: 1 }
 
-// This isn't the order of their sizes. It only breaks ties between deeds.
-Share is Ordered
+// Whether it's the smaller share. To sort by size, use `shares.sort_with((a, b) => a.is_below(b))`.
+pub fn Share.is_below(self, other: Share) -> Bool {
+  claim result == (@numerator * other.denominator < other.numerator * @denominator)
+
+  i128(@numerator) * i128(other.denominator) < i128(other.numerator) * i128(@denominator)
+}
 
 pub Share is Shown {
   fn text(self) -> Text {

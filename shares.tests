@@ -1,5 +1,5 @@
 import json { Json }
-import ./records { Deed }
+import ./records { Deed, oldest_first }
 import ./samples { deed, search_in }
 
 test "a share that isn't above 0 and at most 1 is refused" {
@@ -13,6 +13,34 @@ expect "{InvalidShare { numerator: 3, denominator: 2 }}"
 test "a share is in lowest terms" {
   expect Share.of(2, 4) == Share.of(1, 2) and "{Share.of(2, 4)}" == "1/2"
   expect "{Share.of(Int.max_value(), Int.max_value())}" == "1"
+}
+
+test "shares are compared by size" {
+  (smaller, larger) = each(
+    (Share.of(1, 3), Share.of(1, 2)),
+    (Share.of(1, 1000), Share.of(1, 1)),
+    (
+      Share.of(9_223_372_036_854_775_805, 9_223_372_036_854_775_806),
+      Share.of(9_223_372_036_854_775_806, 9_223_372_036_854_775_807),
+    ),
+  )
+
+  expect smaller.is_below(larger) and not larger.is_below(smaller) and not larger.is_below(larger)
+}
+
+test "shares are sorted by size" {
+  var shares = [Share.of(1, 8), Share.of(1, 1), Share.of(1, 2), Share.of(37, 1152), Share.of(3, 4)]
+  shares.sort_with((a, b) => a.is_below(b))
+  expect "{shares}" == "[37/1152, 1/8, 1/2, 3/4, 1]"
+}
+
+test "deeds that differ only in their shares are in order of numerator, and then of denominator" {
+  deeds = [Share.of(1, 2), Share.of(1, 8), Share.of(3, 4)].map(share => Deed {
+    ..deed("Ann", "Bob", "1990"),
+    share,
+  })
+
+  expect oldest_first(deeds.reversed()) == deeds
 }
 
 test "a deed that states no share has a share of 1" {

@@ -24,6 +24,8 @@ fail() {
   exit 1
 }
 
+check Share 'a.is_below(b)' || fail "is_below was refused for Share"
+check Fraction 'a.is_below(b)' || fail "is_below was refused for Fraction"
 for type in Share Fraction DecimalShare; do
   check $type 'a == b' || fail "a == b was refused for $type"
   for comparison in 'a < b' '[a, b].sorted()[0] == a' '[a, b].max() == a'; do
