@@ -499,6 +499,26 @@ test "one owner's holdings from two roots are each rounded" {
   }
 }
 
+test "equal owners with several roots get equal totals" {
+  deeds = one_in(
+    [6, 6, 6, 6, 6, 6],
+    numbered(List.filled(6, ("Ann", "Bob", "1970")) + [("Bob", "Amy&Zed", "2010")]),
+  )
+
+  expect in_decimals(deeds, 2) == Owners {
+    report: Summary { root: 6, chain: [6, 7] },
+    holdings: ["amy", "zed"].flat_map(name => [
+      (name, "0.09", 1),
+      (name, "0.09", 2),
+      (name, "0.08", 3),
+      (name, "0.08", 4),
+      (name, "0.08", 5),
+      (name, "0.08", 6),
+    ]),
+    unaccounted: "0.00",
+  }
+}
+
 test "with no root, 1.0 is unaccounted for" {
   expect in_decimals(numbered([("Ann", "Bob", "1990"), ("Bob", "Cy", "2010")]), 1)
     == Owners { report: Summary { gaps: [(1, [1, 2])] }, unaccounted: "1.0" }
