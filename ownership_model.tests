@@ -353,6 +353,11 @@ fn read_ratio(text: Str) -> Ratio {
   reduced(digits, divisor.mul_int(10.pow(after?.size else 0)))
 }
 
+fn is_within_a_unit(error: Ratio, places: Int) -> Bool {
+  units = error.times(ratio(10.pow(places)))
+  units.above.abs().compare(units.below) < 0
+}
+
 fn expect_close_decimals(index: List<Deed>, places: Int) {
   exact = searched(index, 100) catch HoldingTooFine(_) {
     expect searched_in_decimals(index, places) fails HoldingTooFine { .. }
@@ -368,12 +373,19 @@ fn expect_close_decimals(index: List<Deed>, places: Int) {
   var total = ratio(0)
   for at, printed in found.holdings.map(each => "{each.share}") + ["{found.unaccounted}"] {
     expect printed.size == places + 2 and printed[1] == '.'
-    units_off = read_ratio(printed).minus(read_ratio(fractions[at])).times(ratio(10.pow(places)))
-    expect units_off.above.abs().compare(units_off.below) < 0
+    expect is_within_a_unit(read_ratio(printed).minus(read_ratio(fractions[at])), places)
     total = total.plus(read_ratio(printed))
   }
 
   expect total == ratio(1)
+
+  var errors = Map<Text, Ratio>()
+  for at, each in found.holdings {
+    error = read_ratio("{each.share}").minus(read_ratio(fractions[at]))
+    errors[each.name] = (errors.get(each.name) else ratio(0)).plus(error)
+  }
+
+  expect errors.all((_, error) => is_within_a_unit(error, places))
 }
 
 test "printed decimals are close to the exact answer and add up to 1, and the rest is the same" (

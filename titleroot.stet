@@ -422,6 +422,13 @@ pub fn search_ownership_in_decimals<E>(
     any search_ownership(_, _, _, _, _, _) returned exact { is_rounded(result, exact, places) }
   }
 
+  // So is each owner's total, which is then exact if it fits in the places.
+  claim if succeeds {
+    any search_ownership(_, _, _, _, _, _) returned exact {
+      keeps_totals(result.holdings, exact.holdings, places)
+    }
+  }
+
   claim if succeeds {
     every holding in result.holdings {
       period.is_forty_years_old(holding.root.recorded, search_date)
@@ -445,9 +452,24 @@ spec fn is_rounded(rounded: DecimalOwnership, exact: Ownership, places: Int) -> 
     }
 }
 
+// Whether each name's decimals add up to less than one unit from its exact total, by any common
+// denominator.
+spec fn keeps_totals(rounded: [DecimalHolding], exact: [Holding], places: Int) -> Bool {
+  every scale: Scale {
+    every name: Text {
+      units = rounded.sum(each => if each.name == name { each.share.units } else { 0 })
+      held = exact.sum(each => if each.name == name { each.share.units(scale) } else { 0 })
+      if every each in exact { each.share.fits(scale) } {
+        (units - 1) * scale.units < held * 10.power(places) < (units + 1) * scale.units
+      }
+    }
+  }
+}
+
 fn in_decimals(take exact: Ownership, places: Places) -> DecimalOwnership {
   proved require add_up_to_one(exact.holdings, exact.unaccounted)
   claim is_rounded(result, old exact, places)
+  claim keeps_totals(result.holdings, old exact.holdings, places)
   claim result.holdings.sum(holding => holding.share.units) + result.unaccounted.units
     == 10.power(places)
 
