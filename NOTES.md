@@ -1,8 +1,7 @@
 # Notes
 
 ## Open questions
-- Should the decimals add up to exactly 1, even when that keeps a share from its nearest decimal? They do. The ticket for decimals doesn't name rule 8, and three thirds rounded to the nearest would come to 0.999. So they're 0.334, 0.333 and 0.333, and equal owners can differ by one unit of the last place.
-- When shares have an equal claim to the last unit, who should get it? The first that's listed does, and the unaccounted share comes last. So 1/8 and 7/8 to two places are 0.13 and 0.87.
+There are none.
 
 ## Rules that must always hold
 1. My root was recorded at least forty years before the search date.
@@ -15,7 +14,7 @@
 8. The holdings and the unaccounted share add up to exactly the whole parcel, as fractions or as decimals.
 9. No deed conveys more than its share, and one under forty years old conveys only what its grantors hold.
 10. Each holding's root is at least forty years old.
-11. A share that fits in the places that I asked for is unchanged. Any other is less than one unit of the last place from the exact share.
+11. An owner's total in decimals is exact if it fits in the places that I asked for, and otherwise less than one unit of the last place off. So is each holding, and the unaccounted share.
 12. Asking for decimals never changes who's listed, or from which root.
 13. An instrument conveys at most once, however often it's listed.
 
@@ -62,7 +61,9 @@
 ## Other rules of decimals
 - I can ask for 1 to 12 places. Any other number is refused, before either lookup is asked. Otherwise the call fails just when the exact search does.
 - Only the holdings and the unaccounted share are rounded, once every deed has been applied. What a short deed conveyed stays an exact fraction.
-- Each share is rounded to the nearest decimal, with a half going up, whenever those add up to 1. When they don't, the fewest shares are rounded the other way, and they're those closest to halfway.
-- Each holding is rounded by itself, even if its owner has others from other roots.
+- The decimals add up to exactly 1, even when that keeps a share from its nearest decimal. So three thirds are 0.334, 0.333 and 0.333, and equal owners can differ by one unit of the last place.
+- The owners' totals and the unaccounted share are rounded first. Each goes to the nearest decimal, with a half going up, whenever those add up to 1. When they don't, the fewest are rounded the other way, and they're those closest to halfway.
+- Each owner's holdings are then rounded down, and the rest of that owner's total goes, a unit each, to those that lost the most.
+- A tie goes to the first that's listed, with owners in the order of their names and the unaccounted share last. So 1/8 and 7/8 to two places are 0.13 and 0.87.
 - A holding that's rounded to zero is still listed.
 - A decimal prints with one digit before the point, and exactly the places that I asked for after it.

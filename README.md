@@ -166,7 +166,11 @@ Unaccounted for: 0.00000000
 
 It returns a `DecimalOwnership`, which has the same fields. Each holding's `share`, and `unaccounted`, is a `DecimalShare`, which prints with one digit before the point and all its places after it. To calculate with one, use its `units`, so 0.250 is 250 `units` at 3 `places`. Only the answer is rounded. The same holdings are listed, even one that shows as 0.00, and the report and the short deeds are the exact search's.
 
-**The decimals always add up to exactly 1,** counting the unaccounted share. Each share goes to its nearest decimal, with a half going up, whenever those add up. When they don't, the fewest shares go the other way, and they're those closest to halfway. In a tie, the first that's listed gets the larger decimal, and the unaccounted share comes last. So three thirds are 0.334, 0.333 and 0.333, and equal holdings can differ by one unit of the last place. Each holding is rounded by itself, so an owner's total over several roots can be further off. Two owners who each hold 1/12 from each of six roots get 0.52 and 0.48 at two places.
+**The decimals always add up to exactly 1,** counting the unaccounted share. Each owner's total is exact if it fits in the places, and otherwise less than one unit of the last place off. So is each holding.
+1. The owners' totals and the unaccounted share each go to the nearest decimal, with a half going up, whenever those add up. When they don't, the fewest go the other way, and they're those closest to halfway.
+2. Each owner's holdings are rounded down, and the rest of that owner's total goes, a unit each, to those that lost the most.
+
+In a tie, the first that's listed gets the larger decimal, and the unaccounted share comes last. So three thirds are 0.334, 0.333 and 0.333, and equal owners, or equal holdings, can differ by one unit of the last place. Two owners who each hold 1/12 from each of six roots get 0.50 each at two places.
 
 Any other number of places fails with `InvalidPlaces`, before either lookup is asked. Otherwise it fails just when `search_ownership` would.
 
@@ -227,7 +231,7 @@ These are proved of the ownership search. The claims are in titleroot.stet, ledg
 
 These are proved of the search in decimals. The claims are in titleroot.stet and decimals.stet.
 - The holdings and the unaccounted share add up to exactly 1.
-- Each of those is from 0 to 1, and has the places that were asked for. One that fits in them is unchanged, and any other is less than one unit of the last place from the exact share. That doesn't hold for an owner's total over several roots. Whether a share goes up or down is only tested, and so is how it prints.
+- Each of those is from 0 to 1, and has the places that were asked for. One that fits in them is unchanged, and any other is less than one unit of the last place from the exact share. Whether a share goes up or down is only tested, and so is how it prints.
 - The holdings have the exact search's names, roots and order, and the report and the short deeds are that search's.
 - The call fails just when the places aren't from 1 to 12, or the exact search fails.
 - The call ends, as long as each lookup and each normalization does.

@@ -44,35 +44,53 @@ pub spec fn fill_the_parcel(shares: [Fraction], scale: Scale) -> Bool {
 }
 
 // The shares have to add up to 1, and so do the decimals. Rounding each to the nearest could lose
-// part of the parcel, or give out more than there is. So all are rounded down, and the units that
-// are left go to those that lost the most, the earlier first. If the nearest decimals do add up to
-// 1, this gives just those.
+// part of the parcel, or give out more than there is. If the nearest decimals do add up to 1, this
+// gives just those.
 pub fn round_together(shares: [Fraction], places: Places) -> List<DecimalShare> {
   proved require any scale: Scale { fill_the_parcel(shares, scale) }
   claim result.size == shares.size
   claim every at, share in shares { result[at].stands_for(share, places) }
   claim result.sum(share => share.units) == 10.power(places)
 
-  whole = units_in_parcel(places)
-  proof floors_nearly_fill(shares, whole)
+  round_to_total(shares, DecimalShare { units: units_in_parcel(places), places })
+}
+
+// Whether a decimal is less than one unit from what these shares add up to.
+internal spec fn DecimalShare.is_total_of(self, shares: [Fraction], scale: Scale) -> Bool {
+  held = shares.sum(share => share.units(scale))
+  (every share in shares { share.fits(scale) })
+    and held <= scale.units
+    and (@units - 1) * scale.units < held * 10.power(@places) < (@units + 1) * scale.units
+}
+
+// Rounds all the shares down, and gives the rest of the total, a unit each, to those that lost the
+// most, the earlier first.
+pub fn round_to_total(shares: [Fraction], total: DecimalShare) -> List<DecimalShare> {
+  proved require any scale: Scale { total.is_total_of(shares, scale) }
+  claim result.size == shares.size
+  claim every at, share in shares { result[at].stands_for(share, total.places) }
+  claim result.sum(share => share.units) == total.units
+
+  whole = units_in_parcel(total.places)
+  proof floors_nearly_fill(shares, total)
   floors = shares.map(share => round_down(share, whole))
   var units = floors.map(floor => floor.units)
   prove every count in units { count >= 0 }
   prove units.sum() == shares.sum(share => units_down(share, whole))
   prove floors.count(floor => floor.remainder.value() != 0)
     == shares.count(share => is_cut(share, whole))
-  prove 0 <= units.sum() <= whole
-  left_over = whole - units.sum()
+  prove 0 <= units.sum() <= total.units
+  left_over = total.units - units.sum()
   order = most_lost_first(floors)
   prove 0 <= left_over <= order.size
   for done, at in order[..left_over] {
-    invariant units.size == floors.size and units.sum() == whole - left_over + done
+    invariant units.size == floors.size and units.sum() == total.units - left_over + done
     invariant every i, floor in floors { units[i] == floor.units + Int(order[..done].has(i)) }
 
     units[at] += 1
   }
 
-  units.map(count => DecimalShare { units: count, places })
+  units.map(count => DecimalShare { units: count, places: total.places })
 }
 
 // A share's whole units. It lost `remainder / denominator` of one more.

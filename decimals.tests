@@ -1,7 +1,7 @@
 import random
 import ./shares { Share }
 
-fn fraction(numerator: Int, denominator: Int) -> Fraction {
+pub fn fraction(numerator: Int, denominator: Int) -> Fraction {
   if numerator == 0 { Fraction.whole(0) } else { Fraction.of(Share.of(numerator, denominator)) }
 }
 
@@ -61,9 +61,9 @@ test "a share's denominator can outgrow 128 bits" {
     == ["0.1501", "0.1501", "0.1501", "0.5497"]
 }
 
-// The rule as NOTES.md words it. It starts from the nearest decimals, and while they don't add up,
-// moves the one that's furthest from its share in the direction that's needed.
-fn model(weights: [Int], whole: Int) -> List<Int> {
+// The rule for totals, as NOTES.md words it. It starts from the nearest decimals, and while they
+// don't add up, moves the one that's furthest from its share in the direction that's needed.
+pub fn model(weights: [Int], whole: Int) -> List<Int> {
   total = weights.sum()
   var units = weights.map(weight => (2 * weight * whole + total) / (2 * total))
   while units.sum() != whole {

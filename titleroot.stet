@@ -6,7 +6,7 @@ pub module
 must only panic explicitly
 
 import time { Date }
-import ./decimals { fill_the_parcel, round_together }
+import ./decimals
 import ./fractions
 import ./holdings { add_up_to_one, run_forward }
 import ./in_play { deeds_in_play }
@@ -19,8 +19,8 @@ import ./lookups {
 }
 import ./period
 import ./records
-import ./scales { Scale }
 import ./shares
+import ./totals { keeps_totals, round_by_owner }
 import ./visits {
   chain_is_visited, closed_if_none_leads_out, follows_sources, has_no_way_back, has_visit,
   is_closed, is_complete, is_cycle,
@@ -44,6 +44,7 @@ pub type Holding = holdings.Holding
 pub type ShortDeed = holdings.ShortDeed
 pub type HoldingTooFine = ledger.HoldingTooFine
 pub type DecimalShare = decimals.DecimalShare
+pub type DecimalHolding = totals.DecimalHolding
 pub type InvalidPlaces = decimals.InvalidPlaces
 
 pub data Report {
@@ -83,8 +84,6 @@ pub data DecimalOwnership {
   // What these conveyed isn't rounded.
   short_deeds: List<ShortDeed>,
 }
-
-pub data DecimalHolding { name: Text, share: DecimalShare, root: Frozen<Deed> }
 
 // Searches the title as it stood on `search_date`.
 //
@@ -390,8 +389,9 @@ pub fn search_ownership<E>(
 
 // Does what `search_ownership` does, and rounds its answer to 1 to 12 decimal places.
 //
-// Each share goes to its nearest decimal, if those add up to 1. If they don't, the shares that are
-// closest to halfway go the other way, so three thirds are 0.334, 0.333 and 0.333.
+// Each owner's total goes to its nearest decimal, if those add up to 1. If they don't, the totals
+// that are closest to halfway go the other way, so three thirds are 0.334, 0.333 and 0.333. Each
+// owner's holdings are then rounded to add up to that total.
 pub fn search_ownership_in_decimals<E>(
   owner_deed: Deed,
   search_date: Date,
@@ -452,20 +452,6 @@ spec fn is_rounded(rounded: DecimalOwnership, exact: Ownership, places: Int) -> 
     }
 }
 
-// Whether each name's decimals add up to less than one unit from its exact total, by any common
-// denominator.
-spec fn keeps_totals(rounded: [DecimalHolding], exact: [Holding], places: Int) -> Bool {
-  every scale: Scale {
-    every name: Text {
-      units = rounded.sum(each => if each.name == name { each.share.units } else { 0 })
-      held = exact.sum(each => if each.name == name { each.share.units(scale) } else { 0 })
-      if every each in exact { each.share.fits(scale) } {
-        (units - 1) * scale.units < held * 10.power(places) < (units + 1) * scale.units
-      }
-    }
-  }
-}
-
 fn in_decimals(take exact: Ownership, places: Places) -> DecimalOwnership {
   proved require add_up_to_one(exact.holdings, exact.unaccounted)
   claim is_rounded(result, old exact, places)
@@ -473,28 +459,13 @@ fn in_decimals(take exact: Ownership, places: Places) -> DecimalOwnership {
   claim result.holdings.sum(holding => holding.share.units) + result.unaccounted.units
     == 10.power(places)
 
-  rounded = round_together(shares_in(exact), places)
-  holdings = List.filled_by(exact.holdings.size, i => DecimalHolding {
-    name: exact.holdings[i].name,
-    share: rounded[i],
-    root: exact.holdings[i].root,
-  })
-
+  rounded = round_by_owner(exact.holdings, exact.unaccounted, places)
   DecimalOwnership {
     report: exact.report,
-    holdings,
-    unaccounted: rounded[holdings.size],
+    holdings: rounded.holdings,
+    unaccounted: rounded.unaccounted,
     short_deeds: exact.short_deeds,
   }
-}
-
-// The unaccounted share goes last, so a holding wins a tie with it.
-fn shares_in(found: Ownership) -> List<Fraction> {
-  proved require add_up_to_one(found.holdings, found.unaccounted)
-  claim result == found.holdings.map(each => each.share) + [found.unaccounted]
-  claim any scale: Scale { fill_the_parcel(result, scale) }
-
-  found.holdings.map(each => each.share) + [found.unaccounted]
 }
 
 fn report_on(found: Walk, normalize: pure fn(Str) -> Text) -> Report {

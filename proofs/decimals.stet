@@ -32,18 +32,17 @@ proof fn floors_are_near(shares: [Fraction], whole: Int, scale: Scale) {
   }
 }
 
-proof fn floors_nearly_fill(shares: [Fraction], whole: Int) {
-  require whole > 0, any scale: Scale { fill_the_parcel(shares, scale) }
+proof fn floors_nearly_fill(shares: [Fraction], total: DecimalShare) {
+  require any scale: Scale { total.is_total_of(shares, scale) }
+
+  spec whole = 10.power(total.places)
+  spec left_over = total.units - shares.sum(share => units_down(share, whole))
   claim every share in shares { share.numerator.value() <= share.denominator.value() }
-  claim 0
-    <= whole - shares.sum(share => units_down(share, whole))
-    <= shares.count(share => is_cut(share, whole))
+  claim 0 <= left_over <= shares.count(share => is_cut(share, whole))
 
   prove every scale: Scale {
-    if fill_the_parcel(shares, scale) {
-      0
-        <= whole - shares.sum(share => units_down(share, whole))
-        <= shares.count(share => is_cut(share, whole))
+    if total.is_total_of(shares, scale) {
+      0 <= left_over <= shares.count(share => is_cut(share, whole))
     }
   } by {
     floors_are_near(shares, whole, scale)
