@@ -519,6 +519,22 @@ test "equal owners with several roots get equal totals" {
   }
 }
 
+test "a search in decimals compares names as its caller does" {
+  deeds = numbered([("Ann", "Bob&BOB", "1970")])
+  found = search_ownership_in_decimals(
+    deeds[0],
+    today(),
+    _ => Entries { deeds, notices: [] },
+    _ => deeds,
+    name => name.trim(),
+    places: 2,
+  )
+
+  expect found.holdings.map(each => (each.name, "{each.share}", number(each.root)))
+    == [("BOB", "0.50", 1), ("Bob", "0.50", 1)]
+  expect "{found.unaccounted}" == "0.00" and found.short_deeds.is_empty()
+}
+
 test "with no root, 1.0 is unaccounted for" {
   expect in_decimals(numbered([("Ann", "Bob", "1990"), ("Bob", "Cy", "2010")]), 1)
     == Owners { report: Summary { gaps: [(1, [1, 2])] }, unaccounted: "1.0" }
