@@ -58,11 +58,63 @@ fn check_sales_back() {
   check(has_one_owner(found, "Bob") and found.short_deeds.is_empty(), "many sales back")
 }
 
+fn part(of: Deed, denominator: Int) -> Deed {
+  Deed { ..of, share: Share.of(1, denominator) catch _ { panic("it's a share") } }
+}
+
+fn days_earlier(count: Int) -> Date { long_ago.plus_days(-count) else panic("it's a date") }
+
+// Each of Bob's old sales is set aside at first. Each has a recent sale that leads back to a source
+// from a day earlier, and that lets the next one in.
+fn check_moving_start() {
+  count = limit / 3
+  root = part(deed(0, "Ann", "Bob", long_ago), 2)
+  found = titleroot.search_ownership(
+    root,
+    today,
+    from => {
+      n = number(from)
+      source = part(deed(n + count, "Ann", "heir {n}", days_earlier(n - count)), limit)
+      Entries { deeds: [source], notices: [] }
+    },
+    from => {
+      n = number(from)
+      if n == 0 {
+        return List.filled_by(
+          count,
+          i => part(deed(i + 1, "Bob", "{i + 1}", days_earlier(i)), limit),
+        )
+      }
+
+      if n > count { return [] }
+      [part(Deed { ..deed(n + count, "{n}", "Cy"), co_grantors: ["heir {n + count}"] }, limit / 2)]
+    },
+    name => name,
+  )
+
+  check(found.holdings.count(each => each.name == "Cy") == 2 * count, "a start that keeps moving")
+}
+
+// Bob's sale is listed in many spellings, and re-recorded as often, before he buys the parcel back.
+fn check_repeats() {
+  count = limit / 2 - 1
+  root = deed(0, "Ann", "Bob", long_ago)
+  repeats = List.filled_by(count, i => deed(1, "Bob", "Cy/{i}"))
+    + List.filled_by(count, i => deed(i + 2, "Bob", "Cy"))
+  back = deed(limit, "Cy", "Bob", today)
+  found = titleroot.search_ownership(
+    root,
+    today,
+    _ => Entries { deeds: [], notices: [] },
+    from => if from == root { repeats } else { [back] },
+    name => name.cut('/').0,
+  )
+
+  check(has_one_owner(found, "Bob") and found.short_deeds.size == count, "many repeats")
+}
+
 fn roots_to_bob(count: Size, denominator_of: pure fn(Int) -> Int) -> List<Deed> {
-  List.filled_by(count, i => Deed {
-    ..deed(i, "Ann", "Bob", long_ago),
-    share: Share.of(1, denominator_of(i)) catch _ { panic("it's a share") },
-  })
+  List.filled_by(count, i => part(deed(i, "Ann", "Bob", long_ago), denominator_of(i)))
 }
 
 // Bob gets a part from each of `count` roots, and then sells all that he has.
@@ -151,6 +203,8 @@ fn check_endless() {
 fn main() {
   check_long_chain()
   check_sales_back()
+  check_moving_start()
+  check_repeats()
   check_many_roots()
   check_many_heirs()
   check_decimals()
