@@ -28,11 +28,16 @@ pub spec fn add_up_to_one(holdings: [Holding], unaccounted: Fraction) -> Bool {
   }
 }
 
+pub spec fn are_sorted_by_name(holdings: [Holding]) -> Bool {
+  holdings.sorted((a, b) => a.name < b.name)
+}
+
 // The deeds have to be oldest first, with no repeats.
 pub fn run_forward(deeds: [Deed], search_date: Date, normalize: pure fn(Str) -> Text) -> Outcome
     fails HoldingTooFine {
   claim terminates
   claim if succeeds { add_up_to_one(result.holdings, result.unaccounted) }
+  claim if succeeds { are_sorted_by_name(result.holdings) }
   claim if succeeds {
     every holding in result.holdings {
       period.is_forty_years_old(holding.root.recorded, search_date)
@@ -84,6 +89,7 @@ fn holdings_of(holders: Holders, deeds: [Deed]) -> List<Holding> {
     if holders.has_root(root) { 0 <= root < deeds.size }
   }
 
+  claim are_sorted_by_name(result)
   claim every holding in result {
     any root in 0..deeds.size { holders.has_root(root) and holding.root.value == deeds[root] }
   }

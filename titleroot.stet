@@ -8,7 +8,7 @@ must only panic explicitly
 import time { Date }
 import ./decimals
 import ./fractions
-import ./holdings { add_up_to_one, run_forward }
+import ./holdings { add_up_to_one, are_sorted_by_name, run_forward }
 import ./in_play { deeds_in_play }
 import ./interests
 import ./ledger
@@ -20,7 +20,7 @@ import ./lookups {
 import ./period
 import ./records
 import ./shares
-import ./totals { keeps_totals, round_by_owner }
+import ./totals { keeps_totals, round_by_owner, stand_for }
 import ./visits {
   chain_is_visited, closed_if_none_leads_out, follows_sources, has_no_way_back, has_visit,
   is_closed, is_complete, is_cycle,
@@ -361,6 +361,7 @@ pub fn search_ownership<E>(
 
   // The holdings and the unaccounted share add up to exactly the whole parcel.
   claim if succeeds { add_up_to_one(result.holdings, result.unaccounted) }
+  claim if succeeds { are_sorted_by_name(result.holdings) }
 
   // Each holding's root is forty years old. What a deed can convey is claimed in ledger.stet.
   claim if succeeds {
@@ -444,16 +445,12 @@ spec fn is_rounded(rounded: DecimalOwnership, exact: Ownership, places: Int) -> 
   rounded.report == exact.report
     and rounded.short_deeds == exact.short_deeds
     and rounded.unaccounted.stands_for(exact.unaccounted, places)
-    and rounded.holdings.size == exact.holdings.size
-    and every at, holding in rounded.holdings {
-      holding.name == exact.holdings[at].name
-        and holding.root == exact.holdings[at].root
-        and holding.share.stands_for(exact.holdings[at].share, places)
-    }
+    and stand_for(rounded.holdings, exact.holdings, places)
 }
 
 fn in_decimals(take exact: Ownership, places: Places) -> DecimalOwnership {
   proved require add_up_to_one(exact.holdings, exact.unaccounted)
+  proved require are_sorted_by_name(exact.holdings)
   claim is_rounded(result, old exact, places)
   claim keeps_totals(result.holdings, old exact.holdings, places)
   claim result.holdings.sum(holding => holding.share.units) + result.unaccounted.units

@@ -1,0 +1,195 @@
+// Why rounding one owner at a time keeps every owner's total.
+
+part of totals
+
+spec fn joined(owners: [[Holding]]) -> [Holding] { owners.flat_map(owned => owned) }
+
+spec fn all_fit(holdings: [Holding], scale: Scale) -> Bool {
+  every each in holdings { each.share.fits(scale) }
+}
+
+spec fn units_of(holdings: [Holding], scale: Scale) -> Int {
+  holdings.sum(each => each.share.units(scale))
+}
+
+spec fn is_total(total: Fraction, owned: [Holding]) -> Bool {
+  every scale: Scale {
+    if all_fit(owned, scale) {
+      total.fits(scale) and total.units(scale) == units_of(owned, scale)
+    }
+  }
+}
+
+// Whether a decimal is less than one unit from these holdings' total, by any common denominator.
+spec fn is_near(total: DecimalShare, owned: [Holding]) -> Bool {
+  every scale: Scale {
+    if all_fit(owned, scale) {
+      (total.units - 1) * scale.units
+        < units_of(owned, scale) * 10.power(total.places)
+        < (total.units + 1) * scale.units
+    }
+  }
+}
+
+spec fn are_part_of_parcel(owned: [Holding]) -> Bool {
+  any scale: Scale {
+    all_fit(owned, scale) and units_of(owned, scale) <= scale.units
+  }
+}
+
+proof fn totals_fill_the_parcel(totals: [Fraction], owners: [[Holding]], unaccounted: Fraction) {
+  require add_up_to_one(joined(owners), unaccounted)
+  require totals.size == owners.size + 1, totals[owners.size] == unaccounted
+  require every at, owned in owners { is_total(totals[at], owned) }
+  claim any scale: Scale { fill_the_parcel(totals, scale) }
+  claim every owned in owners { are_part_of_parcel(owned) }
+
+  joined_has(owners)
+  prove every scale: Scale {
+    if all_fit(joined(owners), scale)
+        and unaccounted.fits(scale)
+        and units_of(joined(owners), scale) + unaccounted.units(scale) == scale.units {
+      fill_the_parcel(totals, scale) and every owned in owners {
+        all_fit(owned, scale) and units_of(owned, scale) <= scale.units
+      }
+    }
+  } by {
+    prove every owned in owners { all_fit(owned, scale) }
+    sum_by_pieces(joined(owners), owners, each => each.share.units(scale))
+    prove totals[..owners.size].sum(total => total.units(scale))
+      == owners.sum(owned => owned.sum(each => each.share.units(scale)))
+    prove fill_the_parcel(totals, scale)
+    prove every total in totals { total.units(scale) <= scale.units }
+  }
+}
+
+proof fn total_is_near(total: DecimalShare, exact: Fraction, owned: [Holding]) {
+  require total.stands_for(exact, total.places), is_total(exact, owned)
+  claim is_near(total, owned)
+
+  prove every scale: Scale {
+    if exact.fits(scale) {
+      (total.units - 1) * scale.units
+        < exact.units(scale) * 10.power(total.places)
+        < (total.units + 1) * scale.units
+    }
+  } by {
+    near_in_units(total, exact, total.places, scale)
+  }
+}
+
+proof fn near_in_units(total: DecimalShare, exact: Fraction, places: Int, scale: Scale) {
+  require total.stands_for(exact, places), exact.fits(scale)
+  claim (total.units - 1) * scale.units
+    < exact.units(scale) * 10.power(places)
+    < (total.units + 1) * scale.units
+
+  spec (n, d, u, s, w) = (
+    exact.numerator.value(),
+    exact.denominator.value(),
+    exact.units(scale),
+    scale.units,
+    10.power(places),
+  )
+  prove u * d == n * s
+  prove u * w * d == n * w * s
+  prove (total.units - 1) * d * s < n * w * s
+  prove n * w * s < (total.units + 1) * d * s
+}
+
+// Whether these holdings all have one name, which none of the others has.
+spec fn is_one_owner(owned: [Holding], others: [Holding]) -> Bool {
+  owned.size > 0
+    and (every each in owned { each.name == owned[0].name })
+    and every other in others { other.name != owned[0].name }
+}
+
+// Whether each list has just one name's holdings, and no two have the same name.
+spec fn are_owners(lists: [[Holding]]) -> Bool {
+  opaque
+  (every owned in lists {
+    owned.size > 0 and every each in owned { each.name == owned[0].name }
+  })
+    and every at in 0..lists.size {
+      every earlier in 0..at { lists[earlier][0].name != lists[at][0].name }
+    }
+}
+
+proof fn owner_is_new(owners: [[Holding]], at: Int) {
+  require are_owners(owners), 0 <= at < owners.size
+  claim is_one_owner(owners[at], joined(owners[..at]))
+
+  joined_has(owners[..at])
+  prove every owned in owners[..at] { owned[0].name != owners[at][0].name }
+  prove every owned in owners[..at] {
+    every each in owned { each.name != owners[at][0].name }
+  }
+}
+
+proof fn runs_are_owners(holdings: [Holding], runs: [[Holding]]) {
+  require are_sorted_by_name(holdings), identical(runs, holdings.chunks_by(each => each.name))
+  decreases holdings.size
+  claim are_owners(runs)
+  claim every run in runs { holdings.has(run[0]) }
+
+  if holdings.size > 0 {
+    rest = holdings[runs[0].size..]
+    prove identical(runs[1..], rest.chunks_by(each => each.name))
+    prove every each in runs[0] { each.name == holdings[0].name }
+    prove rest.size == 0 or rest[0].name != holdings[0].name
+    prove every each in rest { each.name != holdings[0].name }
+    runs_are_owners(rest, runs[1..])
+  }
+}
+
+proof fn joined_has(owners: [[Holding]]) {
+  claim every each in joined(owners) {
+    any owned in owners { owned.has(each) }
+  }
+
+  claim every owned in owners {
+    every each in owned { joined(owners).has(each) }
+  }
+
+  if owners.size > 0 { joined_has(owners[..owners.size - 1]) }
+}
+
+proof fn one_more_owner(
+  rounded: [DecimalHolding],
+  done: [Holding],
+  more: [DecimalHolding],
+  owned: [Holding],
+  total: DecimalShare,
+) {
+  require stand_for(rounded, done, total.places), keeps_totals(rounded, done, total.places)
+  require stand_for(more, owned, total.places), is_one_owner(owned, done)
+  require more.sum(each => each.share.units) == total.units, is_near(total, owned)
+  claim stand_for(rounded + more, done + owned, total.places)
+  claim keeps_totals(rounded + more, done + owned, total.places)
+
+  prove every scale: Scale {
+    every name: Text {
+      if all_fit(done + owned, scale) {
+        (units_for(rounded + more, name) - 1) * scale.units
+          < held_by(done + owned, name, scale) * 10.power(total.places)
+          < (units_for(rounded + more, name) + 1) * scale.units
+      }
+    }
+  } by {
+    prove all_fit(done, scale) and all_fit(owned, scale)
+    prove units_for(rounded + more, name) == units_for(rounded, name) + units_for(more, name)
+    prove held_by(done + owned, name, scale)
+      == held_by(done, name, scale) + held_by(owned, name, scale)
+    prove if name == owned[0].name {
+      units_for(rounded, name) == 0 and held_by(done, name, scale) == 0
+    }
+
+    prove if name == owned[0].name {
+      units_for(more, name) == total.units and held_by(owned, name, scale) == units_of(owned, scale)
+    }
+
+    prove if name != owned[0].name {
+      units_for(more, name) == 0 and held_by(owned, name, scale) == 0
+    }
+  }
+}
