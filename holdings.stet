@@ -1,6 +1,6 @@
 // Runs the deeds in play forward, to find who holds each share.
 import time { Date }
-import ./conveyances { Conveyance, Repeat, repeats_in }
+import ./conveyances { Conveyance, Repeat, are_one_instrument, repeats_in }
 import ./fractions { Fraction }
 import ./holders { Holders }
 import ./ledger { HoldingTooFine, Ledger }
@@ -44,6 +44,11 @@ pub fn run_forward(deeds: [Deed], search_date: Date, normalize: pure fn(Str) -> 
     }
   }
 
+  // No instrument is applied twice.
+  claim before Ledger.apply(_, deed) {
+    every Ledger.apply(_, earlier) returned _ { not are_one_instrument(earlier, deed) }
+  }
+
   conveyances = List.filled_by(deeds.size, i => Conveyance.of(deeds[i], i, search_date, normalize))
   repeats = repeats_in(conveyances)
   var ledger = Ledger.new(), turns = Turns.new(conveyances)
@@ -52,6 +57,12 @@ pub fn run_forward(deeds: [Deed], search_date: Date, normalize: pure fn(Str) -> 
     decreases turns.is_used.count(is_used => not is_used)
     invariant turns.is_used.size == deeds.size and conveyed.size == deeds.size
     invariant ledger.is_whole()
+    invariant every Ledger.apply(_, applied) returned _ {
+      any at in 0..deeds.size {
+        turns.is_used[at] and repeats[at] != :instrument and applied == conveyances[at]
+      }
+    }
+
     invariant every root: Int {
       if ledger.holders.has_root(root) {
         0 <= root < deeds.size and period.is_forty_years_old(deeds[root].recorded, search_date)

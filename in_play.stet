@@ -2,7 +2,7 @@
 // reached, and back from each recent one that it meets.
 import sorted { SortedMap }
 import time { Date }
-import ./lookups { ask, ask_onward, was_asked_onward }
+import ./lookups { ask, ask_onward, was_asked_about, was_asked_onward }
 import ./names { Names }
 import ./period
 import ./records { Deed, Entries, oldest_first }
@@ -22,85 +22,111 @@ pub fn deeds_in_play<E>(
   claim terminates
   claim if succeeds { ask never failed and ask_onward never failed }
   claim ask_onward.calls.size <= max_deeds
+  claim before ask(deed, _) { not reached.has(deed) and not was_asked_about(deed) }
   claim before ask_onward(deed, _) { not was_asked_onward(deed) }
 
-  var start = Start.of(reached, search_date) else return []
+  var play = Play.of(reached, search_date) else return []
 
-  // These are asked about in the order that they were found.
-  var in_play = Set.of(reached.filter(deed => deed.recorded >= start.day)), asked_count = 0
-  reached_count = in_play.size
-  too_early_count = reached.count(deed => deed.recorded < start.day)
-  while asked_count < in_play.size {
+  // The deeds are asked about in the order that they were found.
+  var asked_count = 0
+  reached_count = play.deeds.size
+  too_early_count = reached.count(deed => deed.recorded < play.start)
+  while asked_count < play.deeds.size {
     decreases max_deeds - asked_count
-    invariant 0 <= asked_count <= in_play.size and asked_count <= max_deeds
+    invariant 0 <= asked_count <= play.deeds.size and asked_count <= max_deeds
     invariant ask never failed and ask_onward never failed and ask_onward.calls.size == asked_count
-    invariant every ask_onward(asked, _) returned _ {
-      in_play.position(asked) is some(at) and at < asked_count
+    invariant every ask_onward(asked, _) returned _ { play.is_among_first(asked, asked_count) }
+    invariant every ask(asked, _) returned _ {
+      reached.has(asked) or play.is_among_first(asked, asked_count)
     }
 
-    if too_early_count + in_play.size > max_deeds { fail SearchError.too_many_deeds(max_deeds) }
-    deed = in_play.key_at(asked_count)
+    invariant every deed in reached {
+      play.is_among_first(deed, reached_count) or play.rules_out(deed)
+    }
+
+    if too_early_count + play.deeds.size > max_deeds { fail SearchError.too_many_deeds(max_deeds) }
+    deed = play.deeds.key_at(asked_count)
     grantees = Names.grantees_of(deed, normalize)
-    var offered = ask_onward(deed, onward_lookup)
-    offered.retain(
+    var onward = ask_onward(deed, onward_lookup), sources = List<Deed>()
+    onward.retain(
       next => next.recorded <= search_date
         and grantees.has_any(next.grantor, next.co_grantors, normalize)
-        and not in_play.has(next)
+        and not play.deeds.has(next)
     )
 
     if asked_count >= reached_count and not period.is_forty_years_old(deed.recorded, search_date) {
       entries = ask(deed, lookup)
       for source in sources_of(deed, entries.deeds, search_date, normalize) {
-        if in_play.has(source) { continue }
-        offered.append(start.move_back_to(source.recorded))
-        offered.push(source)
+        if not play.deeds.has(source) { sources.push(source) }
       }
     }
 
-    // Unsorted, the answers' order could decide which of two failures the caller gets.
-    in_play.extend(oldest_first(start.admit(offered)))
+    play.add(onward, sources)
     asked_count += 1
   }
 
-  oldest_first(in_play.into_list())
+  oldest_first(play.deeds.into_list())
 }
 
-// No deed from before this day is in play.
-type Start {
-  day: Date,
-  // It can't move if a deed of the whole parcel set it.
-  can_move: Bool,
+// The deeds in play so far. None is from before the start.
+type Play {
+  deeds: Set<Deed>,
+  start: Date,
+  // It is if a deed of the whole parcel set it.
+  is_start_fixed: Bool,
   // The deeds that were too early when they were offered, since no lookup is asked again.
   set_aside: SortedMap<Date, Set<Deed>> = SortedMap(),
 }
 
-// Returns none if there's no root.
-fn Start.of(reached: [Deed], search_date: Date) -> Start? {
-  roots = reached.filter(deed => period.is_forty_years_old(deed.recorded, search_date))
-  of_whole_parcel = roots.filter(deed => deed.share == whole_parcel)
-  if of_whole_parcel.map(deed => deed.recorded).max() is some(day) {
-    return Start { day, can_move: false }
-  }
-
-  Start { day: try roots.map(deed => deed.recorded).min(), can_move: true }
+spec fn Play.is_among_first(self, deed: Deed, count: Int) -> Bool {
+  @deeds.position(deed) is some(at) and at < count
 }
 
-// Returns the deeds that aren't too early, and sets the others aside.
-fn Start.admit(edit self, take deeds: List<Deed>) -> List<Deed> {
-  for deed in deeds {
-    if @can_move and deed.recorded < @day {
-      @set_aside.get_or_insert(deed.recorded, Set()).add(deed)
+spec fn Play.rules_out(self, deed: Deed) -> Bool {
+  @is_start_fixed and deed.recorded < @start and not @deeds.has(deed)
+}
+
+// Returns none if there's no root.
+fn Play.of(reached: [Deed], search_date: Date) -> Play? {
+  claim if result is some(play) {
+    every deed in reached { play.deeds.has(deed) or play.rules_out(deed) }
+  }
+
+  roots = reached.filter(deed => period.is_forty_years_old(deed.recorded, search_date))
+  fixed = roots.filter(deed => deed.share == whole_parcel).map(deed => deed.recorded).max()
+  start = try (fixed else roots.map(deed => deed.recorded).min())
+  Play {
+    deeds: Set.of(reached.filter(deed => deed.recorded >= start)),
+    start,
+    is_start_fixed: fixed is not none,
+  }
+}
+
+// Takes the deeds that follow one in play, and its sources. Only a source can move the start.
+fn Play.add(edit self, take onward: List<Deed>, take sources: List<Deed>) {
+  claim @deeds.size >= old @deeds.size
+  claim every deed: Deed {
+    if (old @deeds).position(deed) is some(at) { @deeds.position(deed) == at }
+  }
+
+  claim every deed: Deed {
+    if (old self).rules_out(deed) { @rules_out(deed) }
+  }
+
+  if not @is_start_fixed {
+    if sources.map(deed => deed.recorded).min() is some(day) and day < @start {
+      @start = day
+      onward.append(@set_aside.split_off(day).values().flat_map(deeds => deeds.keys()))
+    }
+
+    for deed in onward {
+      if deed.recorded < @start { @set_aside.get_or_insert(deed.recorded, Set()).add(deed) }
     }
   }
 
-  deeds.retain(deed => deed.recorded >= @day)
-  deeds
-}
+  onward.append(sources)
+  onward.retain(deed => deed.recorded >= @start)
 
-// Returns the deeds that were set aside and are no longer too early.
-fn Start.move_back_to(edit self, day: Date) -> List<Deed> {
-  if not @can_move or day >= @day { return [] }
-
-  @day = day
-  @set_aside.split_off(day).values().flat_map(deeds => deeds.keys())
+  // Unsorted, the answers' order could decide which of two failures the caller gets.
+  @deeds.extend(oldest_first(onward))
 }

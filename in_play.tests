@@ -9,7 +9,7 @@ fn in_play(reached: [Deed], index: List<Deed>, max_deeds: Size = 100) -> List<De
 }
 
 fn no_entries(_from: Deed) -> Entries { Entries { deeds: [], notices: [] } }
-fn start_day(reached: [Deed], search_date: Date) -> Date? { Start.of(reached, search_date)?.day }
+fn start_day(reached: [Deed], search_date: Date) -> Date? { Play.of(reached, search_date)?.start }
 
 test "the start is the latest old deed of the whole parcel, or else the earliest old deed" {
   halves = [half(deed("Ann", "Bob", "1980")), half(deed("Ann", "Bob", "1950"))]

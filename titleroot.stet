@@ -370,9 +370,10 @@ pub fn search_ownership<E>(
     }
   }
 
-  // It fails if either lookup does. The second is asked about no deed twice, and about at most
-  // `max_deeds`.
+  // It fails if either lookup does. Neither is asked about a deed twice, and the second is asked
+  // about at most `max_deeds`.
   claim if succeeds { ask never failed and ask_onward never failed }
+  claim before ask(deed, _) { not was_asked_about(deed) }
   claim before ask_onward(deed, _) { not was_asked_onward(deed) }
   claim ask_onward.calls.size <= max_deeds
 
