@@ -117,7 +117,6 @@ pub fn repeats_in(deeds: [Conveyance]) -> List<Repeat> {
 
   var terms = Set<Terms>(), instruments = Set<(Str, Date, Terms)>(), repeats = List<Repeat>()
   for at, deed in deeds {
-    invariant repeats.size == at
     invariant every earlier in 0..at { instruments.has(deeds[earlier].instrument()) }
     invariant every key in instruments {
       any earlier in 0..at { key == deeds[earlier].instrument() }

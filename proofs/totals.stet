@@ -66,35 +66,6 @@ proof fn totals_fill_the_parcel(totals: [Fraction], owners: [[Holding]], unaccou
 proof fn total_is_near(total: DecimalShare, exact: Fraction, owned: [Holding]) {
   require total.stands_for(exact, total.places), is_total(exact, owned)
   claim is_near(total, owned)
-
-  prove every scale: Scale {
-    if exact.fits(scale) {
-      (total.units - 1) * scale.units
-        < exact.units(scale) * 10.power(total.places)
-        < (total.units + 1) * scale.units
-    }
-  } by {
-    near_in_units(total, exact, total.places, scale)
-  }
-}
-
-proof fn near_in_units(total: DecimalShare, exact: Fraction, places: Int, scale: Scale) {
-  require total.stands_for(exact, places), exact.fits(scale)
-  claim (total.units - 1) * scale.units
-    < exact.units(scale) * 10.power(places)
-    < (total.units + 1) * scale.units
-
-  spec (n, d, u, s, w) = (
-    exact.numerator.value(),
-    exact.denominator.value(),
-    exact.units(scale),
-    scale.units,
-    10.power(places),
-  )
-  prove u * d == n * s
-  prove u * w * d == n * w * s
-  prove (total.units - 1) * d * s < n * w * s
-  prove n * w * s < (total.units + 1) * d * s
 }
 
 // Whether these holdings all have one name, which none of the others has.
@@ -118,12 +89,6 @@ spec fn are_owners(lists: [[Holding]]) -> Bool {
 proof fn owner_is_new(owners: [[Holding]], at: Int) {
   require are_owners(owners), 0 <= at < owners.size
   claim is_one_owner(owners[at], joined(owners[..at]))
-
-  joined_has(owners[..at])
-  prove every owned in owners[..at] { owned[0].name != owners[at][0].name }
-  prove every owned in owners[..at] {
-    every each in owned { each.name != owners[at][0].name }
-  }
 }
 
 proof fn runs_are_owners(holdings: [Holding], runs: [[Holding]]) {
@@ -176,7 +141,6 @@ proof fn one_more_owner(
       }
     }
   } by {
-    prove all_fit(done, scale) and all_fit(owned, scale)
     prove units_for(rounded + more, name) == units_for(rounded, name) + units_for(more, name)
     prove held_by(done + owned, name, scale)
       == held_by(done, name, scale) + held_by(owned, name, scale)
