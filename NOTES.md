@@ -55,7 +55,7 @@ There are none.
 - A blank grantee's part becomes unaccounted for. Each blank grantee takes a part of its own, since blank names don't match each other.
 - A part's root is the last forty-year-old deed that conveyed it.
 - There's one holding for each normalized name and root, sorted by name, as text, and then in the roots' order. No exact holding is zero.
-- The short deeds are those in play that conveyed less than their share, even nothing, in the deeds' order.
+- The short deeds are those in play that conveyed less than their share, even nothing, in the deeds' order. An instrument's later listings aren't among them.
 - The call fails if, once any deed has been applied, a holding's denominator in lowest terms is above 10^18. That limit covers only holdings, so the unaccounted share and what a deed conveyed have none.
 
 ## Other rules of decimals

@@ -129,7 +129,7 @@ Two deeds have the *same terms* if they have the same share, the same grantors a
 | `report` | What `search` returns. |
 | `holdings` | A normalized `name`, a `share` and its `root`, for each name and root, sorted by name and then by root. None is zero. The root is a `Frozen<Deed>`, so read its fields directly, or the whole deed as `root.value`. |
 | `unaccounted` | The rest of the parcel. |
-| `short_deeds` | Each `deed` in play that conveyed less than its share, with what it `conveyed`, even 0, in step 3's order. |
+| `short_deeds` | Each `deed` in play that conveyed less than its share, with what it `conveyed`, even 0, in step 3's order. An instrument is listed only once. |
 
 Those shares are exact `Fraction`s in lowest terms, which print as "1/6", "1" or "0". `Fraction.of(deed.share)` makes one to compare with.
 
@@ -188,11 +188,11 @@ Any other number of places fails with `InvalidPlaces`, before either lookup is a
 
 The time of the last four, and the memory of the last two, grow with the square of the number of deeds. So pass a smaller `max_deeds` if you don't trust the index. The figures were measured by hand.
 
-An ownership search also takes time for each deed that the second lookup offers, and for each holding that a deed changes.
+An ownership search also takes time for each deed that the second lookup offers, and for each holding that a deed changes. Unless a deed of the whole parcel set the start, it keeps each linking deed that's too early, in case the start moves back.
 
 | Index | Time | Memory |
 |-|-|-|
-| 100,000 deeds in a chain, as sales and sales back, or as one owner's roots | under 1 s | up to 200 MB |
+| 100,000 deeds in a chain, as sales and sales back, as one owner's roots, as repeats of one sale, or with a start that keeps moving | under 1 s | up to 200 MB |
 | One deed with 100,000 grantees or grantors | under 1 s | 90 MB |
 | 3,000 roots, all sold on 3,000 times | 6 s | 9 MB |
 | 1,000 roots, sold to 1,000 grantees, which is a million holdings | under 1 s | 380 MB |
@@ -200,7 +200,7 @@ An ownership search also takes time for each deed that the second lookup offers,
 | 30,000 like that | 30 s | 60 MB |
 | 3,000 like that, and then a sale of a part, which fails | 1 s | 460 MB |
 
-The time of the last five grows with the square of their size, and so does the memory of the two largest. Asking for decimals adds up to 1.5 s for a million holdings, and little for 100,000.
+The time of the last five grows with the square of their size, and so does the memory of the two largest. Asking for decimals adds under 1 s for a million holdings. But each owner's total is an exact sum, so it adds 10 s if their 1,000 roots have different denominators of 15 digits, and up to 20 s for the row of 30,000.
 
 ## What's proved
 The proofs hold whatever your lookups answer, even if they fail, and for any normalization that could be written as a table of names.
@@ -222,23 +222,25 @@ These are proved of `search`. The claims are in titleroot.stet.
 - The search fails if the owner's deed is from after the search date, or if a lookup fails. Otherwise it fails just when it has met more than `max_deeds` different deeds, and then it makes no more lookups.
 - The search ends, as long as each lookup and each normalization does.
 
-These are proved of the ownership search. The claims are in titleroot.stet, ledger.stet and conveyances.stet.
+These are proved of the ownership search. The claims are in titleroot.stet, holdings.stet, ledger.stet and conveyances.stet.
 - The holdings and the unaccounted share add up to exactly the whole parcel.
 - No deed conveys more than its share, or takes from anyone but its grantors. One under forty years old takes nothing from the unaccounted part, so it conveys only what its grantors hold. This is proved of the step that takes out what one deed conveys, and not of the whole search. It's only tested that the search gives that step each deed's own share, grantors and age, and that a deed conveys all that it should, to the right people.
+- No instrument is applied twice, in whatever order its names are listed. That's proved of the deeds once their names have been normalized. It's only tested that this keeps just the right names, and the right number of blanks.
 - Each holding's root is at least forty years old. That it's the right such deed is only tested.
-- The call fails if either lookup does. The second is asked about no deed twice, and about at most `max_deeds`.
+- The call fails if either lookup does. Neither is asked about a deed twice, and the second is asked about at most `max_deeds`.
 - The call ends, as long as each lookup and each normalization does.
 
-These are proved of the search in decimals. The claims are in titleroot.stet and decimals.stet.
+These are proved of the search in decimals. The claims are in titleroot.stet, totals.stet and decimals.stet.
 - The holdings and the unaccounted share add up to exactly 1.
 - Each of those is from 0 to 1, and has the places that were asked for. One that fits in them is unchanged, and any other is less than one unit of the last place from the exact share. Whether a share goes up or down is only tested, and so is how it prints.
+- Each owner's total, over all their roots, is less than one unit of the last place from the exact total, so it's exact if that fits in the places.
 - The holdings have the exact search's names, roots and order, and the report and the short deeds are that search's.
 - The call fails just when the places aren't from 1 to 12, or the exact search fails.
 - The call ends, as long as each lookup and each normalization does.
 
-`Share.of` is proved to accept just the shares from above 0 to 1 that are written with positive numbers, and to keep their value.
+`Share.of` is proved to accept just the shares from above 0 to 1 that are written with positive numbers, and to keep their value. `Share.is_below` is proved to go by size, for any two shares.
 
-The proofs stop at what the lookup says, so they can't know of a deed or a notice that it leaves out. They rely on the claims of Stet's std, graph and big packages, and say nothing about running out of memory.
+The proofs stop at what the lookup says, so they can't know of a deed or a notice that it leaves out. They rely on the claims of Stet's std, graph, sorted and big packages, and say nothing about running out of memory.
 
 ## What's only tested
 These are compared with a plain model on generated indexes, or tried on examples:
@@ -248,11 +250,14 @@ These are compared with a plain model on generated indexes, or tried on examples
 - Which error a failed search gives.
 - That every lookup goes through the functions whose calls the claims are about.
 - That the ownership search's report is the same as the search's.
-- Which deeds are in play, the order that they're applied in, and that each applies only once.
+- Which deeds are in play, where the start moves to, and the order that they're applied in.
+- Which listing of an instrument conveys, and that a deed that repeats earlier terms never follows one from a later day.
 - Who holds how much from which root, which deeds are short, and that shares are in lowest terms and no exact holding is zero.
 - Just when the ownership search fails for `max_deeds` or for a denominator.
-- That the decimals are the nearest ones whenever those add up to 1, which shares go the other way when they don't, and how a decimal prints.
+- That the owners' totals are the nearest decimals whenever those add up to 1, which go the other way when they don't, which holdings get the rest of a total, and how a decimal prints.
 - That the search in decimals passes your lookups and your normalization on to the exact search.
+
+The ownership search is also compared with who really owns the parcel, on generated histories of valid sales where no title lies behind a forty-year-old deed.
 
 The compiler refuses a lookup that could change the records, and test/readonly.sh checks that it still does. test/share_order.sh does the same for `<` on shares. test/largest.stet runs the indexes in the first table, apart from the one with strays, the one of 10,000 and the last. test/largest_ownership.stet runs the first, second and fifth rows of the other, and rounds the shares of 100,000 roots and of 3,000 with different denominators.
 

@@ -71,7 +71,7 @@ pub data Ownership {
   holdings: List<Holding>,
   // The rest of the parcel.
   unaccounted: Fraction,
-  // Each deed in play that conveyed less than its share, oldest first.
+  // Each deed in play that conveyed less than its share, oldest first, and once for an instrument.
   short_deeds: List<ShortDeed>,
 }
 
