@@ -1,7 +1,7 @@
 // Whole reports for short histories that an examiner gave, with each deed known by its number.
 import ./samples { deed, notice, today }
 import ./titleroot {
-  Deed, Entries, HoldingTooFine, InvalidPlaces, Ownership, Report, Share, search, search_ownership,
+  Deed, Entries, HoldingTooFine, InvalidPlaces, Ownership, Report, search, search_ownership,
   search_ownership_in_decimals,
 }
 
@@ -28,34 +28,34 @@ fn summary(report: Report) -> Summary {
   }
 }
 
-// Makes deeds from rows of a grantor, a grantee and a year, and numbers them from 1.
-fn numbered(rows: [(Str, Str, Str)]) -> List<Deed> {
-  List.filled_by(rows.size, i => Deed { ..deed(rows[i].0, rows[i].1, rows[i].2), id: "{i + 1}" })
+// Numbers the deeds from 1.
+fn numbered(deeds: [Deed]) -> List<Deed> {
+  List.filled_by(deeds.size, i => Deed { ..deeds[i], id: "{i + 1}" })
 }
 
 fn tidy(name: Str) -> Text { name.trim().lower_ascii() }
 
 // Searches from the last deed, with a lookup that offers them all each time.
-fn searched(rows: [(Str, Str, Str)]) -> Summary {
-  deeds = numbered(rows)
+fn searched(listed: [Deed]) -> Summary {
+  deeds = numbered(listed)
   summary(search(deeds[deeds.size - 1], today(), _ => Entries { deeds, notices: [] }, tidy))
 }
 
 test "a deed back to an earlier owner isn't the root of someone who takes nothing through it" {
   expect searched([
-    ("Ann", "Bob", "1970"),
-    ("Bob", "Cy", "1980"),
-    ("Cy", "Ann", "1985"),
-    ("Cy", "Dee", "2010"),
+    deed("Ann", "Bob", "1970"),
+    deed("Bob", "Cy", "1980"),
+    deed("Cy", "Ann", "1985"),
+    deed("Cy", "Dee", "2010"),
   ]) == Summary { root: 2, chain: [2, 4] }
 }
 
 test "a stray deed to someone who sold long ago isn't the root" {
   expect searched([
-    ("Ann", "Bob", "1950"),
-    ("Bob", "Cy", "1970"),
-    ("Zed", "Ann", "1985"),
-    ("Cy", "Dee", "2010"),
+    deed("Ann", "Bob", "1950"),
+    deed("Bob", "Cy", "1970"),
+    deed("Zed", "Ann", "1985"),
+    deed("Cy", "Dee", "2010"),
   ]) == Summary { root: 2, chain: [2, 4] }
 }
 
@@ -63,10 +63,10 @@ data BehindTheRoot {}
 
 test "the deeds behind the root aren't asked about or counted, and aren't gaps" {
   deeds = numbered([
-    ("Ann", "Bob", "1950"),
-    ("Bob", "Cy", "1970"),
-    ("Zed", "Ann", "2015"),
-    ("Cy", "Dee", "2010"),
+    deed("Ann", "Bob", "1950"),
+    deed("Bob", "Cy", "1970"),
+    deed("Zed", "Ann", "2015"),
+    deed("Cy", "Dee", "2010"),
   ])
 
   report = search(deeds[3], today(), from => {
@@ -78,57 +78,63 @@ test "the deeds behind the root aren't asked about or counted, and aren't gaps" 
 }
 
 test "a deed that was recorded late doesn't replace the root that it leads to" {
-  expect searched([("Ann", "Bob", "1985"), ("Bob", "Cy", "1980"), ("Cy", "Dee", "2010")])
-    == Summary { root: 2, chain: [2, 3] }
+  expect searched([
+    deed("Ann", "Bob", "1985"),
+    deed("Bob", "Cy", "1980"),
+    deed("Cy", "Dee", "2010"),
+  ]) == Summary { root: 2, chain: [2, 3] }
 }
 
 test "a loop with no way out has a gap at its earliest deed, which shows the misspelled one" {
   expect searched([
-    ("Ann", "Bobb", "1970"),
-    ("Bob", "Trust", "1995"),
-    ("Trust", "Bob", "2000"),
-    ("Bob", "Cy", "2010"),
+    deed("Ann", "Bobb", "1970"),
+    deed("Bob", "Trust", "1995"),
+    deed("Trust", "Bob", "2000"),
+    deed("Bob", "Cy", "2010"),
   ]) == Summary { gaps: [(2, [1, 2, 4])], loops: [[2, 3]] }
 }
 
 test "each of such a loop's deeds from its earliest day is a gap, in the order that they were met" {
   expect searched([
-    ("Ann", "Bobb", "1970"),
-    ("Bob", "Trust", "2000"),
-    ("Trust", "Bob", "2000"),
-    ("Bob", "Cy", "2010"),
+    deed("Ann", "Bobb", "1970"),
+    deed("Bob", "Trust", "2000"),
+    deed("Trust", "Bob", "2000"),
+    deed("Bob", "Cy", "2010"),
   ]) == Summary { gaps: [(3, [1, 3, 4]), (2, [1, 2, 4])], loops: [[2, 3]] }
 }
 
 test "a loop with a way out has no gap" {
   expect searched([
-    ("Ann", "Bob", "1970"),
-    ("Bob", "Trust", "1995"),
-    ("Trust", "Bob", "2000"),
-    ("Bob", "Cy", "2010"),
+    deed("Ann", "Bob", "1970"),
+    deed("Bob", "Trust", "1995"),
+    deed("Trust", "Bob", "2000"),
+    deed("Bob", "Cy", "2010"),
   ]) == Summary { root: 1, chain: [1, 2, 3, 4], loops: [[2, 3]] }
 }
 
 test "a grantor's deed to himself is a gap, if he has no other" {
-  expect searched([("Ann", "Bobb", "1970"), ("Bob", "Bob", "1995"), ("Bob", "Cy", "2010")])
-    == Summary { gaps: [(2, [1, 3])], loops: [[2]] }
+  expect searched([
+    deed("Ann", "Bobb", "1970"),
+    deed("Bob", "Bob", "1995"),
+    deed("Bob", "Cy", "2010"),
+  ]) == Summary { gaps: [(2, [1, 3])], loops: [[2]] }
 }
 
 test "a deed with no grantee doesn't link to one with no grantor" {
-  expect searched([("Ann", each(" ", ""), "1970"), (each("", " "), "Cy", "2010")])
+  expect searched([deed("Ann", each(" ", ""), "1970"), deed(each("", " "), "Cy", "2010")])
     == Summary { gaps: [(2, [1, 2])] }
 }
 
 test "a deed with no names isn't a loop, and lists itself as offered instead" {
-  expect searched([(" ", " ", "2010")]) == Summary { gaps: [(1, [1])] }
+  expect searched([deed(" ", " ", "2010")]) == Summary { gaps: [(1, [1])] }
 }
 
 test "a deed that was recorded after the next one still links, and is listed as out of order" {
   expect searched([
-    ("Zed", "Ann", "1970"),
-    ("Ann", "Bob", "2020"),
-    ("Bob", "Cy", "1990"),
-    ("Cy", "Dee", "2010"),
+    deed("Zed", "Ann", "1970"),
+    deed("Ann", "Bob", "2020"),
+    deed("Bob", "Cy", "1990"),
+    deed("Cy", "Dee", "2010"),
   ]) == Summary { root: 1, chain: [1, 2, 3, 4], out_of_order: [(2, 3)] }
 }
 
@@ -176,7 +182,11 @@ fn owners(deeds: List<Deed>, max_deeds: Size = 100) -> Owners {
 }
 
 test "a co-owner who never signed still holds her half" {
-  deeds = numbered([("Ann", "Bob", "1970"), ("Bob", "Bob&Sue", "1990"), ("Bob", "Cy", "2010")])
+  deeds = numbered([
+    deed("Ann", "Bob", "1970"),
+    deed("Bob", "Bob&Sue", "1990"),
+    deed("Bob", "Cy", "2010"),
+  ])
   expect owners(deeds) == Owners {
     report: Summary { root: 1, chain: [1, 2, 3], loops: [[2]] },
     holdings: [("cy", "1/2", 1), ("sue", "1/2", 1)],
@@ -185,15 +195,13 @@ test "a co-owner who never signed still holds her half" {
 }
 
 test "two halves each have their own root" {
-  var deeds = numbered([
-    ("Ann", "Bob&Sue", "1960"),
-    ("Sue", "Tom", "1970"),
-    ("Tom", "Uma", "1980"),
-    ("Bob&Uma&Val", "Cy", "2010"),
+  deeds = numbered([
+    deed("Ann", "Bob&Sue", "1960"),
+    deed("Sue", "Tom", "1970", "1/2"),
+    deed("Tom", "Uma", "1980", "1/2"),
+    deed("Bob&Uma&Val", "Cy", "2010"),
   ])
 
-  deeds[1].share = Share.of(1, 2)
-  deeds[2].share = Share.of(1, 2)
   expect owners(deeds) == Owners {
     report: Summary { root: 3, chain: [3, 4] },
     holdings: [("cy", "1/2", 1), ("cy", "1/2", 3)],
@@ -202,11 +210,11 @@ test "two halves each have their own root" {
 
 test "a grantor who had already sold conveys nothing" {
   deeds = numbered([
-    ("Ann", "Bob", "1970"),
-    ("Bob", "Cy", "1990"),
-    ("Cy", "Eve", "2000"),
-    ("Eve", "Flo", "2030"),
-    ("Bob", "Dee", "2010"),
+    deed("Ann", "Bob", "1970"),
+    deed("Bob", "Cy", "1990"),
+    deed("Cy", "Eve", "2000"),
+    deed("Eve", "Flo", "2030"),
+    deed("Bob", "Dee", "2010"),
   ])
 
   expect owners(deeds, max_deeds: 4) == Owners {
@@ -220,19 +228,22 @@ test "a grantor who had already sold conveys nothing" {
 }
 
 test "a deed from before the latest old deed of the whole parcel isn't in play" {
-  deeds =
-    numbered([("Ann", "Bob&Sue", "1960"), ("Sue", "Sue&Tom", "1980"), ("Sue&Tom", "Cy", "2010")])
+  deeds = numbered([
+    deed("Ann", "Bob&Sue", "1960"),
+    deed("Sue", "Sue&Tom", "1980"),
+    deed("Sue&Tom", "Cy", "2010"),
+  ])
   expect owners(deeds)
     == Owners { report: Summary { root: 2, chain: [2, 3] }, holdings: [("cy", "1", 2)] }
   expect asked_onward() == [2, 3]
 }
 
 test "a deed takes from its grantors in proportion, and each grantee gets a part of each root" {
-  var deeds =
-    numbered([("Ann", "Bob", "1950"), ("Xia", "Yan", "1980"), ("Bob&Yan", "Cy&Dee&CY", "2010")])
-  deeds[0].share = Share.of(1, 2)
-  deeds[1].share = Share.of(1, 4)
-  deeds[2].share = Share.of(2, 4)
+  deeds = numbered([
+    deed("Ann", "Bob", "1950", "1/2"),
+    deed("Xia", "Yan", "1980", "1/4"),
+    deed("Bob&Yan", "Cy&Dee&CY", "2010", "2/4"),
+  ])
   expect owners(deeds) == Owners {
     report: Summary { root: 2, chain: [2, 3] },
     holdings: [
@@ -249,10 +260,10 @@ test "a deed takes from its grantors in proportion, and each grantee gets a part
 
 test "deeds wait for one that was recorded late, and a blank grantee's part is unaccounted for" {
   expect owners(numbered([
-    ("Zed", "Ann", "1970"),
-    ("Ann", "Bob", "2020"),
-    ("Bob", "Cy", "1990"),
-    ("Cy", "Dee& &Eve", "2010"),
+    deed("Zed", "Ann", "1970"),
+    deed("Ann", "Bob", "2020"),
+    deed("Bob", "Cy", "1990"),
+    deed("Cy", "Dee& &Eve", "2010"),
   ]))
     == Owners {
       report: Summary { root: 1, chain: [1, 2, 3, 4], out_of_order: [(2, 3)] },
@@ -262,24 +273,18 @@ test "deeds wait for one that was recorded late, and a blank grantee's part is u
 }
 
 test "with no root, no deed is in play" {
-  expect owners(numbered([("Ann", "Bob", "1990"), ("Bob", "Cy", "2010")]))
+  expect owners(numbered([deed("Ann", "Bob", "1990"), deed("Bob", "Cy", "2010")]))
     == Owners { report: Summary { gaps: [(1, [1, 2])] }, unaccounted: "1" }
   expect asked_onward().is_empty()
 }
 
-// Gives each deed a share of 1 over its denominator.
-fn one_in(denominators: [Int], take deeds: List<Deed>) -> List<Deed> {
-  for at, denominator in denominators { deeds[at].share = Share.of(1, denominator) }
-  deeds
-}
-
 test "an owner who sold one half and then bought the other holds it" {
-  deeds = one_in([2, 2, 2, 2], numbered([
-    ("Ann", "Bob", "1960"),
-    ("Xia", "Sue", "1955"),
-    ("Sue", "Tom", "1990"),
-    ("Bob", "Sue", "2010"),
-  ]))
+  deeds = numbered([
+    deed("Ann", "Bob", "1960", "1/2"),
+    deed("Xia", "Sue", "1955", "1/2"),
+    deed("Sue", "Tom", "1990", "1/2"),
+    deed("Bob", "Sue", "2010", "1/2"),
+  ])
 
   expect owners(deeds, max_deeds: 4) == Owners {
     report: Summary { root: 1, chain: [1, 4] },
@@ -290,14 +295,14 @@ test "an owner who sold one half and then bought the other holds it" {
 }
 
 test "the start moves back for the second lookup's deeds too, but not behind an old deed" {
-  deeds = one_in([1, 2, 4, 2, 4, 2], numbered([
-    ("Wes", "Xia", "1940"),
-    ("Xia", "Sue", "1950"),
-    ("Sue", "Uma", "1955"),
-    ("Ann", "Bob", "1960"),
-    ("Sue", "Tom", "1990"),
-    ("Bob", "Sue", "2010"),
-  ]))
+  deeds = numbered([
+    deed("Wes", "Xia", "1940"),
+    deed("Xia", "Sue", "1950", "1/2"),
+    deed("Sue", "Uma", "1955", "1/4"),
+    deed("Ann", "Bob", "1960", "1/2"),
+    deed("Sue", "Tom", "1990", "1/4"),
+    deed("Bob", "Sue", "2010", "1/2"),
+  ])
 
   expect owners(deeds) == Owners {
     report: Summary { root: 4, chain: [4, 6] },
@@ -308,13 +313,13 @@ test "the start moves back for the second lookup's deeds too, but not behind an 
 }
 
 test "a start that a deed of the whole parcel set doesn't move" {
-  deeds = one_in([1, 1, 2, 2, 2], numbered([
-    ("Xia", "Sue", "1955"),
-    ("Ann", "Bob", "1960"),
-    ("Bob", "Sue", "1990"),
-    ("Sue", "Tom", "2000"),
-    ("Bob", "Cy", "2010"),
-  ]))
+  deeds = numbered([
+    deed("Xia", "Sue", "1955"),
+    deed("Ann", "Bob", "1960"),
+    deed("Bob", "Sue", "1990", "1/2"),
+    deed("Sue", "Tom", "2000", "1/2"),
+    deed("Bob", "Cy", "2010", "1/2"),
+  ])
 
   expect owners(deeds, max_deeds: 4) == Owners {
     report: Summary { root: 2, chain: [2, 5] },
@@ -325,11 +330,11 @@ test "a start that a deed of the whole parcel set doesn't move" {
 }
 
 test "an instrument that's listed twice conveys once, but one with another id is another" {
-  var deeds = one_in([1, 4, 4], numbered([
-    ("Ann", "Bob", "1970"),
-    ("BOB", "DEE&CY", "1990"),
-    ("Bob", "Cy&Dee", "1990"),
-  ]))
+  var deeds = numbered([
+    deed("Ann", "Bob", "1970"),
+    deed("BOB", "DEE&CY", "1990", "1/4"),
+    deed("Bob", "Cy&Dee", "1990", "1/4"),
+  ])
 
   expect owners(deeds) == Owners {
     report: Summary { root: 1, chain: [1, 3] },
@@ -347,10 +352,10 @@ test "an instrument that's listed twice conveys once, but one with another id is
 
 test "a re-recorded deed doesn't take the parcel back" {
   expect owners(numbered([
-    ("Ann", "Bob", "1970"),
-    ("Bob", "Cy", "1990"),
-    ("BOB", "CY", "1991"),
-    ("Cy", "Bob", "2010"),
+    deed("Ann", "Bob", "1970"),
+    deed("Bob", "Cy", "1990"),
+    deed("BOB", "CY", "1991"),
+    deed("Cy", "Bob", "2010"),
   ]))
     == Owners {
       report: Summary { root: 1, chain: [1, 3, 4], loops: [[2, 3, 4]] },
@@ -361,10 +366,10 @@ test "a re-recorded deed doesn't take the parcel back" {
 
 test "a deed with the same terms as an earlier one still waits within its own day" {
   expect owners(numbered([
-    ("Ann", "Bob", "1970"),
-    ("Bob", "Cy", "1990"),
-    ("Bob", "Cy", "2010"),
-    ("Cy", "Bob", "2010"),
+    deed("Ann", "Bob", "1970"),
+    deed("Bob", "Cy", "1990"),
+    deed("Bob", "Cy", "2010"),
+    deed("Cy", "Bob", "2010"),
   ]))
     == Owners {
       report: Summary { root: 1, chain: [1, 3, 4], loops: [[2, 3, 4]] },
@@ -374,12 +379,12 @@ test "a deed with the same terms as an earlier one still waits within its own da
 
 test "a deed that missed its turn doesn't hold up another that waits, from any of its grantors" {
   found = owners(numbered([
-    ("Ann", "Bob", "1970"),
-    ("Bob&Val", "Cy", "1990"),
-    ("Val&Bob", "Cy", "1991"),
-    ("Val", "Dee", "1992"),
-    ("Bob", "Eve", "1993"),
-    ("Cy", "Bob&Val", "2010"),
+    deed("Ann", "Bob", "1970"),
+    deed("Bob&Val", "Cy", "1990"),
+    deed("Val&Bob", "Cy", "1991"),
+    deed("Val", "Dee", "1992"),
+    deed("Bob", "Eve", "1993"),
+    deed("Cy", "Bob&Val", "2010"),
   ]))
 
   expect found.holdings == [("dee", "1/2", 1), ("eve", "1/2", 1)]
@@ -388,7 +393,7 @@ test "a deed that missed its turn doesn't hold up another that waits, from any o
 
 // Ann's deed to P0, and then deeds from P0 to P1 and Q1, from P1 to P2 and Q2, and so on.
 fn halvings(count: Size) -> List<Deed> {
-  numbered([("Ann", "P0", "1970")]) + List.filled_by(count, i => Deed {
+  numbered([deed("Ann", "P0", "1970")]) + List.filled_by(count, i => Deed {
     ..deed("P{i}", "P{i + 1}&Q{i + 1}", "2000"),
     id: "{i + 2}",
   })
@@ -430,8 +435,7 @@ fn in_decimals(deeds: List<Deed>, places: Int, max_deeds: Size = 100) -> Owners 
 }
 
 test "shares that fit in the places are unchanged" {
-  var deeds = numbered([("Ann", "Bob&Sue", "1970"), ("Bob", "Cy&Dee", "2010")])
-  deeds[1].share = Share.of(1, 2)
+  deeds = numbered([deed("Ann", "Bob&Sue", "1970"), deed("Bob", "Cy&Dee", "2010", "1/2")])
   report = Summary { root: 1, chain: [1, 2] }
   expect in_decimals(deeds, 8) == Owners {
     report,
@@ -444,8 +448,7 @@ test "shares that fit in the places are unchanged" {
 }
 
 test "a third is rounded down, and two thirds up" {
-  var deeds = numbered([("Ann", "Bob", "1970"), ("Bob", "Cy", "2010")])
-  deeds[1].share = Share.of(2, 3)
+  deeds = numbered([deed("Ann", "Bob", "1970"), deed("Bob", "Cy", "2010", "2/3")])
   report = Summary { root: 1, chain: [1, 2] }
   expect in_decimals(deeds, 3)
     == Owners { report, holdings: [("bob", "0.333", 1), ("cy", "0.667", 1)], unaccounted: "0.000" }
@@ -457,8 +460,7 @@ test "a third is rounded down, and two thirds up" {
 }
 
 test "the unaccounted share is rounded, but not what a short deed conveyed" {
-  var deeds = numbered([("Ann", "Bob", "1970"), ("Bob", "Cy", "2010")])
-  deeds[0].share = Share.of(1, 7)
+  deeds = numbered([deed("Ann", "Bob", "1970", "1/7"), deed("Bob", "Cy", "2010")])
   expect in_decimals(deeds, 4) == Owners {
     report: Summary { root: 1, chain: [1, 2] },
     holdings: [("cy", "0.1429", 1)],
@@ -468,8 +470,7 @@ test "the unaccounted share is rounded, but not what a short deed conveyed" {
 }
 
 test "a holding that's too small to show is still listed" {
-  var deeds = numbered([("Ann", "Bob", "1970"), ("Bob", "Cy", "2010")])
-  deeds[1].share = Share.of(1, 1000)
+  deeds = numbered([deed("Ann", "Bob", "1970"), deed("Bob", "Cy", "2010", "1/1000")])
   report = Summary { root: 1, chain: [1, 2] }
   expect in_decimals(deeds, 2)
     == Owners { report, holdings: [("bob", "1.00", 1), ("cy", "0.00", 1)], unaccounted: "0.00" }
@@ -478,9 +479,11 @@ test "a holding that's too small to show is still listed" {
 }
 
 test "only the answer is rounded, and not each deed" {
-  var deeds = numbered([("Ann", "Bob", "1970"), ("Bob", "Cy", "1990"), ("Bob", "Cy", "2000")])
-  deeds[1].share = Share.of(1, 3)
-  deeds[2].share = Share.of(1, 3)
+  deeds = numbered([
+    deed("Ann", "Bob", "1970"),
+    deed("Bob", "Cy", "1990", "1/3"),
+    deed("Bob", "Cy", "2000", "1/3"),
+  ])
   expect in_decimals(deeds, 1) == Owners {
     report: Summary { root: 1, chain: [1, 3] },
     holdings: [("bob", "0.3", 1), ("cy", "0.7", 1)],
@@ -489,9 +492,11 @@ test "only the answer is rounded, and not each deed" {
 }
 
 test "one owner's holdings from two roots are each rounded" {
-  var deeds = numbered([("Ann", "Bob", "1950"), ("Xia", "Yan", "1980"), ("Bob&Yan", "Cy", "2010")])
-  deeds[0].share = Share.of(1, 6)
-  deeds[1].share = Share.of(5, 6)
+  deeds = numbered([
+    deed("Ann", "Bob", "1950", "1/6"),
+    deed("Xia", "Yan", "1980", "5/6"),
+    deed("Bob&Yan", "Cy", "2010"),
+  ])
   expect in_decimals(deeds, 2) == Owners {
     report: Summary { root: 2, chain: [2, 3] },
     holdings: [("cy", "0.17", 1), ("cy", "0.83", 2)],
@@ -500,11 +505,8 @@ test "one owner's holdings from two roots are each rounded" {
 }
 
 test "equal owners with several roots get equal totals" {
-  deeds = one_in(
-    [6, 6, 6, 6, 6, 6],
-    numbered(List.filled(6, ("Ann", "Bob", "1970")) + [("Bob", "Amy&Zed", "2010")]),
-  )
-
+  deeds =
+    numbered(List.filled(6, deed("Ann", "Bob", "1970", "1/6")) + [deed("Bob", "Amy&Zed", "2010")])
   expect in_decimals(deeds, 2) == Owners {
     report: Summary { root: 6, chain: [6, 7] },
     holdings: ["amy", "zed"].flat_map(name => [
@@ -520,7 +522,7 @@ test "equal owners with several roots get equal totals" {
 }
 
 test "a search in decimals compares names as its caller does" {
-  deeds = numbered([("Ann", "Bob&BOB", "1970")])
+  deeds = numbered([deed("Ann", "Bob&BOB", "1970")])
   found = search_ownership_in_decimals(
     deeds[0],
     today(),
@@ -536,12 +538,12 @@ test "a search in decimals compares names as its caller does" {
 }
 
 test "with no root, 1.0 is unaccounted for" {
-  expect in_decimals(numbered([("Ann", "Bob", "1990"), ("Bob", "Cy", "2010")]), 1)
+  expect in_decimals(numbered([deed("Ann", "Bob", "1990"), deed("Bob", "Cy", "2010")]), 1)
     == Owners { report: Summary { gaps: [(1, [1, 2])] }, unaccounted: "1.0" }
 }
 
 test "fewer than 1 or more than 12 places are refused, with or without a root" {
-  deeds = numbered([("Ann", "Bob", each("1990", "1970")), ("Bob", "Cy", "2010")])
+  deeds = numbered([deed("Ann", "Bob", each("1990", "1970")), deed("Bob", "Cy", "2010")])
   places = each(0, 13, -1, Int.min_value(), Int.max_value())
   expect in_decimals(deeds, places) fails InvalidPlaces { .. }
   expect asked_onward().is_empty()
@@ -550,7 +552,7 @@ test "fewer than 1 or more than 12 places are refused, with or without a root" {
 expect "{InvalidPlaces { places: 13 }}" == "a share can have 1 to 12 decimal places, and not 13"
 
 test "three equal owners' decimals add up to the whole parcel" {
-  expect in_decimals(numbered([("Ann", "Dee&Cy&Bob", "1970")]), 3) == Owners {
+  expect in_decimals(numbered([deed("Ann", "Dee&Cy&Bob", "1970")]), 3) == Owners {
     report: Summary { root: 1, chain: [1] },
     holdings: [("bob", "0.334", 1), ("cy", "0.333", 1), ("dee", "0.333", 1)],
     unaccounted: "0.000",
@@ -558,8 +560,7 @@ test "three equal owners' decimals add up to the whole parcel" {
 }
 
 test "a holding wins a tie with the unaccounted share" {
-  var deeds = numbered([("Ann", "Bob", "1970")])
-  deeds[0].share = Share.of(1, 8)
+  deeds = numbered([deed("Ann", "Bob", "1970", "1/8")])
   expect in_decimals(deeds, 2) == Owners {
     report: Summary { root: 1, chain: [1] },
     holdings: [("bob", "0.13", 1)],

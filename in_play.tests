@@ -1,7 +1,4 @@
 import ./samples { deed, ignore_case, today }
-import ./shares { Share }
-
-fn half(of: Deed) -> Deed { Deed { ..of, share: Share.of(1, 2) } }
 
 fn in_play(reached: [Deed], index: List<Deed>, max_deeds: Size = 100) -> List<Deed> {
   entries = Entries { deeds: index, notices: [] }
@@ -12,7 +9,7 @@ fn no_entries(_from: Deed) -> Entries { Entries { deeds: [], notices: [] } }
 fn start_day(reached: [Deed], search_date: Date) -> Date? { Play.of(reached, search_date)?.start }
 
 test "the start is the latest old deed of the whole parcel, or else the earliest old deed" {
-  halves = [half(deed("Ann", "Bob", "1980")), half(deed("Ann", "Bob", "1950"))]
+  halves = [deed("Ann", "Bob", "1980", "1/2"), deed("Ann", "Bob", "1950", "1/2")]
   wholes = [deed("Ann", "Bob", "1960"), deed("Ann", "Bob", "1970"), deed("Ann", "Bob", "1990")]
   expect start_day([halves[0], halves[1], wholes[0], wholes[1], wholes[2]], today())
     == wholes[1].recorded
@@ -67,8 +64,8 @@ test "the way forward ends even if the lookup never runs out of new deeds" {
 
 test "a recent deed brings in the deeds that link to it, through the search date" {
   counted: List<Deed> = [
-    half(deed("Xia", "Val", "1950")),
-    half(deed("Ann", "Bob", "1970")),
+    deed("Xia", "Val", "1950", "1/2"),
+    deed("Ann", "Bob", "1970", "1/2"),
     deed("Bob&Sue", "Cy", "1990"),
     deed("Val", "SUE", "2027-01-07"),
   ]
@@ -83,7 +80,7 @@ test "a recent deed brings in the deeds that link to it, through the search date
 }
 
 test "a deed that was too early comes in once the start has moved back to it, and no sooner" {
-  root = half(deed("Ann", "Bob", "1970"))
+  root = deed("Ann", "Bob", "1970", "1/2")
   sale = deed("Bob&Sue", "Cy", "1990")
 
   // A deed of the whole parcel that wasn't reached doesn't set the start.

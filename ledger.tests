@@ -1,10 +1,5 @@
 import ./records { Deed }
 import ./samples { deed, ignore_case, today }
-import ./shares { Share }
-
-fn part(grantors: Str, grantees: Str, year: Str, numerator: Int, denominator: Int) -> Deed {
-  Deed { ..deed(grantors, grantees, year), share: Share.of(numerator, denominator) }
-}
 
 // Applies the deeds in order, and describes the holdings and then the unaccounted share.
 fn applied(deeds: [Deed]) -> Text {
@@ -23,17 +18,17 @@ fn applied(deeds: [Deed]) -> Text {
 
 test "a recent deed takes from all its grantors' holdings in proportion, and keeps their roots" {
   expect applied([
-    part("Ann", "Bob", "1950", 1, 2),
-    part("Xia", "Bob&Yan", "1960", 1, 4),
-    part("Bob&Yan&BOB", "Cy", "2010", 1, 4),
+    deed("Ann", "Bob", "1950", "1/2"),
+    deed("Xia", "Bob&Yan", "1960", "1/4"),
+    deed("Bob&Yan&BOB", "Cy", "2010", "1/4"),
   ]) == "bob 1/12 from 1, bob 1/3 from 0, cy 1/12 from 1, cy 1/6 from 0, yan 1/12 from 1; 1/4"
 }
 
 test "an old deed makes up what its grantors lack, as far as it can, and is the new root" {
-  first = part("Ann", "Bob&Sue", "1950", 1, 2)
-  expect applied([first, part("Bob", "Cy", "1960", 1, 8)])
+  first = deed("Ann", "Bob&Sue", "1950", "1/2")
+  expect applied([first, deed("Bob", "Cy", "1960", "1/8")])
     == "bob 1/8 from 0, cy 1/8 from 1, sue 1/4 from 0; 1/2"
-  expect applied([first, part("Bob", "Cy", "1960", 1, 2)]) == "cy 1/2 from 1, sue 1/4 from 0; 1/4"
+  expect applied([first, deed("Bob", "Cy", "1960", "1/2")]) == "cy 1/2 from 1, sue 1/4 from 0; 1/4"
   expect applied([first, deed("Bob", "Cy", "1960")]) == "cy 3/4 from 1, sue 1/4 from 0; 0"
   expect applied([first, deed("Bob", "Cy", "1990")]) == "cy 1/4 from 0, sue 1/4 from 0; 1/2"
 }
@@ -44,9 +39,9 @@ test "grantees that match take one part, and blank ones take one each" {
 }
 
 test "a holding's denominator may be 10^18, and no more" {
-  expect applied([part("Ann", "Bob", "1950", 1, max_denominator)])
+  expect applied([deed("Ann", "Bob", "1950", "1/{max_denominator}")])
     == "bob 1/1000000000000000000 from 0; 999999999999999999/1000000000000000000"
-  expect applied([part("Ann", "Bob", "1950", 1, max_denominator + 1)]) fails HoldingTooFine {
+  expect applied([deed("Ann", "Bob", "1950", "1/{max_denominator + 1}")]) fails HoldingTooFine {
     deed_id: "Ann>Bob 1950",
   }
 
@@ -55,17 +50,21 @@ test "a holding's denominator may be 10^18, and no more" {
 }
 
 test "the limit covers what a grantor keeps, and what a grantee ends up with" {
-  first = part("Ann", "Bob&Sue", "1950", 2, 3)
+  first = deed("Ann", "Bob&Sue", "1950", "2/3")
   tiny = each(
-    part("Bob", "Cy", "1990", 1, max_denominator),
-    part("Bob", "Sue", "1990", 1, max_denominator),
+    deed("Bob", "Cy", "1990", "1/{max_denominator}"),
+    deed("Bob", "Sue", "1990", "1/{max_denominator}"),
   )
   expect applied([first, tiny]) fails HoldingTooFine { .. }
 }
 
 test "the limit doesn't cover a step on the way, or the unaccounted share" {
-  expect applied([part("Ann", "Bob", "1950", 1, 3), part("Bob", "Bob", "1990", 1, Int.max_value())])
-    == "bob 1/3 from 0; 2/3"
-  expect applied([part("Ann", "Bob", "1950", 1, 3), part("Xia", "Yan", "1960", 1, max_denominator)])
-    .ends_with("; 1999999999999999997/3000000000000000000")
+  expect applied([
+    deed("Ann", "Bob", "1950", "1/3"),
+    deed("Bob", "Bob", "1990", "1/{Int.max_value()}"),
+  ]) == "bob 1/3 from 0; 2/3"
+  expect applied([
+    deed("Ann", "Bob", "1950", "1/3"),
+    deed("Xia", "Yan", "1960", "1/{max_denominator}"),
+  ]).ends_with("; 1999999999999999997/3000000000000000000")
 }

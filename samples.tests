@@ -1,12 +1,12 @@
 // Short ways for the tests to write records.
 import time { Date }
-import ./titleroot { Deed, Entries, Notice, Report }
+import ./titleroot { Deed, Entries, Notice, Report, Share }
 
 pub fn date(text: Str) -> Date { Date.parse(text) else panic("{text} isn't a date") }
 
-// A deed's id is its parties and its date. Several names are written as "Bob&Sue", and a year alone
-// stands for June 1.
-pub fn deed(grantors: Str, grantees: Str, when: Str) -> Deed {
+// A deed's id is its parties and its date. Several names are written as "Bob&Sue", a share as
+// "1/2", and a year alone stands for June 1.
+pub fn deed(grantors: Str, grantees: Str, when: Str, share: Str = "1") -> Deed {
   from = names_in(grantors)
   to = names_in(grantees)
   Deed {
@@ -16,6 +16,7 @@ pub fn deed(grantors: Str, grantees: Str, when: Str) -> Deed {
     recorded: day_or_year(when),
     co_grantors: copy from[1..],
     co_grantees: copy to[1..],
+    share: Share.read(share) else panic("{share} isn't a share"),
   }
 }
 

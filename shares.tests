@@ -1,6 +1,6 @@
 import json { Json }
 import ./records { Deed, oldest_first }
-import ./samples { deed, search_in }
+import ./samples { deed, search_in, today }
 
 test "a share that isn't above 0 and at most 1 is refused" {
   (numerator, denominator) = each((0, 1), (3, 2), (1, 0), (0, 0), (-1, 2), (1, -2), (-1, -2))
@@ -35,22 +35,18 @@ test "shares are sorted by size" {
 }
 
 test "deeds that differ only in their shares are in order of numerator, and then of denominator" {
-  deeds = [Share.of(1, 2), Share.of(1, 8), Share.of(3, 4)].map(share => Deed {
-    ..deed("Ann", "Bob", "1990"),
-    share,
-  })
-
+  deeds = ["1/2", "1/8", "3/4"].map(share => deed("Ann", "Bob", "1990", share))
   expect oldest_first(deeds.reversed()) == deeds
 }
 
 test "a deed that states no share has a share of 1" {
-  expect deed("Ann", "Bob", "1970").share == Share.of(7, 7)
+  expect Deed { id: "1", grantor: "Ann", grantee: "Bob", recorded: today() }.share == Share.of(7, 7)
 }
 
 test "shares don't affect links or the root" {
   deeds = [
     deed("Ann", "Bob", "1970"),
-    Deed { ..deed("Xia", "Bob", "1980"), share: Share.of(1, 100) },
+    deed("Xia", "Bob", "1980", "1/100"),
     deed("Bob", "Cy", "2010"),
   ]
 
@@ -58,8 +54,8 @@ test "shares don't affect links or the root" {
 }
 
 test "deeds that differ only in their shares are different, whatever order they're offered in" {
-  half = Deed { ..deed("Ann", "Bob", "1990"), share: Share.of(1, 2) }
-  third = Deed { ..half, share: Share.of(1, 3) }
+  half = deed("Ann", "Bob", "1990", "1/2")
+  third = deed("Ann", "Bob", "1990", "1/3")
   owner = deed("Bob", "Cy", "2010")
   report = search_in([half, third, half, owner])
   expect report.gaps.size == 2 and report == search_in([third, half, owner])
@@ -70,7 +66,7 @@ data Saved { deed: Deed }
 Saved is Json
 
 test "a caller's saved deeds read back, from before there were shares too" {
-  saved = Saved { deed: Deed { ..deed("Ann", "Bob&Sue", "1970"), share: Share.of(1, each(1, 6)) } }
+  saved = Saved { deed: deed("Ann", "Bob&Sue", "1970", each("1", "1/6")) }
   expect json.decode<Saved>(json.encode(saved)) == saved
 
   earlier = `{"deed":{"id":"Ann>Bob 1970","grantor":"Ann","grantee":"Bob","recorded":"1970-06-01"}}`

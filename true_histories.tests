@@ -2,7 +2,7 @@
 // rules, so they can catch a rule that's wrong, where the model would agree with it.
 import random
 import ./samples { date, deed, ignore_case, today }
-import ./titleroot { Deed, Entries, Fraction, Ownership, Share, search_ownership }
+import ./titleroot { Deed, Entries, Fraction, Ownership, search_ownership }
 
 const acres = 12
 const people: List<Text> = ["ann", "bob", "cy", "dee", "eve"]
@@ -18,7 +18,7 @@ data History {
 fn History.acres_of(self, name: Str) -> Int { @owned.get(name) else 0 }
 
 fn History.record(edit self, seller: Str, buyer: Str, sold: Int, year: Int) {
-  @deeds.push(Deed { ..deed(seller, buyer, "{year}"), share: Share.of(sold, acres) })
+  @deeds.push(deed(seller, buyer, "{year}", "{sold}/{acres}"))
   @owned.get_or_insert(seller, 0) -= sold
   @owned.get_or_insert(buyer, 0) += sold
 }

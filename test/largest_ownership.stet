@@ -8,8 +8,14 @@ const today = Date { year: 2027, month: 1, day: 7 }
 const lately = Date { year: 2010, month: 1, day: 1 }
 const long_ago = Date { year: 1970, month: 1, day: 1 }
 
-fn deed(id: Int, grantor: Str, grantee: Str, recorded: Date = lately) -> Deed {
-  Deed { id: id.zero_pad(6), grantor, grantee, recorded }
+fn deed(id: Int, grantor: Str, grantee: Str, recorded: Date = lately, share: Str = "1") -> Deed {
+  Deed {
+    id: id.zero_pad(6),
+    grantor,
+    grantee,
+    recorded,
+    share: Share.read(share) else panic("it's a share"),
+  }
 }
 
 fn number(of: Deed) -> Int { of.id.to_int() else panic("ids are numbers") }
@@ -58,23 +64,19 @@ fn check_sales_back() {
   check(has_one_owner(found, "Bob") and found.short_deeds.is_empty(), "many sales back")
 }
 
-fn part(of: Deed, denominator: Int) -> Deed {
-  Deed { ..of, share: Share.of(1, denominator) catch _ { panic("it's a share") } }
-}
-
 fn days_earlier(count: Int) -> Date { long_ago.plus_days(-count) else panic("it's a date") }
 
 // Each of Bob's old sales is set aside at first. Each has a recent sale that leads back to a source
 // from a day earlier, and that lets the next one in.
 fn check_moving_start() {
   count = limit / 3
-  root = part(deed(0, "Ann", "Bob", long_ago), 2)
+  root = deed(0, "Ann", "Bob", long_ago, "1/2")
   found = titleroot.search_ownership(
     root,
     today,
     from => {
       n = number(from)
-      source = part(deed(n + count, "Ann", "heir {n}", days_earlier(n - count)), limit)
+      source = deed(n + count, "Ann", "heir {n}", days_earlier(n - count), "1/{limit}")
       Entries { deeds: [source], notices: [] }
     },
     from => {
@@ -82,12 +84,17 @@ fn check_moving_start() {
       if n == 0 {
         return List.filled_by(
           count,
-          i => part(deed(i + 1, "Bob", "{i + 1}", days_earlier(i)), limit),
+          i => deed(i + 1, "Bob", "{i + 1}", days_earlier(i), "1/{limit}"),
         )
       }
 
       if n > count { return [] }
-      [part(Deed { ..deed(n + count, "{n}", "Cy"), co_grantors: ["heir {n + count}"] }, limit / 2)]
+      [
+        Deed {
+          ..deed(n + count, "{n}", "Cy", lately, "2/{limit}"),
+          co_grantors: ["heir {n + count}"],
+        },
+      ]
     },
     name => name,
   )
@@ -114,7 +121,7 @@ fn check_repeats() {
 }
 
 fn roots_to_bob(count: Size, denominator_of: pure fn(Int) -> Int) -> List<Deed> {
-  List.filled_by(count, i => part(deed(i, "Ann", "Bob", long_ago), denominator_of(i)))
+  List.filled_by(count, i => deed(i, "Ann", "Bob", long_ago, "1/{denominator_of(i)}"))
 }
 
 // Bob gets a part from each of `count` roots, and then sells all that he has.
