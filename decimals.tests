@@ -1,9 +1,5 @@
 import random
-import ./shares { Share }
-
-pub fn fraction(numerator: Int, denominator: Int) -> Fraction {
-  if numerator == 0 { Fraction.whole(0) } else { Fraction.of(Share.of(numerator, denominator)) }
-}
+import ./fractions { fraction }
 
 // Splits the parcel in proportion to the weights.
 fn split(weights: [Int], places: Places) -> List<DecimalShare> {

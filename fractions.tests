@@ -1,4 +1,4 @@
-fn fraction(numerator: Int, denominator: Int) -> Fraction {
+pub fn fraction(numerator: Int, denominator: Int) -> Fraction {
   common = numerator.gcd(denominator)
   Fraction {
     numerator: Nat.from_u64(u64(numerator / common)),

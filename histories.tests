@@ -1,9 +1,10 @@
 // Whole reports for short histories that an examiner gave, with each deed known by its number.
-import ./samples { deed, notice, today }
+import ./samples { deed, ignore_case, notice, today }
 import ./titleroot {
-  Deed, Entries, HoldingTooFine, InvalidPlaces, Ownership, Report, search, search_ownership,
+  Deed, Entries, HoldingTooFine, InvalidPlaces, Report, ShortDeed, search,
   search_ownership_in_decimals,
 }
+import ./whole_index { asked_onward, decimals_from, ownership_from, report_from }
 
 // A report by its deeds' numbers. Each gap comes with what it lists as offered instead.
 data Summary {
@@ -33,12 +34,10 @@ fn numbered(deeds: [Deed]) -> List<Deed> {
   List.filled_by(deeds.size, i => Deed { ..deeds[i], id: "{i + 1}" })
 }
 
-fn tidy(name: Str) -> Text { name.trim().lower_ascii() }
-
 // Searches from the last deed, with a lookup that offers them all each time.
 fn searched(listed: [Deed]) -> Summary {
   deeds = numbered(listed)
-  summary(search(deeds[deeds.size - 1], today(), _ => Entries { deeds, notices: [] }, tidy))
+  summary(report_from(deeds[deeds.size - 1], deeds))
 }
 
 test "a deed back to an earlier owner isn't the root of someone who takes nothing through it" {
@@ -72,7 +71,7 @@ test "the deeds behind the root aren't asked about or counted, and aren't gaps" 
   report = search(deeds[3], today(), from => {
     if number(from) is (1 | 3) { fail BehindTheRoot {} }
     Entries { deeds, notices: [notice("Mineral rights", "2001")] }
-  }, tidy, max_deeds: 2)
+  }, ignore_case, max_deeds: 2)
 
   expect summary(report) == Summary { root: 2, chain: [2, 4], preserved: ["Mineral rights"] }
 }
@@ -146,40 +145,35 @@ data Owners {
   short: List<(Int, Text)> = [],
 }
 
-port Onward {
-  look_up(from: Deed) readonly -> List<Deed>
-}
-
-type Everything { deeds: List<Deed> }
-
-Everything is Onward {
-  fn look_up(self, _from: Deed) -> List<Deed> { @deeds }
-}
-
-fn asked_onward() -> List<Int> {
-  Onward.look_up.calls.map(call => number(call.args.from)).sorted()
-}
-
-// Searches from the last deed, with two lookups that offer them all each time.
-fn owners(deeds: List<Deed>, max_deeds: Size = 100) -> Owners {
-  found: Ownership = with Onward = Everything { deeds } {
-    search_ownership(
-      deeds[deeds.size - 1],
-      today(),
-      _ => Entries { deeds, notices: [] },
-      from => Onward.look_up(from),
-      tidy,
-      max_deeds,
-    )
+// Searches from the last deed. The shares are fractions, or decimals if there are `places`.
+fn owners(deeds: [Deed], places: Int? = none, max_deeds: Size = 100) -> Owners {
+  owner = deeds[deeds.size - 1]
+  if places is some(count) {
+    found = decimals_from(owner, deeds, count, max_deeds)
+    holdings = found.holdings.map(each => (each.name, "{each.share}", number(each.root)))
+    return Owners.of(found.report, holdings, "{found.unaccounted}", found.short_deeds)
   }
 
+  exact = ownership_from(owner, deeds, max_deeds)
+  holdings = exact.holdings.map(each => (each.name, "{each.share}", number(each.root)))
+  Owners.of(exact.report, holdings, "{exact.unaccounted}", exact.short_deeds)
+}
+
+fn Owners.of(
+  report: Report,
+  holdings: [(Text, Text, Int)],
+  unaccounted: Str,
+  short: [ShortDeed],
+) -> Owners {
   Owners {
-    report: summary(found.report),
-    holdings: found.holdings.map(each => (each.name, "{each.share}", number(each.root))),
-    unaccounted: "{found.unaccounted}",
-    short: found.short_deeds.map(each => (number(each.deed), "{each.conveyed}")),
+    report: summary(report),
+    holdings,
+    unaccounted,
+    short: short.map(each => (number(each.deed), "{each.conveyed}")),
   }
 }
+
+fn numbers_asked_onward() -> List<Int> { asked_onward().map(number).sorted() }
 
 test "a co-owner who never signed still holds her half" {
   deeds = numbered([
@@ -223,7 +217,7 @@ test "a grantor who had already sold conveys nothing" {
     short: [(5, "0")],
   }
 
-  expect asked_onward() == [1, 2, 3, 5]
+  expect numbers_asked_onward() == [1, 2, 3, 5]
   expect owners(deeds, max_deeds: 3) fails :too_many_deeds(3)
 }
 
@@ -235,7 +229,7 @@ test "a deed from before the latest old deed of the whole parcel isn't in play" 
   ])
   expect owners(deeds)
     == Owners { report: Summary { root: 2, chain: [2, 3] }, holdings: [("cy", "1", 2)] }
-  expect asked_onward() == [2, 3]
+  expect numbers_asked_onward() == [2, 3]
 }
 
 test "a deed takes from its grantors in proportion, and each grantee gets a part of each root" {
@@ -309,7 +303,7 @@ test "the start moves back for the second lookup's deeds too, but not behind an 
     holdings: [("sue", "1/2", 4), ("tom", "1/4", 2), ("uma", "1/4", 3)],
   }
 
-  expect asked_onward() == [2, 3, 4, 5, 6]
+  expect numbers_asked_onward() == [2, 3, 4, 5, 6]
 }
 
 test "a start that a deed of the whole parcel set doesn't move" {
@@ -326,7 +320,7 @@ test "a start that a deed of the whole parcel set doesn't move" {
     holdings: [("cy", "1/2", 2), ("tom", "1/2", 2)],
   }
 
-  expect asked_onward() == [2, 3, 4, 5]
+  expect numbers_asked_onward() == [2, 3, 4, 5]
 }
 
 test "an instrument that's listed twice conveys once, but one with another id is another" {
@@ -412,32 +406,10 @@ test "a share can be halved 59 times, but not 60" {
   expect owners(halvings(60)) fails HoldingTooFine { deed_id: "61" }
 }
 
-// The same search as `owners`, to a number of places.
-fn in_decimals(deeds: List<Deed>, places: Int, max_deeds: Size = 100) -> Owners {
-  found = with Onward = Everything { deeds } {
-    search_ownership_in_decimals(
-      deeds[deeds.size - 1],
-      today(),
-      _ => Entries { deeds, notices: [] },
-      from => Onward.look_up(from),
-      tidy,
-      places,
-      max_deeds,
-    )
-  }
-
-  Owners {
-    report: summary(found.report),
-    holdings: found.holdings.map(each => (each.name, "{each.share}", number(each.root))),
-    unaccounted: "{found.unaccounted}",
-    short: found.short_deeds.map(each => (number(each.deed), "{each.conveyed}")),
-  }
-}
-
 test "shares that fit in the places are unchanged" {
   deeds = numbered([deed("Ann", "Bob&Sue", "1970"), deed("Bob", "Cy&Dee", "2010", "1/2")])
   report = Summary { root: 1, chain: [1, 2] }
-  expect in_decimals(deeds, 8) == Owners {
+  expect owners(deeds, places: 8) == Owners {
     report,
     holdings: [("cy", "0.25000000", 1), ("dee", "0.25000000", 1), ("sue", "0.50000000", 1)],
     unaccounted: "0.00000000",
@@ -450,9 +422,9 @@ test "shares that fit in the places are unchanged" {
 test "a third is rounded down, and two thirds up" {
   deeds = numbered([deed("Ann", "Bob", "1970"), deed("Bob", "Cy", "2010", "2/3")])
   report = Summary { root: 1, chain: [1, 2] }
-  expect in_decimals(deeds, 3)
+  expect owners(deeds, places: 3)
     == Owners { report, holdings: [("bob", "0.333", 1), ("cy", "0.667", 1)], unaccounted: "0.000" }
-  expect in_decimals(deeds, 12) == Owners {
+  expect owners(deeds, places: 12) == Owners {
     report,
     holdings: [("bob", "0.333333333333", 1), ("cy", "0.666666666667", 1)],
     unaccounted: "0.000000000000",
@@ -461,7 +433,7 @@ test "a third is rounded down, and two thirds up" {
 
 test "the unaccounted share is rounded, but not what a short deed conveyed" {
   deeds = numbered([deed("Ann", "Bob", "1970", "1/7"), deed("Bob", "Cy", "2010")])
-  expect in_decimals(deeds, 4) == Owners {
+  expect owners(deeds, places: 4) == Owners {
     report: Summary { root: 1, chain: [1, 2] },
     holdings: [("cy", "0.1429", 1)],
     unaccounted: "0.8571",
@@ -472,9 +444,9 @@ test "the unaccounted share is rounded, but not what a short deed conveyed" {
 test "a holding that's too small to show is still listed" {
   deeds = numbered([deed("Ann", "Bob", "1970"), deed("Bob", "Cy", "2010", "1/1000")])
   report = Summary { root: 1, chain: [1, 2] }
-  expect in_decimals(deeds, 2)
+  expect owners(deeds, places: 2)
     == Owners { report, holdings: [("bob", "1.00", 1), ("cy", "0.00", 1)], unaccounted: "0.00" }
-  expect in_decimals(deeds, 3)
+  expect owners(deeds, places: 3)
     == Owners { report, holdings: [("bob", "0.999", 1), ("cy", "0.001", 1)], unaccounted: "0.000" }
 }
 
@@ -484,7 +456,7 @@ test "only the answer is rounded, and not each deed" {
     deed("Bob", "Cy", "1990", "1/3"),
     deed("Bob", "Cy", "2000", "1/3"),
   ])
-  expect in_decimals(deeds, 1) == Owners {
+  expect owners(deeds, places: 1) == Owners {
     report: Summary { root: 1, chain: [1, 3] },
     holdings: [("bob", "0.3", 1), ("cy", "0.7", 1)],
     unaccounted: "0.0",
@@ -497,7 +469,7 @@ test "one owner's holdings from two roots are each rounded" {
     deed("Xia", "Yan", "1980", "5/6"),
     deed("Bob&Yan", "Cy", "2010"),
   ])
-  expect in_decimals(deeds, 2) == Owners {
+  expect owners(deeds, places: 2) == Owners {
     report: Summary { root: 2, chain: [2, 3] },
     holdings: [("cy", "0.17", 1), ("cy", "0.83", 2)],
     unaccounted: "0.00",
@@ -507,7 +479,7 @@ test "one owner's holdings from two roots are each rounded" {
 test "equal owners with several roots get equal totals" {
   deeds =
     numbered(List.filled(6, deed("Ann", "Bob", "1970", "1/6")) + [deed("Bob", "Amy&Zed", "2010")])
-  expect in_decimals(deeds, 2) == Owners {
+  expect owners(deeds, places: 2) == Owners {
     report: Summary { root: 6, chain: [6, 7] },
     holdings: ["amy", "zed"].flat_map(name => [
       (name, "0.09", 1),
@@ -538,21 +510,21 @@ test "a search in decimals compares names as its caller does" {
 }
 
 test "with no root, 1.0 is unaccounted for" {
-  expect in_decimals(numbered([deed("Ann", "Bob", "1990"), deed("Bob", "Cy", "2010")]), 1)
+  expect owners(numbered([deed("Ann", "Bob", "1990"), deed("Bob", "Cy", "2010")]), places: 1)
     == Owners { report: Summary { gaps: [(1, [1, 2])] }, unaccounted: "1.0" }
 }
 
 test "fewer than 1 or more than 12 places are refused, with or without a root" {
   deeds = numbered([deed("Ann", "Bob", each("1990", "1970")), deed("Bob", "Cy", "2010")])
   places = each(0, 13, -1, Int.min_value(), Int.max_value())
-  expect in_decimals(deeds, places) fails InvalidPlaces { .. }
+  expect owners(deeds, places) fails InvalidPlaces { .. }
   expect asked_onward().is_empty()
 }
 
 expect "{InvalidPlaces { places: 13 }}" == "a share can have 1 to 12 decimal places, and not 13"
 
 test "three equal owners' decimals add up to the whole parcel" {
-  expect in_decimals(numbered([deed("Ann", "Dee&Cy&Bob", "1970")]), 3) == Owners {
+  expect owners(numbered([deed("Ann", "Dee&Cy&Bob", "1970")]), places: 3) == Owners {
     report: Summary { root: 1, chain: [1] },
     holdings: [("bob", "0.334", 1), ("cy", "0.333", 1), ("dee", "0.333", 1)],
     unaccounted: "0.000",
@@ -561,7 +533,7 @@ test "three equal owners' decimals add up to the whole parcel" {
 
 test "a holding wins a tie with the unaccounted share" {
   deeds = numbered([deed("Ann", "Bob", "1970", "1/8")])
-  expect in_decimals(deeds, 2) == Owners {
+  expect owners(deeds, places: 2) == Owners {
     report: Summary { root: 1, chain: [1] },
     holdings: [("bob", "0.13", 1)],
     unaccounted: "0.87",
@@ -569,7 +541,7 @@ test "a holding wins a tie with the unaccounted share" {
 }
 
 test "a search in decimals fails where the exact one does" {
-  expect in_decimals(halvings(59), 1, max_deeds: 60).holdings.size == 60
-  expect in_decimals(halvings(59), 1, max_deeds: 59) fails :too_many_deeds(59)
-  expect in_decimals(halvings(60), 1) fails HoldingTooFine { deed_id: "61" }
+  expect owners(halvings(59), places: 1, max_deeds: 60).holdings.size == 60
+  expect owners(halvings(59), places: 1, max_deeds: 59) fails :too_many_deeds(59)
+  expect owners(halvings(60), places: 1) fails HoldingTooFine { deed_id: "61" }
 }

@@ -2,6 +2,7 @@
 import time { Date }
 import ./samples { date, ignore_case, search_in, today }
 import ./titleroot { Deed, Entries, Notice, Report, search }
+import ./whole_index { asked_back, report_from }
 
 // With so few names and days, deeds often link, tie and loop.
 table Name  | spelling: Str {
@@ -195,8 +196,7 @@ test "a search agrees with the model" (rows: Rows, grantor: Name, grantee: Name)
   expect_the_model(owner, index, search_in(index))
 
   // A careless lookup, which offers the whole index for every deed.
-  everything = Entries { deeds: index, notices: [] }
-  report = search(owner, today(), _ => everything, ignore_case)
+  report = report_from(owner, index)
   expect_the_model(owner, index, report)
   for gap in report.gaps {
     expect gap.unmatched == in_order(index.filter(offered => not leads_back(gap.deed, offered)))
@@ -281,24 +281,12 @@ test "a parcel's true history comes back whole, however often an owner returns" 
   expect search_in(history).chain == if history.size >= 8 { history.last_items(8) } else { [] }
 }
 
-port Index {
-  look_up(from: Deed) readonly -> Entries
-}
-
-type WholeIndex { deeds: List<Deed> }
-
-WholeIndex is Index {
-  fn look_up(self, _from: Deed) -> Entries { Entries { deeds: @deeds, notices: [] } }
-}
-
 test "each deed that's reached is looked up once, and no other is" (rows: Rows) {
   owner = as_deed(Row { grantor: :ann, grantee: :bob, day: :lately })
   index = as_index(rows, has_co_owners: each(false, true))
-  with Index = WholeIndex { deeds: index } {
-    _ = search(owner, today(), from => Index.look_up(from), ignore_case)
-  }
+  _ = report_from(owner, index)
 
   reached = behind(owner, index).union(Set.of([owner]))
-  expect Index.look_up.calls.size == reached.size
-  expect Set.of(Index.look_up.calls.map(call => call.args.from)) == reached
+  expect asked_back().size == reached.size
+  expect Set.of(asked_back()) == reached
 }

@@ -3,10 +3,8 @@ import big { Integer }
 import random
 import ./model { behind, in_order, is_old, links }
 import ./samples { date, ignore_case, today }
-import ./titleroot {
-  DecimalOwnership, Deed, Entries, HoldingTooFine, Ownership, Share, search, search_ownership,
-  search_ownership_in_decimals,
-}
+import ./titleroot { Deed, HoldingTooFine, Ownership, Share }
+import ./whole_index { asked_back, asked_onward, decimals_from, ownership_from, report_from }
 
 // The model's own fractions, worked as at school.
 data Ratio { above: Integer, below: Integer }
@@ -172,55 +170,29 @@ fn as_answer(found: Ownership) -> Answer {
   }
 }
 
-port Index {
-  look_back(from: Deed) readonly -> Entries
-  look_onward(from: Deed) readonly -> List<Deed>
-}
-
-type Everything { deeds: List<Deed> }
-
-Everything is Index {
-  fn look_back(self, _from: Deed) -> Entries { Entries { deeds: @deeds, notices: [] } }
-  fn look_onward(self, _from: Deed) -> List<Deed> { @deeds.reversed() + @deeds }
-}
-
-// Searches from the first deed. The second lookup offers each deed twice, in another order.
-fn searched(index: List<Deed>, max_deeds: Size) -> Ownership {
-  with Index = Everything { deeds: index } {
-    search_ownership(
-      index[0],
-      today(),
-      from => Index.look_back(from),
-      from => Index.look_onward(from),
-      ignore_case,
-      max_deeds,
-    )
-  }
-}
-
 fn expect_the_model(index: List<Deed>) {
   reached = behind(index[0], index).union(Set.of([index[0]])).keys()
   deeds = in_play(reached, index)
   count = Set.of(reached + deeds).size
-  expect searched(index, count - 1) fails :too_many_deeds(_)
+  expect ownership_from(index[0], index, count - 1) fails :too_many_deeds(_)
 
   expected = run(deeds) else {
-    expect searched(index, count) fails HoldingTooFine { .. }
+    expect ownership_from(index[0], index, count) fails HoldingTooFine { .. }
     return
   }
 
-  (back_count, onward_count) = (Index.look_back.calls.size, Index.look_onward.calls.size)
-  found = searched(index, count)
+  (back_count, onward_count) = (asked_back().size, asked_onward().size)
+  found = ownership_from(index[0], index, count)
   expect as_answer(found) == expected
-  expect found.report
-    == search(index[0], today(), _ => Entries { deeds: index, notices: [] }, ignore_case)
 
-  asked = Index.look_onward.calls[onward_count..].map(call => call.args.from)
-  expect asked.size == deeds.size and in_order(asked) == deeds
+  onward = copy asked_onward()[onward_count..]
+  expect onward.size == deeds.size and in_order(onward) == deeds
 
-  asked_back = Index.look_back.calls[back_count..].map(call => call.args.from)
-  expect asked_back.size == Set.of(asked_back).size
-  expect Set.of(asked_back) == Set.of(reached + deeds.filter(deed => not is_old(deed)))
+  back = copy asked_back()[back_count..]
+  expect back.size == Set.of(back).size
+  expect Set.of(back) == Set.of(reached + deeds.filter(deed => not is_old(deed)))
+
+  expect found.report == report_from(index[0], index)
 }
 
 const names: List<Text> = ["Ann", "ANN", "Bob", "Cy", "Dee", "Eve", "Flo", ""]
@@ -285,7 +257,7 @@ fn listed_again(edit rng: random.Rng, deed: Deed) -> Deed {
 
 // The answer, with each deed known only by its id.
 fn by_ids(index: List<Deed>) -> Text {
-  found = searched(index, 100) catch HoldingTooFine(e) { return "{e}" }
+  found = ownership_from(index[0], index) catch HoldingTooFine(e) { return "{e}" }
   holdings = found.holdings.map(each => (each.name, each.share, each.root.id))
   short = found.short_deeds.map(each => (each.deed.id, each.conveyed))
   "{holdings} {found.unaccounted} {short}"
@@ -333,17 +305,6 @@ test "an ownership search agrees with the model where deeds have nearly the same
   }
 }
 
-fn searched_in_decimals(index: List<Deed>, places: Int) -> DecimalOwnership {
-  search_ownership_in_decimals(
-    index[0],
-    today(),
-    _ => Entries { deeds: index, notices: [] },
-    _ => index,
-    ignore_case,
-    places,
-  )
-}
-
 // Reads a share as it's printed, such as "1/6", "0" or "0.167".
 fn read_ratio(text: Str) -> Ratio {
   (above, below) = text.cut('/')
@@ -359,12 +320,12 @@ fn is_within_a_unit(error: Ratio, places: Int) -> Bool {
 }
 
 fn expect_close_decimals(index: List<Deed>, places: Int) {
-  exact = searched(index, 100) catch HoldingTooFine(_) {
-    expect searched_in_decimals(index, places) fails HoldingTooFine { .. }
+  exact = ownership_from(index[0], index) catch HoldingTooFine(_) {
+    expect decimals_from(index[0], index, places) fails HoldingTooFine { .. }
     return
   }
 
-  found = searched_in_decimals(index, places)
+  found = decimals_from(index[0], index, places)
   expect found.report == exact.report and found.short_deeds == exact.short_deeds
   expect found.holdings.map(each => (each.name, each.root))
     == exact.holdings.map(each => (each.name, each.root))

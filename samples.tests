@@ -32,7 +32,8 @@ fn day_or_year(when: Str) -> Date {
 
 pub fn today() -> Date { date("2027-01-07") }
 
-pub fn ignore_case(name: Str) -> Text { name.lower_ascii() }
+// It ignores any spaces around the name too.
+pub fn ignore_case(name: Str) -> Text { name.trim().lower_ascii() }
 
 // Searches today, from the last of the deeds, in an index that holds them all.
 pub fn search_in(deeds: [Deed], notices: [Notice] = []) -> Report {

@@ -1,5 +1,6 @@
 import random
-import ./decimals { fraction, model }
+import ./decimals { model }
+import ./fractions { fraction }
 import ./samples { deed }
 
 // Splits the parcel in proportion to each owner's weights and the unaccounted one. Returns the

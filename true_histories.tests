@@ -1,8 +1,9 @@
 // Compares the ownership search with who really owns the parcel. These tests know none of its
 // rules, so they can catch a rule that's wrong, where the model would agree with it.
 import random
-import ./samples { date, deed, ignore_case, today }
-import ./titleroot { Deed, Entries, Fraction, Ownership, search_ownership }
+import ./samples { date, deed }
+import ./titleroot { Deed, Fraction, Ownership }
+import ./whole_index { ownership_from }
 
 const acres = 12
 const people: List<Text> = ["ann", "bob", "cy", "dee", "eve"]
@@ -48,15 +49,7 @@ fn true_history(edit rng: random.Rng, sale_count: Size) -> History {
 }
 
 // Searches from the last deed.
-fn searched(deeds: List<Deed>) -> Ownership {
-  search_ownership(
-    deeds[deeds.size - 1],
-    today(),
-    _ => Entries { deeds, notices: [] },
-    _ => deeds,
-    ignore_case,
-  )
-}
+fn searched(deeds: [Deed]) -> Ownership { ownership_from(deeds[deeds.size - 1], deeds) }
 
 // A holding from one root needn't be whole acres, but someone's total has to be.
 fn acres_found(found: Ownership, name: Str) -> Int {
