@@ -2,44 +2,12 @@
 import big { Integer }
 import random
 import ./model { behind, in_order, is_old, links }
-import ./samples { date, ignore_case, today }
-import ./titleroot { Deed, HoldingTooFine, Ownership, Share }
-import ./whole_index { asked_back, asked_onward, decimals_from, ownership_from, report_from }
+import ./random_indexes { listed_again, lookalike, random_index }
+import ./ratios { Ratio, least, ratio, written }
+import ./samples { ignore_case, today }
+import ./titleroot { Deed, HoldingTooFine, Ownership }
+import ./whole_index { asked_back, asked_onward, ownership_from, report_from }
 
-// The model's own fractions, worked as at school.
-data Ratio { above: Integer, below: Integer }
-
-fn ratio(above: Int, below: Int = 1) -> Ratio {
-  reduced(Integer.from_int(above), Integer.from_int(below))
-}
-
-fn reduced(above: Integer, below: Integer) -> Ratio {
-  common = above.magnitude.gcd(below.magnitude).to_integer()
-  Ratio {
-    above: above.div_rem_floor(common)?.quotient else panic("it's divided by 0"),
-    below: below.div_rem_floor(common)?.quotient else panic("it's divided by 0"),
-  }
-}
-
-fn Ratio.plus(self, other: Ratio) -> Ratio {
-  reduced(@above.mul(other.below).add(other.above.mul(@below)), @below.mul(other.below))
-}
-
-fn Ratio.times(self, other: Ratio) -> Ratio {
-  reduced(@above.mul(other.above), @below.mul(other.below))
-}
-
-fn Ratio.minus(self, other: Ratio) -> Ratio { @plus(other.times(ratio(-1))) }
-
-fn Ratio.over(self, other: Ratio) -> Ratio {
-  reduced(@above.mul(other.below), @below.mul(other.above))
-}
-
-fn least(a: Ratio, b: Ratio) -> Ratio {
-  if a.minus(b).above.negative { a } else { b }
-}
-
-fn written(of: Ratio) -> Text { "{of.above}/{of.below}".trim_suffix("/1") }
 fn share_of(deed: Deed) -> Ratio { ratio(deed.share.numerator, deed.share.denominator) }
 
 // Steps 1 and 2.
@@ -195,64 +163,9 @@ fn expect_the_model(index: List<Deed>) {
   expect found.report == report_from(index[0], index)
 }
 
-const names: List<Text> = ["Ann", "ANN", "Bob", "Cy", "Dee", "Eve", "Flo", ""]
-
-// The last is after the search date.
-const days: List<Text> = [
-  "1950-03-04", "1970-01-01", "1987-01-07", "1987-01-08", "1995-05-05", "2027-01-07", "2027-01-08",
-]
-
-// Two or three of the last ones together need a denominator above the limit.
-const denominators: List<Int> = [1, 1, 1, 2, 2, 3, 4, 6, 999_999_937, 1_000_000_000]
-
-fn pick<T: Copy>(edit rng: random.Rng, choices: [T]) -> T { choices[rng.below(choices.size)] }
-
-fn others(edit rng: random.Rng) -> List<Text> {
-  List.filled_by(pick(edit rng, [0, 0, 1, 2]), _ => pick(edit rng, names))
-}
-
-fn random_deed(edit rng: random.Rng, day_choices: [Text]) -> Deed {
-  denominator = pick(edit rng, denominators)
-  Deed {
-    id: "{9 + rng.below(2)}",
-    grantor: pick(edit rng, names),
-    grantee: pick(edit rng, names),
-    recorded: date(pick(edit rng, day_choices)),
-    co_grantors: others(edit rng),
-    co_grantees: others(edit rng),
-    share: Share.of(1 + rng.below(denominator), denominator),
-  }
-}
-
-// The owner's deed, and then `size` others.
-fn random_index(edit rng: random.Rng, size: Size) -> List<Deed> {
-  var index: List<Deed> = [random_deed(edit rng, days[..days.size - 1])]
-  for _ in 0..size { index.push(random_deed(edit rng, days)) }
-  index
-}
-
 test "an ownership search agrees with the model" (seed: u32) {
   var rng = random.new(seed)
   for size in 0..=14 { expect_the_model(random_index(edit rng, size)) }
-}
-
-// The same people in another order and spelling, with one of them twice. It has as many blanks.
-fn respelled(edit rng: random.Rng, listed: [Text]) -> List<Text> {
-  var again = listed + listed.filter(name => name != "").first_items(rng.below(2))
-  rng.shuffle(edit again)
-  again.map(name => if rng.below(2) == 0 { name.upper_ascii() } else { name.lower_ascii() })
-}
-
-fn listed_again(edit rng: random.Rng, deed: Deed) -> Deed {
-  from = respelled(edit rng, deed.grantors() + List.filled(rng.below(2), ""))
-  to = respelled(edit rng, deed.grantees())
-  Deed {
-    ..deed,
-    grantor: from[0],
-    grantee: to[0],
-    co_grantors: copy from[1..],
-    co_grantees: copy to[1..],
-  }
 }
 
 // The answer, with each deed known only by its id.
@@ -275,22 +188,6 @@ test "the answer is the same however often, and however, an index lists each ins
   }
 }
 
-// A deed on the same terms or nearly, and often with the same id or day.
-fn lookalike(edit rng: random.Rng, of: Deed) -> Deed {
-  other = random_deed(edit rng, days)
-  var deed = Deed { ..listed_again(edit rng, of), id: other.id }
-  if rng.below(2) == 0 { deed.recorded = other.recorded }
-  match rng.below(8) {
-    0 => deed.share = other.share
-    1 => deed.co_grantors.push(other.grantor)
-    2 => deed.co_grantees.push(other.grantee)
-    3 => deed.co_grantees.push("")
-    else => {}
-  }
-
-  deed
-}
-
 test "an ownership search agrees with the model where deeds have nearly the same terms" (
   seed: u32,
 ) {
@@ -302,58 +199,5 @@ test "an ownership search agrees with the model where deeds have nearly the same
     }
 
     expect_the_model(index)
-  }
-}
-
-// Reads a share as it's printed, such as "1/6", "0" or "0.167".
-fn read_ratio(text: Str) -> Ratio {
-  (above, below) = text.cut('/')
-  (before, after) = above.cut('.')
-  digits = Integer.parse_decimal(before + (after else "")) else panic("{text} isn't a share")
-  divisor = Integer.parse_decimal(below else "1") else panic("{text} isn't a share")
-  reduced(digits, divisor.mul_int(10.pow(after?.size else 0)))
-}
-
-fn is_within_a_unit(error: Ratio, places: Int) -> Bool {
-  units = error.times(ratio(10.pow(places)))
-  units.above.abs().compare(units.below) < 0
-}
-
-fn expect_close_decimals(index: List<Deed>, places: Int) {
-  exact = ownership_from(index[0], index) catch HoldingTooFine(_) {
-    expect decimals_from(index[0], index, places) fails HoldingTooFine { .. }
-    return
-  }
-
-  found = decimals_from(index[0], index, places)
-  expect found.report == exact.report and found.short_deeds == exact.short_deeds
-  expect found.holdings.map(each => (each.name, each.root))
-    == exact.holdings.map(each => (each.name, each.root))
-
-  fractions = exact.holdings.map(each => "{each.share}") + ["{exact.unaccounted}"]
-  var total = ratio(0)
-  for at, printed in found.holdings.map(each => "{each.share}") + ["{found.unaccounted}"] {
-    expect printed.size == places + 2 and printed[1] == '.'
-    expect is_within_a_unit(read_ratio(printed).minus(read_ratio(fractions[at])), places)
-    total = total.plus(read_ratio(printed))
-  }
-
-  expect total == ratio(1)
-
-  var errors = Map<Text, Ratio>()
-  for at, each in found.holdings {
-    error = read_ratio("{each.share}").minus(read_ratio(fractions[at]))
-    errors[each.name] = (errors.get(each.name) else ratio(0)).plus(error)
-  }
-
-  expect errors.all((_, error) => is_within_a_unit(error, places))
-}
-
-test "printed decimals are close to the exact answer and add up to 1, and the rest is the same" (
-  seed: u32,
-) {
-  var rng = random.new(seed)
-  for size in 0..=14 {
-    expect_close_decimals(random_index(edit rng, size), 1 + rng.below(12))
   }
 }
