@@ -48,6 +48,30 @@ test "a holding that's too small to show is still listed" {
     == Owners { report, holdings: [("bob", "0.999", 1), ("cy", "0.001", 1)], unaccounted: "0.000" }
 }
 
+test "an unaccounted share can be too small to show" {
+  deeds = numbered([deed("Ann", "Bob", "1970", "999/1000")])
+  report = Summary { root: 1, chain: [1] }
+  expect owners(deeds, places: 2)
+    == Owners { report, holdings: [("bob", "1.00", 1)], unaccounted: "0.00" }
+  expect owners(deeds, places: 3)
+    == Owners { report, holdings: [("bob", "0.999", 1)], unaccounted: "0.001" }
+}
+
+test "of three equal buyers beside a larger owner, the last by name gets the smaller decimal" {
+  deeds = numbered([
+    deed("Ann", "Bob", "1970"),
+    deed("Bob", "Cy", "1990", "1/2"),
+    deed("Bob", "Cy", "1991", "1/2"),
+    deed("Cy", "Dee&Eve&Flo", "2010", "1/2"),
+  ])
+
+  expect owners(deeds, places: 2) == Owners {
+    report: Summary { root: 1, chain: [1, 3, 4] },
+    holdings: [("cy", "0.50", 1), ("dee", "0.17", 1), ("eve", "0.17", 1), ("flo", "0.16", 1)],
+    unaccounted: "0.00",
+  }
+}
+
 test "only the answer is rounded, and not each deed" {
   deeds = numbered([
     deed("Ann", "Bob", "1970"),

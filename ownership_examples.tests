@@ -1,8 +1,8 @@
 // Whole answers of the ownership search, on short lists of deeds.
 import ./samples { deed }
 import ./summaries { Owners, Summary, halvings, number, numbered, owners }
-import ./titleroot { HoldingTooFine }
-import ./whole_index { asked_onward }
+import ./titleroot { Deed, HoldingTooFine, Ownership }
+import ./whole_index { asked_onward, ownership_from }
 
 fn numbers_asked_onward() -> List<Int> { asked_onward().map(number).sorted() }
 
@@ -214,6 +214,73 @@ test "a deed that missed its turn doesn't hold up another that waits, from any o
 
   expect found.holdings == [("dee", "1/2", 1), ("eve", "1/2", 1)]
   expect found.short == [(3, "0"), (4, "1/2"), (5, "1/2")]
+}
+
+test "the report's root can be a deed that conveyed nothing" {
+  expect owners(numbered([
+    deed("Ann", "Bob", "1960"),
+    deed("Xia", "Bob", "1985", "1/100"),
+    deed("Bob", "Cy", "2010"),
+  ]))
+    == Owners {
+      report: Summary { root: 2, chain: [2, 3] },
+      holdings: [("cy", "1", 1)],
+      short: [(2, "0")],
+    }
+}
+
+// Ann's sale to Sam, his sale back at page 10 on the same day, and her later sale to Cy.
+fn sold_back(first_id: Str) -> Ownership {
+  deeds = [
+    Deed { ..deed("Ann", "Sam", "1980"), id: first_id },
+    Deed { ..deed("Sam", "Ann", "1980"), id: "305/10" },
+    Deed { ..deed("Ann", "Cy", "2010"), id: "3" },
+  ]
+
+  ownership_from(deeds[2], deeds)
+}
+
+test "ids sort as text, so page 9 comes after page 10 unless it's padded" {
+  unpadded = sold_back("305/9")
+  expect unpadded.holdings.map(each => (each.name, "{each.share}", each.root.id))
+    == [("sam", "1", "305/9")]
+  expect unpadded.short_deeds.map(each => (each.deed.id, "{each.conveyed}")) == [("3", "0")]
+  expect unpadded.report.root?.id == "305/10" and unpadded.unaccounted.is_zero()
+
+  padded = sold_back("305/09")
+  expect padded.holdings.map(each => (each.name, "{each.share}", each.root.id))
+    == [("cy", "1", "305/10")]
+  expect padded.short_deeds.is_empty()
+  expect padded.report.root?.id == "305/10" and padded.unaccounted.is_zero()
+}
+
+test "a sound deed is short if its grantor's title lies behind an old deed" {
+  expect owners(numbered([
+    deed("Ann", "Bob", "1960"),
+    deed("Bob", "Sue", "1965", "1/2"),
+    deed("Bob&Sue", "Cy", "1970", "1/2"),
+    deed("Sue", "Dee", "2010", "1/4"),
+  ]))
+    == Owners {
+      report: Summary { root: 2, chain: [2, 4] },
+      holdings: [("cy", "1/2", 3)],
+      unaccounted: "1/2",
+      short: [(4, "0")],
+    }
+
+  expect numbers_asked_onward() == [2, 3, 4]
+}
+
+test "a deed with the same terms as an earlier one conveys, if there's something for it to take" {
+  expect owners(numbered([
+    deed("Ann", "Bob", "1960", "1/2"),
+    deed("Ann", "Bob", "1961", "1/2"),
+    deed("Bob", "Cy", "2010"),
+  ]))
+    == Owners {
+      report: Summary { root: 2, chain: [2, 3] },
+      holdings: [("cy", "1/2", 1), ("cy", "1/2", 2)],
+    }
 }
 
 test "a share can be halved 59 times, but not 60" {
