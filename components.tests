@@ -1,9 +1,9 @@
 type Node = Int where 0 <= it < 7
 
 // Whether each node leads to each other one, or is that one.
-fn paths(node_count: Int, links: [(Int, Int)]) -> List<List<Bool>> {
+fn paths(node_count: Int, edges: [(Int, Int)]) -> List<List<Bool>> {
   var leads = List.filled_by(node_count, from => List.filled_by(node_count, to => from == to))
-  for (from, to) in links { leads[from][to] = true }
+  for (from, to) in edges { leads[from][to] = true }
   for via in 0..node_count {
     for from in 0..node_count {
       for to in 0..node_count {
@@ -15,9 +15,9 @@ fn paths(node_count: Int, links: [(Int, Int)]) -> List<List<Bool>> {
   leads
 }
 
-fn expect_the_components(node_count: Int, links: [(Int, Int)]) {
-  numbers = number_components(node_count, links)
-  leads = paths(node_count, links)
+fn expect_the_components(node_count: Int, edges: [(Int, Int)]) {
+  numbers = number_components(node_count, edges)
+  leads = paths(node_count, edges)
   for a in 0..node_count {
     for b in 0..node_count {
       expect (numbers[a] == numbers[b]) == (leads[a][b] and leads[b][a])
@@ -25,8 +25,8 @@ fn expect_the_components(node_count: Int, links: [(Int, Int)]) {
   }
 }
 
-test "two nodes share a number just when each leads to the other" (links: List<(Node, Node)>) {
-  expect_the_components(7, links.map(((from, to)) => (Int(from), Int(to))))
+test "two nodes share a number just when each leads to the other" (edges: List<(Node, Node)>) {
+  expect_the_components(7, edges.map(((from, to)) => (Int(from), Int(to))))
 }
 
 test "the components are right in every graph on four nodes" {
@@ -38,11 +38,11 @@ test "the components are right in every graph on four nodes" {
   }
 
   for chosen in 0..4096 {
-    var links = List<(Int, Int)>()
+    var edges = List<(Int, Int)>()
     for bit, pair in pairs {
-      if ((chosen >> bit) & 1) == 1 { links.push(pair) }
+      if ((chosen >> bit) & 1) == 1 { edges.push(pair) }
     }
 
-    expect_the_components(4, links)
+    expect_the_components(4, edges)
   }
 }

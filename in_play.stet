@@ -2,12 +2,12 @@
 // reached, and back from each recent one that it meets.
 import sorted { SortedMap }
 import time { Date }
+import ./linking { followers_of, sources_of }
 import ./lookups { ask, ask_onward, was_asked_about, was_asked_onward }
-import ./names { Names }
 import ./period
 import ./records { Deed, Entries, oldest_first }
 import ./shares { whole_parcel }
-import ./walk { SearchError, sources_of }
+import ./walk { SearchError }
 
 // Returns them oldest first. `reached` has no repeats, and nothing from after the search date. It
 // has the sources of each of its deeds, so `lookup` isn't asked about those again.
@@ -46,14 +46,10 @@ pub fn deeds_in_play<E>(
 
     if too_early_count + play.deeds.size > max_deeds { fail SearchError.too_many_deeds(max_deeds) }
     deed = play.deeds.key_at(asked_count)
-    grantees = Names.grantees_of(deed, normalize)
-    var onward = ask_onward(deed, onward_lookup), sources = List<Deed>()
-    onward.retain(
-      next => next.recorded <= search_date
-        and grantees.has_any(next.grantor, next.co_grantors, normalize)
-        and not play.deeds.has(next)
-    )
+    var onward = followers_of(deed, ask_onward(deed, onward_lookup), search_date, normalize)
+    onward.retain(next => not play.deeds.has(next))
 
+    var sources = List<Deed>()
     if asked_count >= reached_count and not period.is_forty_years_old(deed.recorded, search_date) {
       entries = ask(deed, lookup)
       for source in sources_of(deed, entries.deeds, search_date, normalize) {

@@ -60,24 +60,24 @@ fn Walk.components(self) -> List<Int> {
   claim terminates
   claim @never_rises_to_sources(result)
 
-  number_components(@deeds.size + @source_lists.size, @links())
+  number_components(@deeds.size + @source_lists.size, @edges())
 }
 
-// A deed leads to its list, and a list to its deeds, so a list's links are there once however it's
+// A deed leads to its list, and a list to its deeds, so a list's edges are there once however it's
 // shared.
-fn Walk.links(self) -> List<(Int, Int)> {
+fn Walk.edges(self) -> List<(Int, Int)> {
   claim every visit in @visits { result.has((visit.number, @deeds.size + visit.list)) }
   claim every list in 0..@source_lists.size {
     every source in @source_lists.key_at(list) { result.has((@deeds.size + list, source)) }
   }
 
-  var links = List<(Int, Int)>()
-  for visit in @visits { links.push((visit.number, @deeds.size + visit.list)) }
+  var edges = List<(Int, Int)>()
+  for visit in @visits { edges.push((visit.number, @deeds.size + visit.list)) }
   for list in 0..@source_lists.size {
-    for source in @source_lists.key_at(list) { links.push((@deeds.size + list, source)) }
+    for source in @source_lists.key_at(list) { edges.push((@deeds.size + list, source)) }
   }
 
-  links
+  edges
 }
 
 // A deed is on a cycle if its own list of sources leads back to it.

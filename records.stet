@@ -32,6 +32,7 @@ internal fn Deed.order(self) -> (Date, Str, Str, Str, [Text], [Text], Int, Int) 
   )
 }
 
+// Sorts deeds by `Deed.order`, and drops any repeats.
 pub fn oldest_first(take deeds: List<Deed>) -> List<Deed> {
   claim every deed in old deeds { result.has(deed) }
   claim every deed in result { (old deeds).has(deed) }
@@ -41,6 +42,8 @@ pub fn oldest_first(take deeds: List<Deed>) -> List<Deed> {
   deeds
 }
 
+// The same for borrowed deeds, which are another type of list. In a dense index each deed has
+// thousands of sources, and copying them all to call `oldest_first` would slow the walk.
 pub fn borrowed_oldest_first(take deeds: List<read Deed>) -> List<read Deed> {
   claim every deed in old deeds { result.has(deed) }
   claim every deed in result { (old deeds).has(deed) }

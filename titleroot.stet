@@ -12,11 +12,11 @@ import ./holdings { add_up_to_one, are_sorted_by_name, run_forward }
 import ./in_play { deeds_in_play }
 import ./interests
 import ./ledger
-import ./links
 import ./lookups {
   are_unmatched, ask, ask_onward, was_asked_onward, can_precede, is_dead_end, is_earliest,
   is_in_index, is_unbroken, leads_out, was_asked_about, was_filed, was_offered,
 }
+import ./out_of_order { are_out_of_order }
 import ./period
 import ./records
 import ./shares
@@ -37,7 +37,7 @@ pub type Entries = records.Entries
 pub type Preserved = interests.Preserved
 pub type Gap = walk.Gap
 pub type Loop = walk.Loop
-pub type Link = links.Link
+pub type Link = out_of_order.Link
 pub type SearchError = walk.SearchError
 pub type Fraction = fractions.Fraction
 pub type Holding = holdings.Holding
@@ -157,7 +157,7 @@ pub fn search<E>(
 
   // A link is listed as out of order exactly when it's in the chain and its first deed is the
   // later.
-  claim if succeeds { links.are_out_of_order(result.out_of_order, result.chain) }
+  claim if succeeds { are_out_of_order(result.out_of_order, result.chain) }
 
   // The walk reaches the owner's deed, and each deed that can come just before one that it reaches.
   claim if succeeds { was_asked_about(owner_deed) }
@@ -478,7 +478,7 @@ fn report_on(found: Walk, normalize: pure fn(Str) -> Text) -> Report {
     preserved: preserved_in(found),
     gaps,
     loops,
-    out_of_order: links.out_of_order(chain),
+    out_of_order: out_of_order.links_in(chain),
   }
 }
 

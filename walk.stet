@@ -5,13 +5,14 @@ part gaps, loops, proofs/loops, proofs/walk
 import time { Date }
 import ./answers { Answers }
 import ./components { number_components }
+import ./linking { conveys_to, sources_of }
 import ./lookups { are_unmatched, ask, can_precede, is_earliest }
 import ./names { Names }
 import ./period
-import ./records { Deed, Entries, Notice, borrowed_oldest_first, oldest_first }
+import ./records { Deed, Entries, Notice, oldest_first }
 import ./visits {
-  Visit, are_sources, are_the_lookups, are_the_notices, chain_is_visited, follows_sources,
-  has_its_sources, has_no_way_back, has_visit, is_closed, is_complete, is_cycle, is_trap, is_tree,
+  Visit, are_the_lookups, are_the_notices, chain_is_visited, follows_sources, has_its_sources,
+  has_no_way_back, has_visit, is_closed, is_complete, is_cycle, is_trap, is_tree,
 }
 
 pub type SearchError = deed_after_search_date | too_many_deeds(Int)
@@ -193,40 +194,6 @@ fn number_all(sources: [read Deed], edit deeds: Map<Deed, Int?>) -> List<Int> {
   var numbers = List<Int>()
   for source in sources { numbers.push(deeds.position_or_insert(source, none)) }
   numbers
-}
-
-// Returns the offered deeds that can come just before this one in a chain, oldest first.
-pub fn sources_of(
-  deed: Deed,
-  offered: [Deed],
-  search_date: Date,
-  normalize: pure fn(Str) -> Text,
-) -> List<read Deed> {
-  from offered
-  claim are_sources(result, deed, offered, search_date, normalize)
-
-  // An index can't tell a late recording from a stray deed, so the way back ends at an old one.
-  if period.is_forty_years_old(deed.recorded, search_date) { return [] }
-
-  grantors = Names.grantors_of(deed, normalize)
-  var sources = List<read Deed>()
-  for at, source in offered {
-    invariant are_sources(sources, deed, offered[..at], search_date, normalize)
-
-    if conveys_to(grantors, source, search_date, normalize) { sources.push(source) }
-  }
-
-  borrowed_oldest_first(sources)
-}
-
-// Whether a deed was on record, and is to any of these names.
-fn conveys_to(
-  names: Names,
-  deed: Deed,
-  search_date: Date,
-  normalize: pure fn(Str) -> Text,
-) -> Bool {
-  deed.recorded <= search_date and names.has_any(deed.grantee, deed.co_grantees, normalize)
 }
 
 // Adds a visit's sources to `pending`, which is tried from the back. The likeliest source is the

@@ -86,10 +86,10 @@ test "separate loops are reported separately, and don't hide the root" {
   expect report.loops == [Loop { deeds: [deeds[4]] }, Loop { deeds: [deeds[1], deeds[2]] }]
 }
 
-test "a dense loop's links are kept once, and not once for each deed" {
+test "a dense loop's edges are kept once, and not once for each deed" {
   deeds = List.filled_by(50, i => Deed { ..deed("Ann", "Ann", "{1990 + i / 2}"), id: "{i}" })
   walk = walk_back(deeds[49], today(), _ => Entries { deeds, notices: [] }, ignore_case, 50)
-  expect walk.source_lists.size == 1 and walk.links().size == 100
+  expect walk.source_lists.size == 1 and walk.edges().size == 100
 }
 
 test "no answer is kept for an old deed, or for one with an earlier source" {

@@ -6,7 +6,7 @@ pub data Link { first: Deed, second: Deed }
 
 // Returns the links whose first deed was recorded on a later day than their second, in the chain's
 // order.
-pub fn out_of_order(chain: [Deed]) -> List<Link> {
+pub fn links_in(chain: [Deed]) -> List<Link> {
   claim are_out_of_order(result, chain)
 
   var links = List<Link>()
