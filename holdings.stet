@@ -1,11 +1,12 @@
 // Runs the deeds in play forward, to find who holds each share.
 import time { Date }
-import ./conveyances { Conveyance, Repeat, are_one_instrument, repeats_in }
+import ./conveyances { Conveyance }
 import ./fractions { Fraction }
 import ./holders { Holders }
 import ./ledger { HoldingTooFine, Ledger }
 import ./period
 import ./records { Deed }
+import ./repeats { Repeat, are_one_instrument, repeats_in }
 import ./scales { Scale }
 import ./turns { Turns }
 
