@@ -6,7 +6,7 @@ import ./holders { Holders }
 import ./ledger { HoldingTooFine, Ledger }
 import ./period
 import ./records { Deed }
-import ./repeats { Repeat, are_one_instrument, repeats_in }
+import ./repeats { Repeat, are_one_instrument, marks_later_listings }
 import ./scales { Scale }
 import ./turns { Turns }
 
@@ -51,16 +51,18 @@ pub fn run_forward(deeds: [Deed], search_date: Date, normalize: pure fn(Str) -> 
   }
 
   conveyances = List.filled_by(deeds.size, i => Conveyance.of(deeds[i], i, search_date, normalize))
-  repeats = repeats_in(conveyances)
   var ledger = Ledger.new(), turns = Turns.new(conveyances)
-  var conveyed = List.filled(deeds.size, Fraction.whole(0)), latest_day: Date? = none
+  var conveyed = List.filled(deeds.size, Fraction.whole(0))
   while turns.next(ledger) is some(position) {
-    decreases turns.is_used.count(is_used => not is_used)
-    invariant turns.is_used.size == deeds.size and conveyed.size == deeds.size
+    decreases turns.waiting_count()
+    invariant turns.deeds == conveyances and marks_later_listings(turns.repeats, conveyances)
+    invariant conveyed.size == deeds.size
     invariant ledger.is_whole()
     invariant every Ledger.apply(_, applied) returned _ {
       any at in 0..deeds.size {
-        turns.is_used[at] and repeats[at] != :instrument and applied == conveyances[at]
+        turns.statuses[at] == :applied
+          and turns.repeats[at] != :instrument
+          and applied == conveyances[at]
       }
     }
 
@@ -70,30 +72,14 @@ pub fn run_forward(deeds: [Deed], search_date: Date, normalize: pure fn(Str) -> 
       }
     }
 
-    deed = conveyances[position]
-    is_late = latest_day is some(day) and deed.recorded < day
-    if may_convey(repeats[position], is_late) {
-      conveyed[position] = ledger.apply(deed)
-      if not is_late { latest_day = deed.recorded }
-    }
-
-    turns.follow(deed)
+    conveyed[position] = ledger.apply(conveyances[position])
   }
 
   Outcome {
     holdings: holdings_of(ledger.holders, deeds),
     unaccounted: ledger.unaccounted,
-    short_deeds: short_among(deeds, conveyed, repeats),
+    short_deeds: short_among(deeds, conveyed, turns.repeats),
   }
-}
-
-// A deed is late if one from a later day has been applied. One that repeats earlier terms may be a
-// re-recording, which mustn't wait for its grantors to own something again.
-table may_convey(repeat: Repeat, is_late: Bool) -> Bool {
-  :nothing    | _     => true
-  :terms      | false => true
-  :terms      | true  => false
-  :instrument | _     => false
 }
 
 fn holdings_of(holders: Holders, deeds: [Deed]) -> List<Holding> {

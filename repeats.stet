@@ -47,12 +47,17 @@ proof fn instruments_are_equal(a: Conveyance, b: Conveyance) {
 // What a deed has in common with any earlier one.
 pub type Repeat = nothing | terms | instrument
 
+// Whether `:instrument` marks just the deeds that list an earlier one's instrument again.
+pub spec fn marks_later_listings(repeats: [Repeat], deeds: [Conveyance]) -> Bool {
+  repeats.size == deeds.size and every at, deed in deeds {
+    (repeats[at] == :instrument)
+      == any earlier in 0..at { are_one_instrument(deeds[earlier], deed) }
+  }
+}
+
 pub fn repeats_in(deeds: [Conveyance]) -> List<Repeat> {
   proved require every deed in deeds { deed.has_sorted_names() }
-  claim result.size == deeds.size
-  claim every at, deed in deeds {
-    (result[at] == :instrument) == any earlier in 0..at { are_one_instrument(deeds[earlier], deed) }
-  }
+  claim marks_later_listings(result, deeds)
 
   prove every a in deeds {
     every b in deeds {

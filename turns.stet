@@ -1,91 +1,156 @@
-// Picks the first unused deed that can convey anything, without going through all those that wait.
+// Decides which deed is applied next. It's the first one that's still waiting and can convey
+// anything, with two exceptions, which are passed over for good:
+// - A later listing of an instrument never conveys.
+// - A deed with the same terms as an earlier one isn't applied after a deed from a later day.
+import time { Date }
 import ./conveyances { Conveyance }
 import ./ledger { Ledger }
+import ./repeats { Repeat, marks_later_listings, repeats_in }
+
+pub type Status = waiting | applied | passed_over
 
 // What a deed can take from. Only one that's forty years old can take from the unaccounted part.
-type Source = grantor(Text) | unaccounted
+type Supply = grantor(Text) | unaccounted
 
-// A deed that can convey something as long as one of its sources has anything. `queue` is that
-// source's place in `Turns.queues`.
+// A deed that can convey something as long as one of its supplies has anything. `queue` is that
+// supply's place in `Turns.queues`.
 data Candidate { position: Int, queue: Int }
 
+// The queues and the candidates save going through all the deeds that wait, at each turn.
 pub type Turns {
-  pub readonly is_used: List<Bool>,
-  // The positions of the deeds that can take from each source, with the first at the back.
-  queues: Map<Source, List<Int>>,
-  // This has the first unused deed of each source that has anything. It may have stale ones too.
+  pub readonly deeds: [Conveyance],
+  pub readonly repeats: List<Repeat>,
+  pub readonly statuses: List<Status>,
+  // The latest date of any deed that's been applied.
+  latest_day: Date? = none,
+  // The positions of the deeds that can take from each supply, with the first at the back.
+  queues: Map<Supply, List<Int>>,
+  // This has the first waiting deed of each supply that has anything. It may have stale ones too.
   candidates: Heap<Candidate> = Heap(),
 }
-  claim every _, waiting in @queues {
-    every position in waiting { 0 <= position < @is_used.size }
+  claim @repeats.size == @deeds.size and @statuses.size == @deeds.size
+  claim every _, queued in @queues {
+    every position in queued { 0 <= position < @deeds.size }
   }
   claim every candidate in @candidates.items() {
-    0 <= candidate.position < @is_used.size and 0 <= candidate.queue < @queues.size
+    0 <= candidate.position < @deeds.size and 0 <= candidate.queue < @queues.size
   }
 
 // Starts with the whole parcel unaccounted for.
 pub fn Turns.new(deeds: [Conveyance]) -> Turns {
-  claim result.is_used.size == deeds.size
+  proved require every deed in deeds { deed.has_sorted_names() }
+  claim result.deeds == deeds and marks_later_listings(result.repeats, deeds)
 
-  var queues = Map<Source, List<Int>>()
+  var queues = Map<Supply, List<Int>>()
   for position, deed in reverse deeds {
     for name in deed.grantors { queues.get_or_insert(:grantor(name), []).push(position) }
     if deed.root is not none { queues.get_or_insert(:unaccounted, []).push(position) }
   }
 
-  var turns = Turns { is_used: List.filled(deeds.size, false), queues }
+  var turns = Turns {
+    deeds,
+    repeats: repeats_in(deeds),
+    statuses: List.filled(deeds.size, Status.waiting),
+    queues,
+  }
+
   turns.call_up(:unaccounted)
   turns
 }
 
-// Returns the position of the deed whose turn it is, which then counts as used.
+// Returns the position of the deed whose turn it is. The caller has to apply it to the ledger
+// before asking again.
 pub fn Turns.next(edit self, ledger: Ledger) -> Int? {
   claim terminates
+  claim @has_same_deeds(old self)
+  claim every at, status in old @statuses { status == :waiting or @statuses[at] == status }
   claim if result is some(position) {
-    0 <= position < @is_used.size
-      and not (old @is_used)[position]
-      and @is_used == (old @is_used).with_item_at(position, true)
+    0 <= position < @deeds.size
+      and @repeats[position] != :instrument
+      and (old @statuses)[position] == :waiting
+      and @statuses[position] == :applied
+      and @waiting_count() < (old self).waiting_count()
   }
 
-  while @candidates.pop(is_earlier) is some(candidate) {
-    decreases @candidates.size
+  while @first_that_can_convey(ledger) is some(position) {
+    decreases @waiting_count()
+    invariant @has_same_deeds(old self) and @waiting_count() <= (old self).waiting_count()
+    invariant every at, status in old @statuses { status == :waiting or @statuses[at] == status }
 
-    if @is_used[candidate.position] { continue }
-    if not has_anything(@queues.key_at(candidate.queue), ledger) { continue }
-    @is_used[candidate.position] = true
-    return candidate.position
+    day = @deeds[position].recorded
+    is_late = @latest_day is some(latest) and day < latest
+    if may_convey(@repeats[position], is_late) {
+      if not is_late { @latest_day = day }
+      @end_wait(position, :applied)
+      return position
+    }
+
+    @end_wait(position, :passed_over)
   }
 
   none
 }
 
-// A deed that's had its turn has left its sources' queues, and may have given its grantees
-// something.
-pub fn Turns.follow(edit self, used: Conveyance) {
-  claim @is_used == old @is_used
-
-  for name in used.grantors { @call_up(:grantor(name)) }
-  for name in used.grantees { @call_up(:grantor(name)) }
-  if used.root is not none or used.blank_grantee_count > 0 { @call_up(:unaccounted) }
+// A deed is late if one from a later day has been applied. One that repeats earlier terms may be a
+// re-recording, which mustn't wait for its grantors to own something again.
+table may_convey(repeat: Repeat, is_late: Bool) -> Bool {
+  :nothing    | _     => true
+  :terms      | false => true
+  :terms      | true  => false
+  :instrument | _     => false
 }
 
-// Makes a candidate of a source's first unused deed.
-fn Turns.call_up(edit self, source: Source) {
-  claim @is_used == old @is_used
-
-  queue = @queues.position(source) else return
-  edit waiting = @queues.value_at(queue)
-  while waiting.last() is some(first) and @is_used[first] { _ = waiting.pop() }
-  if waiting.last() is some(position) {
-    @candidates.push(Candidate { position, queue }, is_earlier)
+fn Turns.first_that_can_convey(edit self, ledger: Ledger) -> Int? {
+  claim terminates
+  claim @has_same_deeds(old self) and @statuses == old @statuses
+  claim if result is some(position) {
+    0 <= position < @deeds.size and @statuses[position] == :waiting
   }
+
+  while @candidates.pop(is_earlier) is some(candidate) {
+    decreases @candidates.size
+
+    if @statuses[candidate.position] != :waiting { continue }
+    if has_anything(@queues.key_at(candidate.queue), ledger) { return candidate.position }
+  }
+
+  none
+}
+
+// The deed leaves its supplies' queues, and its grantees may be about to get something.
+fn Turns.end_wait(edit self, position: Int, status: Status) {
+  proved require 0 <= position < @deeds.size
+  claim @has_same_deeds(old self) and @statuses == (old @statuses).with_item_at(position, status)
+
+  @statuses[position] = status
+  deeds = @deeds
+  deed = deeds[position]
+  for name in deed.grantors { @call_up(:grantor(name)) }
+  for name in deed.grantees { @call_up(:grantor(name)) }
+  if deed.root is not none or deed.blank_grantee_count > 0 { @call_up(:unaccounted) }
+}
+
+// Makes a candidate of a supply's first waiting deed.
+fn Turns.call_up(edit self, supply: Supply) {
+  claim @has_same_deeds(old self) and @statuses == old @statuses
+
+  queue = @queues.position(supply) else return
+  edit queued = @queues.value_at(queue)
+  while queued.last() is some(first) and @statuses[first] != :waiting { _ = queued.pop() }
+  if queued.last() is some(position) { @candidates.push(Candidate { position, queue }, is_earlier) }
 }
 
 fn is_earlier(a: Candidate, b: Candidate) -> Bool { a.position < b.position }
 
-fn has_anything(source: Source, ledger: Ledger) -> Bool {
-  match source {
+fn has_anything(supply: Supply, ledger: Ledger) -> Bool {
+  match supply {
     :grantor(name) => ledger.holders.by_name.has(name)
     :unaccounted => not ledger.unaccounted.is_zero()
   }
+}
+
+pub spec fn Turns.waiting_count(self) -> Int { @statuses.count(status => status == :waiting) }
+
+pub spec fn Turns.has_same_deeds(self, other: Turns) -> Bool {
+  @deeds == other.deeds and @repeats == other.repeats
 }

@@ -7,7 +7,6 @@ fn turns_of(deeds: [Deed]) -> List<Int> {
   var ledger = Ledger.new(), turns = Turns.new(conveyances), order = List<Int>()
   while turns.next(ledger) is some(position) {
     _ = ledger.apply(conveyances[position])
-    turns.follow(conveyances[position])
     order.push(position)
   }
 
@@ -41,4 +40,16 @@ test "an old deed also waits for anything to be unaccounted for, but a recent on
     deed("Cy", "", "2000"),
     deed("", "Dee", "2010"),
   ]) == [0, 2, 1, 3]
+}
+
+test "an instrument's later listing gets no turn, though there's something for it to take" {
+  sale = deed("Bob", "Cy", "1990", "1/4")
+  expect turns_of([deed("Ann", "Bob", "1970"), Deed { ..sale, grantor: "BOB" }, sale]) == [0, 1]
+}
+
+test "a deed with an earlier one's terms gets a turn, unless one from a later day has had one" {
+  (root, back) = (deed("Ann", "Bob", "1970"), deed("Cy", "Bob", "2010"))
+  expect turns_of([root, deed("Bob", "Cy", "1990", "1/2"), deed("Bob", "Cy", "1991", "1/2"), back])
+    == [0, 1, 2, 3]
+  expect turns_of([root, deed("Bob", "Cy", "1990"), deed("Bob", "Cy", "1991"), back]) == [0, 1, 3]
 }
