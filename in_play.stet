@@ -29,8 +29,6 @@ pub fn deeds_in_play<E>(
 
   // The deeds are asked about in the order that they were found.
   var asked_count = 0
-  reached_count = play.deeds.size
-  too_early_count = reached.count(deed => deed.recorded < play.start)
   while asked_count < play.deeds.size {
     decreases max_deeds - asked_count
     invariant 0 <= asked_count <= play.deeds.size and asked_count <= max_deeds
@@ -40,89 +38,120 @@ pub fn deeds_in_play<E>(
       reached.has(asked) or play.is_among_first(asked, asked_count)
     }
 
-    invariant every deed in reached {
-      play.is_among_first(deed, reached_count) or play.rules_out(deed)
-    }
+    invariant every deed in reached { play.knows_as_reached(deed) }
 
-    if too_early_count + play.deeds.size > max_deeds { fail SearchError.too_many_deeds(max_deeds) }
+    if play.met_count() > max_deeds { fail SearchError.too_many_deeds(max_deeds) }
     deed = play.deeds.key_at(asked_count)
-    var onward = followers_of(deed, ask_onward(deed, onward_lookup), search_date, normalize)
-    onward.retain(next => not play.deeds.has(next))
+    var followers = followers_of(deed, ask_onward(deed, onward_lookup), search_date, normalize)
+    followers.retain(follower => not play.deeds.has(follower))
 
     var sources = List<Deed>()
-    if asked_count >= reached_count and not period.is_forty_years_old(deed.recorded, search_date) {
+    was_reached = play.deeds.value_at(asked_count) == :reached
+    if not was_reached and not period.is_forty_years_old(deed.recorded, search_date) {
       entries = ask(deed, lookup)
       for source in sources_of(deed, entries.deeds, search_date, normalize) {
         if not play.deeds.has(source) { sources.push(source) }
       }
     }
 
-    play.add(onward, sources)
+    // Only a source can move the start, so a follower that's still too early has to wait for one.
+    released = play.move_start_back_for(sources)
+    play.set_aside_too_early(followers)
+    play.bring_in(followers + sources + released)
     asked_count += 1
   }
 
-  oldest_first(play.deeds.into_list())
+  play.into_oldest_first()
 }
 
-// The deeds in play so far. None is from before the start.
+// Whether the search for the root reached a deed, or a lookup brought it into play afterward.
+type Origin = reached | brought_in
+
 type Play {
-  deeds: Set<Deed>,
+  // The deeds in play so far, in the order that they were found. None is from before the start.
+  deeds: Map<Deed, Origin>,
   start: Date,
   // It is if a deed of the whole parcel set it.
   is_start_fixed: Bool,
-  // The deeds that were too early when they were offered, since no lookup is asked again.
+  // How many of the reached deeds are from before the start, and so aren't in play.
+  left_out_count: Size,
+  // The followers that were too early when they were offered, since no lookup is asked again.
   set_aside: SortedMap<Date, Set<Deed>> = SortedMap(),
 }
-
-spec fn Play.is_among_first(self, deed: Deed, count: Int) -> Bool {
-  @deeds.position(deed) is some(at) and at < count
-}
-
-spec fn Play.rules_out(self, deed: Deed) -> Bool {
-  @is_start_fixed and deed.recorded < @start and not @deeds.has(deed)
-}
+  // A start that can move begins at the earliest deed reached. So a move never changes this count.
+  claim @is_start_fixed or @left_out_count == 0
 
 // Returns none if there's no root.
 fn Play.of(reached: [Deed], search_date: Date) -> Play? {
   claim if result is some(play) {
-    every deed in reached { play.deeds.has(deed) or play.rules_out(deed) }
+    every deed in reached { play.knows_as_reached(deed) }
   }
 
   roots = reached.filter(deed => period.is_forty_years_old(deed.recorded, search_date))
   fixed = roots.filter(deed => deed.share == whole_parcel).map(deed => deed.recorded).max()
   start = try (fixed else roots.map(deed => deed.recorded).min())
+  var deeds = Map<Deed, Origin>()
+  for deed in reached {
+    if deed.recorded >= start { deeds[deed] = :reached }
+  }
+
   Play {
-    deeds: Set.of(reached.filter(deed => deed.recorded >= start)),
+    deeds,
     start,
     is_start_fixed: fixed is not none,
+    left_out_count: reached.count(deed => deed.recorded < start),
   }
 }
 
-// Takes the deeds that follow one in play, and its sources. Only a source can move the start.
-fn Play.add(edit self, take onward: List<Deed>, take sources: List<Deed>) {
+// How many different deeds have been reached or are in play, which is what `max_deeds` limits.
+fn Play.met_count(self) -> Int { @left_out_count + @deeds.size }
+
+// Moves the start back to the earliest of these, unless it's fixed. Returns the deeds that were set
+// aside and are no longer too early.
+fn Play.move_start_back_for(edit self, sources: [Deed]) -> List<Deed> {
+  earliest = sources.map(deed => deed.recorded).min() else return []
+  if @is_start_fixed or earliest >= @start { return [] }
+  @start = earliest
+  @set_aside.split_off(earliest).values().flat_map(deeds => deeds.keys())
+}
+
+// Keeps the followers from before the start, in case it moves.
+fn Play.set_aside_too_early(edit self, followers: [Deed]) {
+  if @is_start_fixed { return }
+  for deed in followers {
+    if deed.recorded < @start { @set_aside.get_or_insert(deed.recorded, Set()).add(deed) }
+  }
+}
+
+// Puts these deeds in play, apart from any that are from before the start.
+fn Play.bring_in(edit self, take deeds: List<Deed>) {
   claim @deeds.size >= old @deeds.size
   claim every deed: Deed {
     if (old @deeds).position(deed) is some(at) { @deeds.position(deed) == at }
   }
 
   claim every deed: Deed {
-    if (old self).rules_out(deed) { @rules_out(deed) }
+    if (old self).knows_as_reached(deed) { @knows_as_reached(deed) }
   }
 
-  if not @is_start_fixed {
-    if sources.map(deed => deed.recorded).min() is some(day) and day < @start {
-      @start = day
-      onward.append(@set_aside.split_off(day).values().flat_map(deeds => deeds.keys()))
-    }
-
-    for deed in onward {
-      if deed.recorded < @start { @set_aside.get_or_insert(deed.recorded, Set()).add(deed) }
-    }
-  }
-
-  onward.append(sources)
-  onward.retain(deed => deed.recorded >= @start)
+  deeds.retain(deed => deed.recorded >= @start)
 
   // Unsorted, the answers' order could decide which of two failures the caller gets.
-  @deeds.extend(oldest_first(onward))
+  for deed in oldest_first(deeds) { _ = @deeds.position_or_insert(deed, :brought_in) }
+}
+
+fn Play.into_oldest_first(take self) -> List<Deed> {
+  var deeds = List<Deed>()
+  for (deed, _) in take @deeds.into_list() { deeds.push(deed) }
+  oldest_first(deeds)
+}
+
+spec fn Play.is_among_first(self, deed: Deed, count: Int) -> Bool {
+  @deeds.position(deed) is some(at) and at < count
+}
+
+// Whether a deed is in play as one that was reached, or else can never come into play.
+spec fn Play.knows_as_reached(self, deed: Deed) -> Bool {
+  origin = @deeds.get(deed) else return @is_start_fixed and deed.recorded < @start
+  origin == :reached
 }
