@@ -40,7 +40,7 @@ pub spec fn DecimalShare.stands_for(self, exact: Fraction, places: Int) -> Bool 
 
 pub spec fn fill_the_parcel(shares: [Fraction], scale: Scale) -> Bool {
   (every share in shares { share.fits(scale) })
-    and shares.sum(share => share.units(scale)) == scale.units
+    and shares.sum(share => share.pieces(scale)) == scale.pieces
 }
 
 // The shares have to add up to 1, and so do the decimals. Rounding each to the nearest could lose
@@ -57,10 +57,10 @@ pub fn round_together(shares: [Fraction], places: Places) -> List<DecimalShare> 
 
 // Whether a decimal is less than one unit from what these shares add up to.
 internal spec fn DecimalShare.is_total_of(self, shares: [Fraction], scale: Scale) -> Bool {
-  held = shares.sum(share => share.units(scale))
+  held = shares.sum(share => share.pieces(scale))
   (every share in shares { share.fits(scale) })
-    and held <= scale.units
-    and (@units - 1) * scale.units < held * 10.power(@places) < (@units + 1) * scale.units
+    and held <= scale.pieces
+    and (@units - 1) * scale.pieces < held * 10.power(@places) < (@units + 1) * scale.pieces
 }
 
 // Rounds all the shares down, and gives the rest of the total, a unit each, to those that lost the
@@ -78,7 +78,7 @@ pub fn round_to_total(shares: [Fraction], total: DecimalShare) -> List<DecimalSh
   prove every count in units { count >= 0 }
   prove units.sum() == shares.sum(share => units_down(share, whole))
   prove floors.count(floor => floor.remainder.value() != 0)
-    == shares.count(share => is_cut(share, whole))
+    == shares.count(share => has_remainder(share, whole))
   prove 0 <= units.sum() <= total.units
   left_over = total.units - units.sum()
   order = most_lost_first(floors)
@@ -100,8 +100,8 @@ fn round_down(share: Fraction, whole: Int) -> Floor {
   proved require 0 < whole <= 1_000_000_000_000
   proved require share.numerator.value() <= share.denominator.value()
   claim result.units == units_down(share, whole) and 0 <= result.units <= whole
-  claim (result.remainder.value() != 0) == is_cut(share, whole)
-  claim if is_cut(share, whole) { result.units < whole }
+  claim (result.remainder.value() != 0) == has_remainder(share, whole)
+  claim if has_remainder(share, whole) { result.units < whole }
 
   found = share.numerator.mul(Nat.from_u64(u64(whole))).div_rem(share.denominator)
     else panic("a denominator isn't zero")

@@ -16,21 +16,21 @@ pub Fraction is Shown {
   }
 }
 
-// Whether it's a whole number of a scale's units.
+// Whether it's a whole number of a scale's pieces.
 internal spec fn Fraction.fits(self, scale: Scale) -> Bool {
   opaque
-  @units(scale) * @denominator.value() == @numerator.value() * scale.units
+  @pieces(scale) * @denominator.value() == @numerator.value() * scale.pieces
 }
 
-internal spec fn Fraction.units(self, scale: Scale) -> Int {
+internal spec fn Fraction.pieces(self, scale: Scale) -> Int {
   opaque
 
   claim result >= 0
 
-  @numerator.value() * scale.units / @own_scale().units
+  @numerator.value() * scale.pieces / @own_scale().pieces
 }
 
-internal spec fn Fraction.own_scale(self) -> Scale { Scale { units: @denominator.value() } }
+internal spec fn Fraction.own_scale(self) -> Scale { Scale { pieces: @denominator.value() } }
 
 pub fn Fraction.of(share: Share) -> Fraction {
   claim result.numerator.value() == share.numerator
@@ -45,7 +45,7 @@ pub fn Fraction.of(share: Share) -> Fraction {
 internal fn Fraction.whole(number: Size) -> Fraction {
   claim result.numerator.value() == number and result.denominator.value() == 1
   claim every scale: Scale {
-    result.fits(scale) and result.units(scale) == number * scale.units
+    result.fits(scale) and result.pieces(scale) == number * scale.pieces
   }
 
   Fraction { numerator: Nat.from_u64(u64(number)), denominator: Nat.from_u64(1) }
@@ -62,9 +62,9 @@ pub fn Fraction.is_zero(self) -> Bool { @numerator.is_zero() }
 
 pub fn Fraction.is_below(self, other: Fraction) -> Bool {
   claim every scale: Scale {
-    if @fits(scale) and other.fits(scale) { result == (@units(scale) < other.units(scale)) }
+    if @fits(scale) and other.fits(scale) { result == (@pieces(scale) < other.pieces(scale)) }
   } by {
-    order_in_units(self, other, scale)
+    order_in_pieces(self, other, scale)
   }
 
   @numerator.mul(other.denominator).compare(other.numerator.mul(@denominator)) < 0
@@ -94,10 +94,10 @@ internal fn Fraction.plus(self, other: Fraction) -> Fraction {
   claim is_sum(result, self, other)
   claim every scale: Scale {
     if @fits(scale) and other.fits(scale) {
-      result.fits(scale) and result.units(scale) == @units(scale) + other.units(scale)
+      result.fits(scale) and result.pieces(scale) == @pieces(scale) + other.pieces(scale)
     }
   } by {
-    sum_in_units(result, self, other, scale)
+    sum_in_pieces(result, self, other, scale)
   }
 
   below = cancel(@denominator, other.denominator)
@@ -109,10 +109,10 @@ internal fn Fraction.minus(self, other: Fraction) -> Fraction {
   claim is_sum(self, result, other)
   claim every scale: Scale {
     if @fits(scale) and other.fits(scale) {
-      result.fits(scale) and result.units(scale) == @units(scale) - other.units(scale)
+      result.fits(scale) and result.pieces(scale) == @pieces(scale) - other.pieces(scale)
     }
   } by {
-    difference_in_units(self, result, other, scale)
+    difference_in_pieces(self, result, other, scale)
   }
 
   below = cancel(@denominator, other.denominator)
@@ -141,7 +141,7 @@ internal fn Fraction.times(self, other: Fraction) -> Fraction {
     every cut: Scale {
       if @fits(scale) and other.fits(cut) {
         result.fits(scale.times(cut))
-          and result.units(scale.times(cut)) == @units(scale) * other.units(cut)
+          and result.pieces(scale.times(cut)) == @pieces(scale) * other.pieces(cut)
       }
     }
   }

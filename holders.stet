@@ -10,14 +10,14 @@ pub spec fn Holders.fits(self, scale: Scale) -> Bool {
   every _, stake in @by_name { stake.fits(scale) }
 }
 
-pub spec fn Holders.units(self, scale: Scale) -> Int {
-  @by_name.values().sum(stake => stake.units(scale))
+pub spec fn Holders.pieces(self, scale: Scale) -> Int {
+  @by_name.values().sum(stake => stake.pieces(scale))
 }
 
 // Whether everyone holds at least as much as they did.
 pub spec fn Holders.have_kept(self, was: Holders, scale: Scale) -> Bool {
   every name, stake in was.by_name {
-    @by_name.get(name) is some(now) and now.units(scale) >= stake.units(scale)
+    @by_name.get(name) is some(now) and now.pieces(scale) >= stake.pieces(scale)
   }
 }
 
@@ -43,7 +43,7 @@ pub fn Holders.take_out(edit self, names: [Text]) -> Holders {
     if (old self).fits(scale) {
       @fits(scale)
         and result.fits(scale)
-        and @units(scale) + result.units(scale) == (old self).units(scale)
+        and @pieces(scale) + result.pieces(scale) == (old self).pieces(scale)
     }
   }
 
@@ -62,7 +62,9 @@ pub fn Holders.pooled(self) -> Stake {
   }
 
   claim every scale: Scale {
-    if @fits(scale) { result.fits(scale) and result.units(scale) == @units(scale) }
+    if @fits(scale) {
+      result.fits(scale) and result.pieces(scale) == @pieces(scale)
+    }
   }
 
   var pooled = Stake {}
@@ -82,7 +84,7 @@ pub fn Holders.give_back(edit self, sellers: Holders, kept: Fraction) {
       finer = scale.times(cut)
       if sellers.fits(scale) and kept.fits(cut) and (old self).fits(finer) {
         @fits(finer)
-          and @units(finer) == (old self).units(finer) + sellers.units(scale) * kept.units(cut)
+          and @pieces(finer) == (old self).pieces(finer) + sellers.pieces(scale) * kept.pieces(cut)
       }
     }
   }
@@ -91,9 +93,9 @@ pub fn Holders.give_back(edit self, sellers: Holders, kept: Fraction) {
     invariant every scale: Scale {
       every cut: Scale {
         finer = scale.times(cut)
-        done = sellers.by_name.values()[..at].sum(stake => stake.units(scale))
+        done = sellers.by_name.values()[..at].sum(stake => stake.pieces(scale))
         if sellers.fits(scale) and kept.fits(cut) and (old self).fits(finer) {
-          @fits(finer) and @units(finer) == (old self).units(finer) + done * kept.units(cut)
+          @fits(finer) and @pieces(finer) == (old self).pieces(finer) + done * kept.pieces(cut)
         }
       }
     }
@@ -111,7 +113,7 @@ pub fn Holders.give_each(edit self, names: [Text], part: Stake) {
   claim every scale: Scale {
     if (old self).fits(scale) and part.fits(scale) {
       @fits(scale)
-        and @units(scale) == (old self).units(scale) + names.size * part.units(scale)
+        and @pieces(scale) == (old self).pieces(scale) + names.size * part.pieces(scale)
         and @have_kept(old self, scale)
     }
   }
@@ -128,7 +130,7 @@ fn Holders.give(edit self, name: Str, stake: Stake) {
   claim every scale: Scale {
     if (old self).fits(scale) and stake.fits(scale) {
       @fits(scale)
-        and @units(scale) == (old self).units(scale) + stake.units(scale)
+        and @pieces(scale) == (old self).pieces(scale) + stake.pieces(scale)
         and @have_kept(old self, scale)
     }
   }
@@ -144,7 +146,7 @@ pub fn Holders.parts(self) -> List<Part> {
   claim every scale: Scale {
     if @fits(scale) {
       (every part in result { part.share.fits(scale) })
-        and result.sum(part => part.share.units(scale)) == @units(scale)
+        and result.sum(part => part.share.pieces(scale)) == @pieces(scale)
     }
   }
 
@@ -158,24 +160,29 @@ fn parts_of(name: Str, stake: Stake) -> List<Part> {
   claim every scale: Scale {
     if stake.fits(scale) {
       (every part in result { part.share.fits(scale) })
-        and result.sum(part => part.share.units(scale)) == stake.units(scale)
+        and result.sum(part => part.share.pieces(scale)) == stake.pieces(scale)
     }
   }
 
   stake.by_root.map((root, share) => Part { name, root, share })
 }
 
-pub proof fn Holders.in_finer_units(self, scale: Scale, cut: Scale) {
+pub proof fn Holders.in_finer_pieces(self, scale: Scale, cut: Scale) {
   require @fits(scale)
 
   spec finer = scale.times(cut)
-  claim @fits(finer) and @units(finer) == @units(scale) * cut.units
+  claim @fits(finer) and @pieces(finer) == @pieces(scale) * cut.pieces
 
   prove every stake in @by_name.values() {
-    stake.fits(finer) and stake.units(finer) == cut.units * stake.units(scale)
+    stake.fits(finer) and stake.pieces(finer) == cut.pieces * stake.pieces(scale)
   } by {
-    stake.in_finer_units(scale, cut)
+    stake.in_finer_pieces(scale, cut)
   }
 
-  sum_scaled(@by_name.values(), cut.units, stake => stake.units(scale), stake => stake.units(finer))
+  sum_scaled(
+    @by_name.values(),
+    cut.pieces,
+    stake => stake.pieces(scale),
+    stake => stake.pieces(finer),
+  )
 }

@@ -24,8 +24,8 @@ pub spec fn add_up_to_one(holdings: [Holding], unaccounted: Fraction) -> Bool {
   any scale: Scale {
     unaccounted.fits(scale)
       and (every holding in holdings { holding.share.fits(scale) })
-      and holdings.sum(holding => holding.share.units(scale)) + unaccounted.units(scale)
-        == scale.units
+      and holdings.sum(holding => holding.share.pieces(scale)) + unaccounted.pieces(scale)
+        == scale.pieces
   }
 }
 
@@ -95,7 +95,7 @@ fn holdings_of(holders: Holders, deeds: [Deed]) -> List<Holding> {
   claim every scale: Scale {
     if holders.fits(scale) {
       (every holding in result { holding.share.fits(scale) })
-        and result.sum(holding => holding.share.units(scale)) == holders.units(scale)
+        and result.sum(holding => holding.share.pieces(scale)) == holders.pieces(scale)
     }
   }
 
@@ -106,14 +106,14 @@ fn holdings_of(holders: Holders, deeds: [Deed]) -> List<Holding> {
   holdings =
     parts.map(part => Holding { name: part.name, share: part.share, root: roots[part.root] })
   prove every scale: Scale {
-    parts.sum(part => part.share.units(scale)) == unsorted.sum(part => part.share.units(scale))
+    parts.sum(part => part.share.pieces(scale)) == unsorted.sum(part => part.share.pieces(scale))
   } by {
-    permutation_sum(parts, unsorted, part => part.share.units(scale))
+    permutation_sum(parts, unsorted, part => part.share.pieces(scale))
   }
 
   prove every scale: Scale {
-    holdings.sum(holding => holding.share.units(scale))
-      == parts.sum(part => part.share.units(scale))
+    holdings.sum(holding => holding.share.pieces(scale))
+      == parts.sum(part => part.share.pieces(scale))
   }
 
   holdings

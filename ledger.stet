@@ -3,7 +3,7 @@
 part proofs/ledger
 
 import ./conveyances { Conveyance }
-import ./fractions { Fraction, product_in_units }
+import ./fractions { Fraction, product_in_pieces }
 import ./holders { Holders }
 import ./scales { Scale }
 import ./stakes { Stake }
@@ -26,19 +26,19 @@ pub type Ledger {
 }
 
 // Whether the holdings and the unaccounted share add up to exactly the whole parcel.
-pub spec fn Ledger.is_whole(self) -> Bool { @fits() and @units() == @scale.units }
+pub spec fn Ledger.is_whole(self) -> Bool { @fits() and @pieces() == @scale.pieces }
 
 spec fn Ledger.fits(self) -> Bool { @holders.fits(@scale) and @unaccounted.fits(@scale) }
-spec fn Ledger.units(self) -> Int { @holders.units(@scale) + @unaccounted.units(@scale) }
+spec fn Ledger.pieces(self) -> Int { @holders.pieces(@scale) + @unaccounted.pieces(@scale) }
 
 // Whether a ledger would be whole with what's been taken out of it.
 spec fn Ledger.is_whole_with(self, taken: Stake) -> Bool {
-  @fits() and taken.fits(@scale) and @units() + taken.units(@scale) == @scale.units
+  @fits() and taken.fits(@scale) and @pieces() + taken.pieces(@scale) == @scale.pieces
 }
 
 // Whether what's been taken out is no more than this share.
 spec fn Ledger.is_at_most(self, taken: Stake, share: Fraction) -> Bool {
-  share.fits(@scale) and taken.units(@scale) <= share.units(@scale)
+  share.fits(@scale) and taken.pieces(@scale) <= share.pieces(@scale)
 }
 
 pub fn Ledger.new() -> Ledger {
@@ -47,7 +47,7 @@ pub fn Ledger.new() -> Ledger {
   Ledger {
     holders: Holders {},
     unaccounted: Fraction.whole(1),
-    scale: proof_only(Scale { units: 1 }),
+    scale: proof_only(Scale { pieces: 1 }),
   }
 }
 
@@ -108,7 +108,7 @@ fn Ledger.take_from(edit self, grantors: [Text], share: Fraction) -> Stake {
     if @holders.has_root(root) or result.by_root.has(root) { (old @holders).has_root(root) }
   }
 
-  @cut_units_for(share)
+  @cut_pieces_for(share)
   sellers = @holders.take_out(grantors)
   pooled = sellers.pooled()
   held = pooled.total()
@@ -117,12 +117,12 @@ fn Ledger.take_from(edit self, grantors: [Text], share: Fraction) -> Stake {
   sold = share.divided_by(held)
   spec coarse = @scale
   spec cut = sold.own_scale()
-  proof share.in_finer_units(coarse, cut)
-  proof product_in_units(share, sold, held, cut, coarse)
-  prove share.units(coarse.times(cut)) == held.units(coarse) * sold.units(cut)
-  prove sold.units(cut) <= cut.units
+  proof share.in_finer_pieces(coarse, cut)
+  proof product_in_pieces(share, sold, held, cut, coarse)
+  prove share.pieces(coarse.times(cut)) == held.pieces(coarse) * sold.pieces(cut)
+  prove sold.pieces(cut) <= cut.pieces
   kept = Fraction.whole(1).minus(sold)
-  @cut_units_for(sold)
+  @cut_pieces_for(sold)
   @holders.give_back(sellers, kept)
   pooled.times(sold)
 }
@@ -141,16 +141,16 @@ fn Ledger.distribute(edit self, conveyed: Stake, deed: Conveyance) {
   part_count = deed.grantees.size + deed.blank_grantee_count
   split = Fraction.one_in(part_count)
   part = conveyed.times(split)
-  spec whole = conveyed.units(@scale)
-  proof split.in_own_units()
-  @cut_units_for(split)
-  prove part.fits(@scale) and part.units(@scale) == whole
-  prove @units() + whole * part_count == @scale.units
+  spec whole = conveyed.pieces(@scale)
+  proof split.in_own_pieces()
+  @cut_pieces_for(split)
+  prove part.fits(@scale) and part.pieces(@scale) == whole
+  prove @pieces() + whole * part_count == @scale.pieces
 
   @holders.give_each(deed.grantees, part)
   if deed.blank_grantee_count > 0 {
     blank_parts = part.total().times(Fraction.whole(deed.blank_grantee_count))
-    spec one = Scale { units: 1 }
+    spec one = Scale { pieces: 1 }
     prove Fraction.whole(deed.blank_grantee_count).fits(one) and @scale.times(one) == @scale
     @unaccounted = @unaccounted.plus(blank_parts)
   }

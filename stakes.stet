@@ -9,15 +9,15 @@ pub spec fn Stake.fits(self, scale: Scale) -> Bool {
   every _, share in @by_root { share.fits(scale) }
 }
 
-pub spec fn Stake.units(self, scale: Scale) -> Int {
-  @by_root.values().sum(share => share.units(scale))
+pub spec fn Stake.pieces(self, scale: Scale) -> Int {
+  @by_root.values().sum(share => share.pieces(scale))
 }
 
 pub fn Stake.under(root: Int, share: Fraction) -> Stake {
   claim every other: Int { result.by_root.has(other) == (other == root) }
   claim every scale: Scale {
     if share.fits(scale) {
-      result.fits(scale) and result.units(scale) == share.units(scale)
+      result.fits(scale) and result.pieces(scale) == share.pieces(scale)
     }
   }
 
@@ -28,7 +28,9 @@ pub fn Stake.under(root: Int, share: Fraction) -> Stake {
 
 pub fn Stake.total(self) -> Fraction {
   claim every scale: Scale {
-    if @fits(scale) { result.fits(scale) and result.units(scale) == @units(scale) }
+    if @fits(scale) {
+      result.fits(scale) and result.pieces(scale) == @pieces(scale)
+    }
   }
 
   var total = Fraction.whole(0)
@@ -43,7 +45,7 @@ pub fn Stake.add(edit self, other: Stake) {
 
   claim every scale: Scale {
     if (old self).fits(scale) and other.fits(scale) {
-      @fits(scale) and @units(scale) == (old self).units(scale) + other.units(scale)
+      @fits(scale) and @pieces(scale) == (old self).pieces(scale) + other.pieces(scale)
     }
   }
 
@@ -51,9 +53,9 @@ pub fn Stake.add(edit self, other: Stake) {
     invariant every scale: Scale {
       if (old self).fits(scale) and other.fits(scale) {
         @fits(scale)
-          and @units(scale)
-            == (old self).units(scale)
-              + other.by_root.values()[..at].sum(share => share.units(scale))
+          and @pieces(scale)
+            == (old self).pieces(scale)
+              + other.by_root.values()[..at].sum(share => share.pieces(scale))
       }
     }
 
@@ -72,7 +74,7 @@ pub fn Stake.times(self, factor: Fraction) -> Stake {
     every cut: Scale {
       if @fits(scale) and factor.fits(cut) {
         result.fits(scale.times(cut))
-          and result.units(scale.times(cut)) == @units(scale) * factor.units(cut)
+          and result.pieces(scale.times(cut)) == @pieces(scale) * factor.pieces(cut)
       }
     }
   }
@@ -84,8 +86,8 @@ pub fn Stake.times(self, factor: Fraction) -> Stake {
       every cut: Scale {
         if @fits(scale) and factor.fits(cut) {
           scaled.fits(scale.times(cut))
-            and scaled.units(scale.times(cut))
-              == @by_root.values()[..at].sum(share => share.units(scale)) * factor.units(cut)
+            and scaled.pieces(scale.times(cut))
+              == @by_root.values()[..at].sum(share => share.pieces(scale)) * factor.pieces(cut)
         }
       }
     }
@@ -96,17 +98,22 @@ pub fn Stake.times(self, factor: Fraction) -> Stake {
   scaled
 }
 
-pub proof fn Stake.in_finer_units(self, scale: Scale, cut: Scale) {
+pub proof fn Stake.in_finer_pieces(self, scale: Scale, cut: Scale) {
   require @fits(scale)
 
   spec finer = scale.times(cut)
-  claim @fits(finer) and @units(finer) == @units(scale) * cut.units
+  claim @fits(finer) and @pieces(finer) == @pieces(scale) * cut.pieces
 
   prove every share in @by_root.values() {
-    share.fits(finer) and share.units(finer) == cut.units * share.units(scale)
+    share.fits(finer) and share.pieces(finer) == cut.pieces * share.pieces(scale)
   } by {
-    share.in_finer_units(scale, cut)
+    share.in_finer_pieces(scale, cut)
   }
 
-  sum_scaled(@by_root.values(), cut.units, share => share.units(scale), share => share.units(finer))
+  sum_scaled(
+    @by_root.values(),
+    cut.pieces,
+    share => share.pieces(scale),
+    share => share.pieces(finer),
+  )
 }

@@ -27,7 +27,7 @@ pub spec fn keeps_totals(rounded: [DecimalHolding], exact: [Holding], places: In
     every name: Text {
       (units, held) = (units_for(rounded, name), held_by(exact, name, scale))
       if all_fit(exact, scale) {
-        (units - 1) * scale.units < held * 10.power(places) < (units + 1) * scale.units
+        (units - 1) * scale.pieces < held * 10.power(places) < (units + 1) * scale.pieces
       }
     }
   }
@@ -38,7 +38,7 @@ spec fn units_for(rounded: [DecimalHolding], name: Str) -> Int {
 }
 
 spec fn held_by(exact: [Holding], name: Str, scale: Scale) -> Int {
-  exact.sum(each => if each.name == name { each.share.units(scale) } else { 0 })
+  exact.sum(each => if each.name == name { each.share.pieces(scale) } else { 0 })
 }
 
 // The unaccounted share goes last, so an owner wins a tie with it.

@@ -7,24 +7,24 @@ spec fn units_down(share: Fraction, whole: Int) -> Int {
 }
 
 // Whether a share loses anything when it's rounded down.
-spec fn is_cut(share: Fraction, whole: Int) -> Bool {
+spec fn has_remainder(share: Fraction, whole: Int) -> Bool {
   share.numerator.value() * whole % share.denominator.value() != 0
 }
 
 proof fn floor_is_near(share: Fraction, whole: Int, scale: Scale) {
   require whole > 0, share.fits(scale)
-  claim units_down(share, whole) * scale.units <= share.units(scale) * whole
-  claim share.units(scale) * whole
-    <= (units_down(share, whole) + Int(is_cut(share, whole))) * scale.units
+  claim units_down(share, whole) * scale.pieces <= share.pieces(scale) * whole
+  claim share.pieces(scale) * whole
+    <= (units_down(share, whole) + Int(has_remainder(share, whole))) * scale.pieces
 }
 
 proof fn floors_are_near(shares: [Fraction], whole: Int, scale: Scale) {
   require whole > 0, every share in shares { share.fits(scale) }
 
-  spec exact = shares.sum(share => share.units(scale)) * whole
+  spec exact = shares.sum(share => share.pieces(scale)) * whole
   spec down = shares.sum(share => units_down(share, whole))
-  claim down * scale.units <= exact
-  claim exact <= (down + shares.count(share => is_cut(share, whole))) * scale.units
+  claim down * scale.pieces <= exact
+  claim exact <= (down + shares.count(share => has_remainder(share, whole))) * scale.pieces
 
   if shares.last() is some(last) {
     floor_is_near(last, whole, scale)
@@ -38,11 +38,11 @@ proof fn floors_nearly_fill(shares: [Fraction], total: DecimalShare) {
   spec whole = 10.power(total.places)
   spec left_over = total.units - shares.sum(share => units_down(share, whole))
   claim every share in shares { share.numerator.value() <= share.denominator.value() }
-  claim 0 <= left_over <= shares.count(share => is_cut(share, whole))
+  claim 0 <= left_over <= shares.count(share => has_remainder(share, whole))
 
   prove every scale: Scale {
     if total.is_total_of(shares, scale) {
-      0 <= left_over <= shares.count(share => is_cut(share, whole))
+      0 <= left_over <= shares.count(share => has_remainder(share, whole))
     }
   } by {
     floors_are_near(shares, whole, scale)

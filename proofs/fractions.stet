@@ -1,10 +1,10 @@
-// What the arithmetic of fractions comes to in a scale's units.
+// What the arithmetic of fractions comes to in a scale's pieces.
 
 part of fractions
 
-proof fn has_units(x: Fraction, scale: Scale, units: Int) {
-  require units * x.denominator.value() == x.numerator.value() * scale.units
-  claim x.fits(scale) and x.units(scale) == units
+proof fn has_pieces(x: Fraction, scale: Scale, pieces: Int) {
+  require pieces * x.denominator.value() == x.numerator.value() * scale.pieces
+  claim x.fits(scale) and x.pieces(scale) == pieces
 }
 
 proof fn cancel_factor(a: Int, b: Int, factor: Int) {
@@ -12,44 +12,44 @@ proof fn cancel_factor(a: Int, b: Int, factor: Int) {
   claim a == b
 }
 
-proof fn order_in_units(a: Fraction, b: Fraction, scale: Scale) {
+proof fn order_in_pieces(a: Fraction, b: Fraction, scale: Scale) {
   require a.fits(scale), b.fits(scale)
 
   spec (an, ad, bn, bd) =
     (a.numerator.value(), a.denominator.value(), b.numerator.value(), b.denominator.value())
-  claim (a.units(scale) < b.units(scale)) == (an * bd < bn * ad)
+  claim (a.pieces(scale) < b.pieces(scale)) == (an * bd < bn * ad)
 
-  prove b.units(scale) * (ad * bd) == bn * ad * scale.units
-  prove (a.units(scale) < b.units(scale))
-    == (a.units(scale) * (ad * bd) < b.units(scale) * (ad * bd))
-  prove (an * bd < bn * ad) == (an * bd * scale.units < bn * ad * scale.units)
+  prove b.pieces(scale) * (ad * bd) == bn * ad * scale.pieces
+  prove (a.pieces(scale) < b.pieces(scale))
+    == (a.pieces(scale) * (ad * bd) < b.pieces(scale) * (ad * bd))
+  prove (an * bd < bn * ad) == (an * bd * scale.pieces < bn * ad * scale.pieces)
 }
 
-proof fn sum_in_units(sum: Fraction, a: Fraction, b: Fraction, scale: Scale) {
+proof fn sum_in_pieces(sum: Fraction, a: Fraction, b: Fraction, scale: Scale) {
   require is_sum(sum, a, b), a.fits(scale), b.fits(scale)
-  claim sum.fits(scale) and sum.units(scale) == a.units(scale) + b.units(scale)
+  claim sum.fits(scale) and sum.pieces(scale) == a.pieces(scale) + b.pieces(scale)
 
-  units = a.units(scale) + b.units(scale)
+  pieces = a.pieces(scale) + b.pieces(scale)
   cancel_factor(
-    units * sum.denominator.value(),
-    sum.numerator.value() * scale.units,
+    pieces * sum.denominator.value(),
+    sum.numerator.value() * scale.pieces,
     a.denominator.value() * b.denominator.value(),
   )
 }
 
-proof fn difference_in_units(sum: Fraction, a: Fraction, b: Fraction, scale: Scale) {
+proof fn difference_in_pieces(sum: Fraction, a: Fraction, b: Fraction, scale: Scale) {
   require is_sum(sum, a, b), sum.fits(scale), b.fits(scale)
-  claim a.fits(scale) and a.units(scale) == sum.units(scale) - b.units(scale)
+  claim a.fits(scale) and a.pieces(scale) == sum.pieces(scale) - b.pieces(scale)
 
-  units = sum.units(scale) - b.units(scale)
+  pieces = sum.pieces(scale) - b.pieces(scale)
   cancel_factor(
-    units * a.denominator.value(),
-    a.numerator.value() * scale.units,
+    pieces * a.denominator.value(),
+    a.numerator.value() * scale.pieces,
     sum.denominator.value() * b.denominator.value(),
   )
 }
 
-internal proof fn product_in_units(
+internal proof fn product_in_pieces(
   product: Fraction,
   a: Fraction,
   b: Fraction,
@@ -60,22 +60,22 @@ internal proof fn product_in_units(
 
   about is_product(product, a, b), a.fits(a_scale), b.fits(b_scale)
   spec scale = a_scale.times(b_scale)
-  claim product.fits(scale) and product.units(scale) == a.units(a_scale) * b.units(b_scale)
+  claim product.fits(scale) and product.pieces(scale) == a.pieces(a_scale) * b.pieces(b_scale)
 
-  units = a.units(a_scale) * b.units(b_scale)
+  pieces = a.pieces(a_scale) * b.pieces(b_scale)
   cancel_factor(
-    units * product.denominator.value(),
-    product.numerator.value() * scale.units,
+    pieces * product.denominator.value(),
+    product.numerator.value() * scale.pieces,
     a.denominator.value() * b.denominator.value(),
   )
-  has_units(product, scale, units)
+  has_pieces(product, scale, pieces)
 }
 
-internal proof fn Fraction.in_finer_units(self, scale: Scale, cut: Scale) {
+internal proof fn Fraction.in_finer_pieces(self, scale: Scale, cut: Scale) {
   require @fits(scale)
-  claim @fits(scale.times(cut)) and @units(scale.times(cut)) == @units(scale) * cut.units
+  claim @fits(scale.times(cut)) and @pieces(scale.times(cut)) == @pieces(scale) * cut.pieces
 }
 
-internal proof fn Fraction.in_own_units(self) {
-  claim @fits(@own_scale()) and @units(@own_scale()) == @numerator.value()
+internal proof fn Fraction.in_own_pieces(self) {
+  claim @fits(@own_scale()) and @pieces(@own_scale()) == @numerator.value()
 }

@@ -8,14 +8,14 @@ spec fn all_fit(holdings: [Holding], scale: Scale) -> Bool {
   every each in holdings { each.share.fits(scale) }
 }
 
-spec fn units_of(holdings: [Holding], scale: Scale) -> Int {
-  holdings.sum(each => each.share.units(scale))
+spec fn pieces_of(holdings: [Holding], scale: Scale) -> Int {
+  holdings.sum(each => each.share.pieces(scale))
 }
 
 spec fn is_total(total: Fraction, owned: [Holding]) -> Bool {
   every scale: Scale {
     if all_fit(owned, scale) {
-      total.fits(scale) and total.units(scale) == units_of(owned, scale)
+      total.fits(scale) and total.pieces(scale) == pieces_of(owned, scale)
     }
   }
 }
@@ -24,16 +24,16 @@ spec fn is_total(total: Fraction, owned: [Holding]) -> Bool {
 spec fn is_near(total: DecimalShare, owned: [Holding]) -> Bool {
   every scale: Scale {
     if all_fit(owned, scale) {
-      (total.units - 1) * scale.units
-        < units_of(owned, scale) * 10.power(total.places)
-        < (total.units + 1) * scale.units
+      (total.units - 1) * scale.pieces
+        < pieces_of(owned, scale) * 10.power(total.places)
+        < (total.units + 1) * scale.pieces
     }
   }
 }
 
 spec fn are_part_of_parcel(owned: [Holding]) -> Bool {
   any scale: Scale {
-    all_fit(owned, scale) and units_of(owned, scale) <= scale.units
+    all_fit(owned, scale) and pieces_of(owned, scale) <= scale.pieces
   }
 }
 
@@ -48,18 +48,18 @@ proof fn totals_fill_the_parcel(totals: [Fraction], owners: [[Holding]], unaccou
   prove every scale: Scale {
     if all_fit(joined(owners), scale)
         and unaccounted.fits(scale)
-        and units_of(joined(owners), scale) + unaccounted.units(scale) == scale.units {
+        and pieces_of(joined(owners), scale) + unaccounted.pieces(scale) == scale.pieces {
       fill_the_parcel(totals, scale) and every owned in owners {
-        all_fit(owned, scale) and units_of(owned, scale) <= scale.units
+        all_fit(owned, scale) and pieces_of(owned, scale) <= scale.pieces
       }
     }
   } by {
     prove every owned in owners { all_fit(owned, scale) }
-    sum_by_pieces(joined(owners), owners, each => each.share.units(scale))
-    prove totals[..owners.size].sum(total => total.units(scale))
-      == owners.sum(owned => owned.sum(each => each.share.units(scale)))
+    sum_by_pieces(joined(owners), owners, each => each.share.pieces(scale))
+    prove totals[..owners.size].sum(total => total.pieces(scale))
+      == owners.sum(owned => owned.sum(each => each.share.pieces(scale)))
     prove fill_the_parcel(totals, scale)
-    prove every total in totals { total.units(scale) <= scale.units }
+    prove every total in totals { total.pieces(scale) <= scale.pieces }
   }
 }
 
@@ -135,9 +135,9 @@ proof fn one_more_owner(
   prove every scale: Scale {
     every name: Text {
       if all_fit(done + owned, scale) {
-        (units_for(rounded + more, name) - 1) * scale.units
+        (units_for(rounded + more, name) - 1) * scale.pieces
           < held_by(done + owned, name, scale) * 10.power(total.places)
-          < (units_for(rounded + more, name) + 1) * scale.units
+          < (units_for(rounded + more, name) + 1) * scale.pieces
       }
     }
   } by {
@@ -149,7 +149,8 @@ proof fn one_more_owner(
     }
 
     prove if name == owned[0].name {
-      units_for(more, name) == total.units and held_by(owned, name, scale) == units_of(owned, scale)
+      units_for(more, name) == total.units
+        and held_by(owned, name, scale) == pieces_of(owned, scale)
     }
 
     prove if name != owned[0].name {
