@@ -1,4 +1,5 @@
-// Rounds the shares of a parcel to a number of decimal places.
+// Rounds the shares of a parcel to a number of decimal places. closeness.stet says how the claims'
+// words here and in totals.stet relate.
 
 part proofs/decimals
 
@@ -38,35 +39,40 @@ pub spec fn DecimalShare.stands_for(self, exact: Fraction, places: Int) -> Bool 
     and (@units - 1) * below < scaled < (@units + 1) * below
 }
 
+// Whether a decimal's units are less than one from this many of a scale's pieces.
+pub spec fn is_within_a_unit(units: Int, places: Int, pieces: Int, scale: Scale) -> Bool {
+  (units - 1) * scale.pieces < pieces * 10.power(places) < (units + 1) * scale.pieces
+}
+
 pub spec fn fill_the_parcel(shares: [Fraction], scale: Scale) -> Bool {
   (every share in shares { share.fits(scale) })
     and shares.sum(share => share.pieces(scale)) == scale.pieces
 }
 
-// The shares have to add up to 1, and so do the decimals. Rounding each to the nearest could lose
-// part of the parcel, or give out more than there is. If the nearest decimals do add up to 1, this
-// gives just those.
-pub fn round_together(shares: [Fraction], places: Places) -> List<DecimalShare> {
+// Rounds shares that add up to 1, so that the decimals do too. Rounding each to the nearest could
+// lose part of the parcel, or give out more than there is. If the nearest decimals do add up to 1,
+// this gives just those.
+pub fn round_whole_parcel(shares: [Fraction], places: Places) -> List<DecimalShare> {
   proved require any scale: Scale { fill_the_parcel(shares, scale) }
   claim result.size == shares.size
   claim every at, share in shares { result[at].stands_for(share, places) }
   claim result.sum(share => share.units) == 10.power(places)
 
-  round_to_total(shares, DecimalShare { units: units_in_parcel(places), places })
+  apportion(DecimalShare { units: units_in_parcel(places), places }, shares)
 }
 
-// Whether a decimal is less than one unit from what these shares add up to.
-internal spec fn DecimalShare.is_total_of(self, shares: [Fraction], scale: Scale) -> Bool {
+// Whether these shares are part of the parcel, and `total` is less than one unit from their sum.
+spec fn can_apportion(total: DecimalShare, shares: [Fraction], scale: Scale) -> Bool {
   held = shares.sum(share => share.pieces(scale))
   (every share in shares { share.fits(scale) })
     and held <= scale.pieces
-    and (@units - 1) * scale.pieces < held * 10.power(@places) < (@units + 1) * scale.pieces
+    and is_within_a_unit(total.units, total.places, held, scale)
 }
 
-// Rounds all the shares down, and gives the rest of the total, a unit each, to those that lost the
-// most, the earlier first.
-pub fn round_to_total(shares: [Fraction], total: DecimalShare) -> List<DecimalShare> {
-  proved require any scale: Scale { total.is_total_of(shares, scale) }
+// Divides a total that's already rounded among the shares that make it up. Each is rounded down,
+// and the rest goes, a unit each, to those that lost the most, the earlier first.
+pub fn apportion(total: DecimalShare, shares: [Fraction]) -> List<DecimalShare> {
+  proved require any scale: Scale { can_apportion(total, shares, scale) }
   claim result.size == shares.size
   claim every at, share in shares { result[at].stands_for(share, total.places) }
   claim result.sum(share => share.units) == total.units

@@ -3,7 +3,7 @@ import ./fractions { fraction }
 
 // Splits the parcel in proportion to the weights.
 fn split(weights: [Int], places: Places) -> List<DecimalShare> {
-  round_together(weights.map(weight => fraction(weight, weights.sum())), places)
+  round_whole_parcel(weights.map(weight => fraction(weight, weights.sum())), places)
 }
 
 fn printed(weights: [Int], places: Places) -> Text {
@@ -53,7 +53,7 @@ test "a share's denominator can outgrow 128 bits" {
   var shares = List.filled_by(3, i => fraction(3.pow(36), 999_999_999_999_999_997 + i))
   shares.push(Fraction.whole(1).minus(shares[0]).minus(shares[1]).minus(shares[2]))
   expect shares[3].denominator.bit_length() > 128
-  expect round_together(shares, 4).map(share => "{share}")
+  expect round_whole_parcel(shares, 4).map(share => "{share}")
     == ["0.1501", "0.1501", "0.1501", "0.5497"]
 }
 

@@ -20,7 +20,7 @@ import ./out_of_order { are_out_of_order }
 import ./period
 import ./records
 import ./shares
-import ./totals { keeps_totals, round_by_owner, stand_for }
+import ./totals { holdings_are_close, owners_are_close, round_by_owner }
 import ./visits {
   chain_is_visited, closed_if_none_leads_out, follows_sources, has_no_way_back, has_visit,
   is_closed, is_complete, is_cycle,
@@ -427,7 +427,7 @@ pub fn search_ownership_in_decimals<E>(
   // So is each owner's total, which is then exact if it fits in the places.
   claim if succeeds {
     any search_ownership(_, _, _, _, _, _) returned exact {
-      keeps_totals(result.holdings, exact.holdings, places)
+      owners_are_close(result.holdings, exact.holdings, places)
     }
   }
 
@@ -446,14 +446,14 @@ spec fn is_rounded(rounded: DecimalOwnership, exact: Ownership, places: Int) -> 
   rounded.report == exact.report
     and rounded.short_deeds == exact.short_deeds
     and rounded.unaccounted.stands_for(exact.unaccounted, places)
-    and stand_for(rounded.holdings, exact.holdings, places)
+    and holdings_are_close(rounded.holdings, exact.holdings, places)
 }
 
 fn in_decimals(take exact: Ownership, places: Places) -> DecimalOwnership {
   proved require add_up_to_one(exact.holdings, exact.unaccounted)
   proved require are_sorted_by_name(exact.holdings)
   claim is_rounded(result, old exact, places)
-  claim keeps_totals(result.holdings, old exact.holdings, places)
+  claim owners_are_close(result.holdings, old exact.holdings, places)
   claim result.holdings.sum(holding => holding.share.units) + result.unaccounted.units
     == 10.power(places)
 

@@ -33,7 +33,7 @@ proof fn floors_are_near(shares: [Fraction], whole: Int, scale: Scale) {
 }
 
 proof fn floors_nearly_fill(shares: [Fraction], total: DecimalShare) {
-  require any scale: Scale { total.is_total_of(shares, scale) }
+  require any scale: Scale { can_apportion(total, shares, scale) }
 
   spec whole = 10.power(total.places)
   spec left_over = total.units - shares.sum(share => units_down(share, whole))
@@ -41,7 +41,7 @@ proof fn floors_nearly_fill(shares: [Fraction], total: DecimalShare) {
   claim 0 <= left_over <= shares.count(share => has_remainder(share, whole))
 
   prove every scale: Scale {
-    if total.is_total_of(shares, scale) {
+    if can_apportion(total, shares, scale) {
       0 <= left_over <= shares.count(share => has_remainder(share, whole))
     }
   } by {

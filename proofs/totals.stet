@@ -4,33 +4,6 @@ part of totals
 
 spec fn joined(owners: [[Holding]]) -> [Holding] { owners.flat_map(owned => owned) }
 
-spec fn all_fit(holdings: [Holding], scale: Scale) -> Bool {
-  every each in holdings { each.share.fits(scale) }
-}
-
-spec fn pieces_of(holdings: [Holding], scale: Scale) -> Int {
-  holdings.sum(each => each.share.pieces(scale))
-}
-
-spec fn is_total(total: Fraction, owned: [Holding]) -> Bool {
-  every scale: Scale {
-    if all_fit(owned, scale) {
-      total.fits(scale) and total.pieces(scale) == pieces_of(owned, scale)
-    }
-  }
-}
-
-// Whether a decimal is less than one unit from these holdings' total, by any common denominator.
-spec fn is_near(total: DecimalShare, owned: [Holding]) -> Bool {
-  every scale: Scale {
-    if all_fit(owned, scale) {
-      (total.units - 1) * scale.pieces
-        < pieces_of(owned, scale) * 10.power(total.places)
-        < (total.units + 1) * scale.pieces
-    }
-  }
-}
-
 spec fn are_part_of_parcel(owned: [Holding]) -> Bool {
   any scale: Scale {
     all_fit(owned, scale) and pieces_of(owned, scale) <= scale.pieces
@@ -40,7 +13,7 @@ spec fn are_part_of_parcel(owned: [Holding]) -> Bool {
 proof fn totals_fill_the_parcel(totals: [Fraction], owners: [[Holding]], unaccounted: Fraction) {
   require add_up_to_one(joined(owners), unaccounted)
   require totals.size == owners.size + 1, totals[owners.size] == unaccounted
-  require every at, owned in owners { is_total(totals[at], owned) }
+  require every at, owned in owners { is_exact_sum(totals[at], owned) }
   claim any scale: Scale { fill_the_parcel(totals, scale) }
   claim every owned in owners { are_part_of_parcel(owned) }
 
@@ -63,9 +36,9 @@ proof fn totals_fill_the_parcel(totals: [Fraction], owners: [[Holding]], unaccou
   }
 }
 
-proof fn total_is_near(total: DecimalShare, exact: Fraction, owned: [Holding]) {
-  require total.stands_for(exact, total.places), is_total(exact, owned)
-  claim is_near(total, owned)
+proof fn total_is_close(total: DecimalShare, exact: Fraction, owned: [Holding]) {
+  require total.stands_for(exact, total.places), is_exact_sum(exact, owned)
+  claim is_close_to_sum(total, owned)
 }
 
 // Whether these holdings all have one name, which none of the others has.
@@ -126,35 +99,36 @@ proof fn one_more_owner(
   owned: [Holding],
   total: DecimalShare,
 ) {
-  require stand_for(rounded, done, total.places), keeps_totals(rounded, done, total.places)
-  require stand_for(more, owned, total.places), is_one_owner(owned, done)
-  require more.sum(each => each.share.units) == total.units, is_near(total, owned)
-  claim stand_for(rounded + more, done + owned, total.places)
-  claim keeps_totals(rounded + more, done + owned, total.places)
+  require holdings_are_close(rounded, done, total.places),
+    owners_are_close(rounded, done, total.places)
+  require holdings_are_close(more, owned, total.places), is_one_owner(owned, done)
+  require more.sum(each => each.share.units) == total.units, is_close_to_sum(total, owned)
+  claim holdings_are_close(rounded + more, done + owned, total.places)
+  claim owners_are_close(rounded + more, done + owned, total.places)
 
   prove every scale: Scale {
     every name: Text {
       if all_fit(done + owned, scale) {
         (units_for(rounded + more, name) - 1) * scale.pieces
-          < held_by(done + owned, name, scale) * 10.power(total.places)
+          < pieces_for(done + owned, name, scale) * 10.power(total.places)
           < (units_for(rounded + more, name) + 1) * scale.pieces
       }
     }
   } by {
     prove units_for(rounded + more, name) == units_for(rounded, name) + units_for(more, name)
-    prove held_by(done + owned, name, scale)
-      == held_by(done, name, scale) + held_by(owned, name, scale)
+    prove pieces_for(done + owned, name, scale)
+      == pieces_for(done, name, scale) + pieces_for(owned, name, scale)
     prove if name == owned[0].name {
-      units_for(rounded, name) == 0 and held_by(done, name, scale) == 0
+      units_for(rounded, name) == 0 and pieces_for(done, name, scale) == 0
     }
 
     prove if name == owned[0].name {
       units_for(more, name) == total.units
-        and held_by(owned, name, scale) == pieces_of(owned, scale)
+        and pieces_for(owned, name, scale) == pieces_of(owned, scale)
     }
 
     prove if name != owned[0].name {
-      units_for(more, name) == 0 and held_by(owned, name, scale) == 0
+      units_for(more, name) == 0 and pieces_for(owned, name, scale) == 0
     }
   }
 }
