@@ -3,6 +3,8 @@
 
 pub module
 
+part proofs/titleroot
+
 must only panic explicitly
 
 import time { Date }
@@ -21,10 +23,7 @@ import ./period
 import ./records
 import ./shares
 import ./totals { holdings_are_close, owners_are_close, round_by_owner }
-import ./visits {
-  chain_is_visited, closed_if_none_leads_out, follows_sources, has_no_way_back, has_visit,
-  is_closed, is_complete, is_cycle,
-}
+import ./visits { is_complete }
 import ./walk { Walk, walk_back }
 
 pub type Places = decimals.Places
@@ -281,66 +280,8 @@ pub fn search<E>(
   claim if succeeds and result.root is none { result.gaps.size > 0 }
 
   found = walk_back(owner_deed, search_date, lookup, normalize, max_deeds)
-
-  prove every other: List<Deed> {
-    if is_in_index(other) and is_unbroken(other, search_date, normalize) {
-      follows_sources(found.visits, other)
-    }
-  }
-
-  // The walk has the first deed of every unbroken chain, by induction from the owner's.
-  prove every other: List<Deed> {
-    if other.last() == owner_deed
-        and is_in_index(other)
-        and is_unbroken(other, search_date, normalize) {
-      has_visit(found.visits, other[0])
-    }
-  } by {
-    chain_is_visited(found.visits, other, 0)
-  }
-
-  // The other claims need what the visits show to be put in terms of the lookups.
-  prove every ask(deed, _) returned entries {
-    every source in entries.deeds {
-      if can_precede(source, deed, search_date, normalize) { has_visit(found.visits, source) }
-    }
-  }
-
-  prove every ask(deed, _) returned entries {
-    if is_dead_end(deed, entries.deeds, search_date, normalize) {
-      any visit in found.visits { visit.deed == deed and has_no_way_back(visit, search_date) }
-    }
-  }
-
-  prove every visit in found.visits {
-    if has_no_way_back(visit, search_date) {
-      any ask(deed, _) returned entries {
-        deed == visit.deed and is_dead_end(deed, entries.deeds, search_date, normalize)
-      }
-    }
-  }
-
-  prove every cycle: List<Deed> {
-    if cycle.size > 1
-        and cycle.last() == cycle[0]
-        and was_asked_about(cycle[0])
-        and is_in_index(cycle)
-        and is_unbroken(cycle, search_date, normalize) {
-      is_cycle(found.visits, cycle)
-    }
-  }
-
-  report = report_on(found, normalize)
-
-  prove every each in report.loops {
-    is_closed(found.visits, each.deeds) == every ask(deed, _) returned entries {
-      not leads_out(each.deeds, deed, entries.deeds, search_date, normalize)
-    }
-  } by {
-    closed_if_none_leads_out(found.visits, each.deeds, search_date, normalize)
-  }
-
-  report
+  proof visits_follow_answers(found.visits, search_date, normalize)
+  report_on(found, normalize)
 }
 
 // Searches the title as `search` does, and then runs it forward, by the steps in README.md.
