@@ -30,22 +30,14 @@ pub fn preserved(notices: [Notice], search_date: Date) -> List<Preserved> {
     .filter(notice => period.is_within_forty_years(notice.recorded, search_date))
     .sorted_by(notice => (notice.recorded, notice.id[..], notice.interest[..]))
 
-  by_interest(timely)
-}
-
-fn by_interest(notices: [Notice]) -> List<Preserved> {
-  claim every notice in notices {
-    any each in result {
-      each.interest == notice.interest and each.notices.has(notice)
-    }
+  groups = timely.group_by(notice => notice.interest)
+  prove every notice in timely {
+    groups.get(notice.interest) is some(group) and group.has(notice)
   }
 
-  claim every each in result {
-    each.notices.size > 0
-      and every notice in each.notices { notices.has(notice) and notice.interest == each.interest }
+  prove every interest, group in groups {
+    every notice in group { timely.has(notice) and notice.interest == interest }
   }
 
-  notices
-    .group_by(notice => notice.interest)
-    .map((interest, timely) => Preserved { interest, notices: timely })
+  groups.map((interest, group) => Preserved { interest, notices: group })
 }

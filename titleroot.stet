@@ -3,7 +3,7 @@
 
 pub module
 
-part proofs/titleroot
+part results, proofs/titleroot
 
 must only panic explicitly
 
@@ -22,9 +22,8 @@ import ./out_of_order { are_out_of_order }
 import ./period
 import ./records
 import ./shares
-import ./totals { holdings_are_close, owners_are_close, round_by_owner }
-import ./visits { is_complete }
-import ./walk { Walk, walk_back }
+import ./totals { owners_are_close }
+import ./walk { walk_back }
 
 pub type Places = decimals.Places
 
@@ -284,7 +283,7 @@ pub fn search<E>(
   report_on(found, normalize)
 }
 
-// Searches the title as `search` does, and then runs it forward, by the steps in README.md.
+// Searches the title as `search` does, and then runs it forward, by the steps in NOTES.md.
 //
 // `onward_lookup` is called once for each deed in play, and returns this parcel's deeds from any of
 // that deed's grantees. `lookup` is also called once for each deed in play that's under forty years
@@ -381,68 +380,4 @@ pub fn search_ownership_in_decimals<E>(
   valid_places = Places.of(places) else fail InvalidPlaces { places }
   exact = search_ownership(owner_deed, search_date, lookup, onward_lookup, normalize, max_deeds)
   in_decimals(exact, valid_places)
-}
-
-spec fn is_rounded(rounded: DecimalOwnership, exact: Ownership, places: Int) -> Bool {
-  rounded.report == exact.report
-    and rounded.short_deeds == exact.short_deeds
-    and rounded.unaccounted.stands_for(exact.unaccounted, places)
-    and holdings_are_close(rounded.holdings, exact.holdings, places)
-}
-
-fn in_decimals(take exact: Ownership, places: Places) -> DecimalOwnership {
-  proved require add_up_to_one(exact.holdings, exact.unaccounted)
-  proved require are_sorted_by_name(exact.holdings)
-  claim is_rounded(result, old exact, places)
-  claim owners_are_close(result.holdings, old exact.holdings, places)
-  claim result.holdings.sum(holding => holding.share.units) + result.unaccounted.units
-    == 10.power(places)
-
-  rounded = round_by_owner(exact.holdings, exact.unaccounted, places)
-  DecimalOwnership {
-    report: exact.report,
-    holdings: rounded.holdings,
-    unaccounted: rounded.unaccounted,
-    short_deeds: exact.short_deeds,
-  }
-}
-
-fn report_on(found: Walk, normalize: pure fn(Str) -> Text) -> Report {
-  proved require found.visits.size > 0 and is_complete(found.visits)
-
-  chain = found.chain_from_root()
-  loops = found.loops()
-  gaps = found.gaps(loops, normalize)
-  Report {
-    root: chain.first(),
-    chain,
-    preserved: preserved_in(found),
-    gaps,
-    loops,
-    out_of_order: out_of_order.links_in(chain),
-  }
-}
-
-fn preserved_in(found: Walk) -> List<Preserved> {
-  claim every visit in found.visits {
-    every notice in visit.entries.notices {
-      if period.is_within_forty_years(notice.recorded, found.search_date) {
-        any each in result {
-          each.interest == notice.interest and each.notices.has(notice)
-        }
-      }
-    }
-  }
-
-  claim every each in result {
-    each.notices.size > 0 and every notice in each.notices {
-      (any visit in found.visits { visit.entries.notices.has(notice) })
-        and notice.interest == each.interest
-        and period.is_within_forty_years(notice.recorded, found.search_date)
-    }
-  }
-
-  notices = found.notices.keys()
-  prove every notice in found.notices { notices.has(notice) }
-  interests.preserved(notices, found.search_date)
 }

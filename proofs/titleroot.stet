@@ -1,5 +1,5 @@
 // Why a walk's visits show what the search claims of its lookups. A lemma can't ask about calls, so
-// this one speaks of the answers that the visits kept, which `walk_back` claims are the lookups'.
+// these speak of the answers that the visits kept, which `walk_back` claims are the lookups'.
 
 part of titleroot
 
@@ -58,5 +58,16 @@ proof fn visits_follow_answers(
     }
   } by {
     closed_if_none_leads_out(visits, each.deeds, search_date, normalize)
+  }
+}
+
+proof fn notices_are_the_answers(found: Walk) {
+  spec notices = found.notices.keys()
+  claim every visit in found.visits {
+    every notice in visit.entries.notices { notices.has(notice) }
+  }
+
+  claim every notice in notices {
+    any visit in found.visits { visit.entries.notices.has(notice) }
   }
 }
