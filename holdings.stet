@@ -75,10 +75,13 @@ pub fn run_forward(deeds: [Deed], search_date: Date, normalize: pure fn(Str) -> 
     conveyed[position] = ledger.apply(conveyances[position])
   }
 
+  // This comes first, so that the turns and the conveyances are freed before the holdings are
+  // listed.
+  short_deeds = short_among(deeds, conveyed, turns.repeats)
   Outcome {
     holdings: holdings_of(ledger.holders, deeds),
     unaccounted: ledger.unaccounted,
-    short_deeds: short_among(deeds, conveyed, turns.repeats),
+    short_deeds,
   }
 }
 

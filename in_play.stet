@@ -46,7 +46,7 @@ pub fn deeds_in_play<E>(
     followers.retain(follower => not play.deeds.has(follower))
 
     var sources = List<Deed>()
-    was_reached = play.deeds.value_at(asked_count) == :reached
+    was_reached = play.origins[asked_count] == :reached
     if not was_reached and not period.is_forty_years_old(deed.recorded, search_date) {
       entries = ask(deed, lookup)
       for source in sources_of(deed, entries.deeds, search_date, normalize) {
@@ -61,7 +61,7 @@ pub fn deeds_in_play<E>(
     asked_count += 1
   }
 
-  play.into_oldest_first()
+  oldest_first(play.deeds.into_list())
 }
 
 // Whether the search for the root reached a deed, or a lookup brought it into play afterward.
@@ -69,7 +69,9 @@ type Origin = reached | brought_in
 
 type Play {
   // The deeds in play so far, in the order that they were found. None is from before the start.
-  deeds: Map<Deed, Origin>,
+  deeds: Set<Deed>,
+  // One for each of those. A map from deeds to origins would be slower to turn into the answer.
+  origins: List<Origin>,
   start: Date,
   // It is if a deed of the whole parcel set it.
   is_start_fixed: Bool,
@@ -78,6 +80,7 @@ type Play {
   // The followers that were too early when they were offered, since no lookup is asked again.
   set_aside: SortedMap<Date, Set<Deed>> = SortedMap(),
 }
+  claim @origins.size == @deeds.size
   // A start that can move begins at the earliest deed reached. So a move never changes this count.
   claim @is_start_fixed or @left_out_count == 0
 
@@ -90,12 +93,9 @@ fn Play.of(reached: [Deed], search_date: Date) -> Play? {
   roots = reached.filter(deed => period.is_forty_years_old(deed.recorded, search_date))
   fixed = roots.filter(deed => deed.share == whole_parcel).map(deed => deed.recorded).max()
   start = try (fixed else roots.map(deed => deed.recorded).min())
-  var deeds = Map<Deed, Origin>()
-  for deed in reached {
-    if deed.recorded >= start { deeds[deed] = :reached }
-  }
-
+  deeds = Set.of(reached.filter(deed => deed.recorded >= start))
   Play {
+    origins: List.filled(deeds.size, Origin.reached),
     deeds,
     start,
     is_start_fixed: fixed is not none,
@@ -137,13 +137,8 @@ fn Play.bring_in(edit self, take deeds: List<Deed>) {
   deeds.retain(deed => deed.recorded >= @start)
 
   // Unsorted, the answers' order could decide which of two failures the caller gets.
-  for deed in oldest_first(deeds) { _ = @deeds.position_or_insert(deed, :brought_in) }
-}
-
-fn Play.into_oldest_first(take self) -> List<Deed> {
-  var deeds = List<Deed>()
-  for (deed, _) in take @deeds.into_list() { deeds.push(deed) }
-  oldest_first(deeds)
+  @deeds.extend(oldest_first(deeds))
+  @origins.grow_to(@deeds.size, :brought_in)
 }
 
 spec fn Play.is_among_first(self, deed: Deed, count: Int) -> Bool {
@@ -152,6 +147,6 @@ spec fn Play.is_among_first(self, deed: Deed, count: Int) -> Bool {
 
 // Whether a deed is in play as one that was reached, or else can never come into play.
 spec fn Play.knows_as_reached(self, deed: Deed) -> Bool {
-  origin = @deeds.get(deed) else return @is_start_fixed and deed.recorded < @start
-  origin == :reached
+  at = @deeds.position(deed) else return @is_start_fixed and deed.recorded < @start
+  @origins.get(at) == :reached
 }
