@@ -2,12 +2,18 @@
 import time { Date }
 import titleroot { Deed, Entries, Notice, Report }
 
-// The county's records for one parcel. A real lookup would query a database or read files.
+// The county's records for one parcel. A lookup may read files, but the compiler refuses one that
+// queries Postgres or a web API. So a real program would load these from there before it searches.
 data County { deeds: List<Deed>, notices: List<Notice> }
 
+// Returns the deeds to any of this one's grantors. `grantor` and `grantee` are only the first name
+// on each side, so comparing just those would lose the deeds of co-owners.
 fn County.look_up(self, deed: Deed) -> Entries {
-  grantor = normalize(deed.grantor)
-  Entries { deeds: @deeds.filter(each => normalize(each.grantee) == grantor), notices: @notices }
+  grantors = deed.grantors().map(name => normalize(name))
+  Entries {
+    deeds: @deeds.filter(each => each.grantees().any(name => grantors.has(normalize(name)))),
+    notices: @notices,
+  }
 }
 
 // Ignores case, periods and spacing.

@@ -16,3 +16,11 @@ test "the demo prints a root, its chain, a preserved interest, a gap and a loop"
     "Loop: 702/3, 788/60",
   ]
 }
+
+test "the demo's lookup finds the deeds that link only through a co-owner" {
+  to_sue = Deed { ..deed("1", "Ann", "Bob", "1970-06-01"), co_grantees: ["SUE"] }
+  to_val = deed("2", "Xia", "Val", "1975-06-01")
+  sale = Deed { ..deed("3", "Sue", "Cy", "2010-06-01"), co_grantors: ["Val"] }
+  county = County { deeds: [to_sue, to_val, sale], notices: [] }
+  expect county.look_up(sale).deeds == [to_sue, to_val]
+}
