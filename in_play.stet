@@ -46,15 +46,15 @@ pub fn deeds_in_play<E>(
     followers.retain(follower => not play.deeds.has(follower))
 
     var sources = List<Deed>()
-    was_reached = play.origins[asked_count] == :reached
-    if not was_reached and not period.is_forty_years_old(deed.recorded, search_date) {
+    if not play.was_reached(asked_count)
+        and not period.is_forty_years_old(deed.recorded, search_date) {
       entries = ask(deed, lookup)
       for source in sources_of(deed, entries.deeds, search_date, normalize) {
         if not play.deeds.has(source) { sources.push(source) }
       }
     }
 
-    // Only a source can move the start, so a follower that's still too early has to wait for one.
+    // Only a source can move the start. A follower that's too early waits until one does.
     released = play.move_start_back_for(sources)
     play.set_aside_too_early(followers)
     play.bring_in(followers + sources + released)
@@ -101,6 +101,12 @@ fn Play.of(reached: [Deed], search_date: Date) -> Play? {
     is_start_fixed: fixed is not none,
     left_out_count: reached.count(deed => deed.recorded < start),
   }
+}
+
+fn Play.was_reached(self, position: Int) -> Bool {
+  proved require 0 <= position < @deeds.size
+
+  @origins[position] == :reached
 }
 
 // How many different deeds have been reached or are in play, which is what `max_deeds` limits.
