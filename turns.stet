@@ -75,7 +75,6 @@ pub fn Turns.next(edit self, ledger: Ledger) -> Int? {
   while @first_that_can_convey(ledger) is some(position) {
     decreases @waiting_count()
     invariant @has_same_deeds(old self) and @waiting_count() <= (old self).waiting_count()
-    invariant every at, status in old @statuses { status == :waiting or @statuses[at] == status }
 
     day = @deeds[position].recorded
     is_late = @latest_day is some(latest) and day < latest

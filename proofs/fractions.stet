@@ -19,7 +19,6 @@ proof fn order_in_pieces(a: Fraction, b: Fraction, scale: Scale) {
     (a.numerator.value(), a.denominator.value(), b.numerator.value(), b.denominator.value())
   claim (a.pieces(scale) < b.pieces(scale)) == (an * bd < bn * ad)
 
-  prove b.pieces(scale) * (ad * bd) == bn * ad * scale.pieces
   prove (a.pieces(scale) < b.pieces(scale))
     == (a.pieces(scale) * (ad * bd) < b.pieces(scale) * (ad * bd))
   prove (an * bd < bn * ad) == (an * bd * scale.pieces < bn * ad * scale.pieces)

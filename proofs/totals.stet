@@ -122,6 +122,7 @@ proof fn one_more_owner(
       units_for(rounded, name) == 0 and pieces_for(done, name, scale) == 0
     }
 
+    // So this owner's total is all in the new holdings, and no other owner's is.
     prove if name == owned[0].name {
       units_for(more, name) == total.units
         and pieces_for(owned, name, scale) == pieces_of(owned, scale)
