@@ -8,10 +8,11 @@ import ./period
 import ./records { Deed }
 import ./repeats { Repeat, are_one_instrument, marks_later_listings }
 import ./scales { Scale }
-import ./turns { Turns }
+import ./turns { Turns, is_waiting }
 
 // What one person holds from one root. The name is normalized. Holdings share their root's deed,
-// since each of its many grantees would otherwise have a copy of all their names.
+// since each of its many grantees would otherwise have a copy of all their names. Read its fields
+// directly, or the whole deed as `root.value`.
 pub data Holding { name: Text, share: Fraction, root: Frozen<Deed> }
 
 // A deed that conveyed less than its share, which may be nothing.
@@ -54,9 +55,11 @@ pub fn run_forward(deeds: [Deed], search_date: Date, normalize: pure fn(Str) -> 
   var ledger = Ledger.new(), turns = Turns.new(conveyances)
   var conveyed = List.filled(deeds.size, Fraction.whole(0))
   while turns.next(ledger) is some(position) {
-    decreases turns.waiting_count()
+    decreases turns.statuses.count(is_waiting)
+
+    // A project that adds the package proves the indexes below from this alone, so keep it simple.
+    invariant turns.statuses.size == deeds.size and conveyed.size == deeds.size
     invariant turns.deeds == conveyances and marks_later_listings(turns.repeats, conveyances)
-    invariant conveyed.size == deeds.size
     invariant ledger.is_whole()
     invariant every Ledger.apply(_, applied) returned _ {
       any at in 0..deeds.size {

@@ -39,6 +39,7 @@ pub type Turns {
 // Starts with the whole parcel unaccounted for.
 pub fn Turns.new(deeds: [Conveyance]) -> Turns {
   proved require every deed in deeds { deed.has_sorted_names() }
+  claim result.statuses.size == deeds.size
   claim result.deeds == deeds and marks_later_listings(result.repeats, deeds)
 
   var queues = Map<Supply, List<Int>>()
@@ -62,19 +63,21 @@ pub fn Turns.new(deeds: [Conveyance]) -> Turns {
 // before asking again.
 pub fn Turns.next(edit self, ledger: Ledger) -> Int? {
   claim terminates
+  claim @statuses.size == old @statuses.size
+  claim if result is some(position) { 0 <= position < @statuses.size }
   claim @has_same_deeds(old self)
   claim every at, status in old @statuses { status == :waiting or @statuses[at] == status }
   claim if result is some(position) {
-    0 <= position < @deeds.size
-      and @repeats[position] != :instrument
+    @repeats[position] != :instrument
       and (old @statuses)[position] == :waiting
       and @statuses[position] == :applied
-      and @waiting_count() < (old self).waiting_count()
+      and @statuses.count(is_waiting) < (old @statuses).count(is_waiting)
   }
 
   while @first_that_can_convey(ledger) is some(position) {
-    decreases @waiting_count()
-    invariant @has_same_deeds(old self) and @waiting_count() <= (old self).waiting_count()
+    decreases @statuses.count(is_waiting)
+    invariant @has_same_deeds(old self)
+      and @statuses.count(is_waiting) <= (old @statuses).count(is_waiting)
 
     day = @deeds[position].recorded
     is_late = @latest_day is some(latest) and day < latest
@@ -139,6 +142,7 @@ fn Turns.call_up(edit self, supply: Supply) {
   if queued.last() is some(position) { @candidates.push(Candidate { position, queue }, is_earlier) }
 }
 
+pub fn is_waiting(status: Status) -> Bool { status == :waiting }
 fn is_earlier(a: Candidate, b: Candidate) -> Bool { a.position < b.position }
 
 fn has_anything(supply: Supply, ledger: Ledger) -> Bool {
@@ -147,8 +151,6 @@ fn has_anything(supply: Supply, ledger: Ledger) -> Bool {
     :unaccounted => not ledger.unaccounted.is_zero()
   }
 }
-
-pub spec fn Turns.waiting_count(self) -> Int { @statuses.count(status => status == :waiting) }
 
 pub spec fn Turns.has_same_deeds(self, other: Turns) -> Bool {
   @deeds == other.deeds and @repeats == other.repeats
