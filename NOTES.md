@@ -26,13 +26,13 @@ There are none.
 - A share that's written with a negative number is refused, even -1/-2.
 - Two deeds, or two notices, are the same only if all their fields are equal. Shares are compared by value, and names as they're spelled and listed.
 - The *deeds' order* is by date, id, grantor, grantee, co-grantors, co-grantees, and then the share's numerator and denominator.
-- The order of a lookup's answer, and repeats in it, never matter. Neither lookup is asked about a deed twice.
+- The order of a lookup's answer, and repeats in it, never matter.
 - `max_deeds` counts the owner's deed, each deed that links to a reached one under forty years old, and each deed in play, once each. The search fails as soon as it has met more.
 - `max_deeds` and a holding's denominator are the only limits. Nothing is cut short, such as a lookup's answer or what a gap lists.
 
 ### The report
 - Every deed that links is followed, and each way back ends at its first forty-year-old deed. The lookup is asked about that deed too, but only the notices in its answer count.
-- Every timely notice in the answer about a reached deed counts, however new its interest is, and even if no root is found.
+- Every timely notice in the answer about a reached deed counts, however new its interest is, and even if no root is found. Those in the ownership search's other answers don't.
 - Where there's a choice of chain, each step back tries the deeds that weren't recorded after the one it leads to, and then those that were. Within each group, the last in the deeds' order goes first. Of two possible roots from one day, the first that's met wins.
 - A reached deed under forty years old is a gap if no deed links to it. It's also one if it's from the earliest day of a loop with *no way out*, where every deed that links to one of the loop's deeds is itself in the loop. That includes a deed from Bob to himself, if he has no other.
 - An offered deed that doesn't link is reported only with the gap that it was offered for.
@@ -41,7 +41,7 @@ There are none.
 ### The ownership search
 1. The *start* is the day of the latest forty-year-old deed with a share of 1 that the search reached, and then it's fixed. Otherwise it's the day of the earliest forty-year-old deed reached, and it moves back to the earliest deed that the first lookup brings into play, even past one of the whole parcel. With no root, no deed is in play.
 2. The deeds *in play* are those reached, those that the second lookup offers for a deed in play that links to them, and those that the first lookup offers for a deed in play under forty years old, if they link to it. None can be from before the start, wherever that ends up. The second lookup is asked about each deed in play, and the first about each that's under forty years old.
-3. At first the whole parcel is unaccounted for. Of the deeds that are still waiting, the first in the deeds' order that can convey anything is applied, again and again, until none can.
+3. At first the whole parcel is unaccounted for. Each deed in play waits until it can convey anything, and is applied at most once. Of those that can, the first in the deeds' order goes next, until none can.
 4. A deed conveys its share, or all that its grantors hold if that's less, from all their holdings in proportion. A forty-year-old deed makes up what they lack from the unaccounted part, as far as that goes.
 5. Its grantees split that equally, under each root. Names that match count once, on either side. Each blank grantee takes a part of its own, which becomes unaccounted for.
 6. A part's root is the last forty-year-old deed that conveyed it.
@@ -52,6 +52,7 @@ Two deeds have the *same terms* if they have the same share, the same normalized
 
 In the answer:
 - There's one holding for each normalized name and root, sorted by name, as text, and then by root. Roots and short deeds are in the deeds' order. No exact holding is zero.
+- Each deed in play can be short, even one that conveyed nothing.
 - The call fails with `HoldingTooFine` if any deed leaves a holding whose denominator in lowest terms is above 10^18. The unaccounted share and what a deed conveyed have no such limit.
 
 ### Decimals
