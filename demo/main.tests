@@ -18,9 +18,10 @@ test "the demo prints a root, its chain, a preserved interest, a gap and a loop"
 }
 
 test "the demo's lookup finds the deeds that link only through a co-owner" {
-  to_sue = Deed { ..deed("1", "Ann", "Bob", "1970-06-01"), co_grantees: ["SUE"] }
-  to_val = deed("2", "Xia", "Val", "1975-06-01")
-  sale = Deed { ..deed("3", "Sue", "Cy", "2010-06-01"), co_grantors: ["Val"] }
+  recorded = Date { year: 2010, month: 6, day: 1 }
+  to_sue = Deed { id: "1", grantor: "Ann", grantee: "Bob", co_grantees: ["SUE"], recorded }
+  to_val = Deed { id: "2", grantor: "Xia", grantee: "Val", recorded }
+  sale = Deed { id: "3", grantor: "Sue", co_grantors: ["Val"], grantee: "Cy", recorded }
   county = County { deeds: [to_sue, to_val, sale], notices: [] }
   expect county.look_up(sale).deeds == [to_sue, to_val]
 }

@@ -1,6 +1,6 @@
 #!/bin/sh
 # Another project has to be able to add the package. That proves its guards again with fewer of its
-# claims, so it can fail where `stet prove` passes. Run this from the package's top. It takes minutes.
+# claims, so it can fail where `stet prove` passes. Run this from the package's top. It's slow.
 set -eu
 package=$PWD
 folder=$(mktemp -d)
